@@ -1,0 +1,25 @@
+# Notes
+
+## Open questions
+SPEC.md gives no file formats and doesn't say how the rover reports. These are the answers assumed.
+
+- **Does every step issue a report?** Assumed yes: exactly one, with the next number, as it starts.
+  Reports about other things share the numbering. So a gap of three numbers hides at most three
+  steps, and perhaps none. If some commands are silent, a step could be wrongly marked skipped.
+- **Did the rover get to the end?** Not assumed. It may have halted anywhere after the last step
+  report that arrived, so later steps are never implied.
+- **Does a report say which call it came from?** Assumed not. It names a sequence and a step, so if
+  a sequence is called twice, either call may have issued it.
+- **What is a doubt, and when could a range settle it?** A doubt is a step marked unknown. A range
+  could settle it if something that the range might hold would change that mark, with no other range
+  recovered. Each doubt is judged by itself, so the count is an upper bound for any one recovery.
+
+## Rules that must always hold
+1. A step is marked implied or observed only if every consistent path passes through it.
+2. A step is marked skipped only if no consistent path passes through it. A missing report alone
+   never proves that.
+3. A step is left unknown only if one consistent path passes through it and another doesn't.
+4. A report that's received twice counts once, and the order of arrival changes nothing.
+5. The gaps in the numbering are listed exactly: every missing number, and no received one.
+6. A range is credited with just the doubts that it could settle, and those with most come first.
+7. Evidence that contradicts itself or the sequences is refused, and never explained away.
