@@ -1,0 +1,112 @@
+// The reports that arrived, each held once, and the gaps in their numbering.
+import ./syntax { Line }
+
+// The limit leaves room for the number after the last one.
+pub type Number = Int where 0 <= it <= 999_999_999_999_999_999
+
+// An event is something that a step did, such as "sol.drive" or "sol.sunny true". A note is about
+// anything else, and only shows that no step took its number.
+pub type Content = event(Text) | note(Text)
+
+pub data Report { number: Number, content: Content }
+
+// The missing numbers from `low` to `high`, both included.
+pub data Gap { low: Int, high: Int }
+
+pub type Refusal = too_early | conflicts
+
+pub type Record { pub readonly first: Number, pub readonly reports: Map<Number, Content> = Map() }
+  claim every number, _ in @reports { number >= @first }
+
+pub fn Record.new(first: Number) -> Record { Record { first } }
+
+// Returns false if the same report was already there.
+pub fn Record.add(edit self, report: Report) -> Bool {
+  // A second copy changes nothing.
+  claim if (old @reports).get(report.number) == report.content {
+    succeeds and not result and identical(self, old self)
+  }
+
+  // A report is refused only if it's too early, or its number was given to something else.
+  claim fails
+    == (report.number < @first
+      or ((old @reports).get(report.number) is some(held) and held != report.content))
+  claim if fails {
+    identical(self, old self)
+  } else {
+    @reports.get(report.number) == report.content
+  }
+
+  claim every other: Number {
+    other == report.number or @reports.get(other) == (old @reports).get(other)
+  }
+
+  if report.number < @first { fail Refusal.too_early }
+  if @reports.get(report.number) is some(held) {
+    if held != report.content { fail Refusal.conflicts }
+    return false
+  }
+
+  @reports[report.number] = report.content
+  true
+}
+
+// The gaps below the highest number that was received, in ascending order.
+pub fn Record.gaps(self) -> List<Gap> { gaps_among(@first, @reports.keys().sorted()) }
+
+fn gaps_among(first: Number, received: [Number]) -> List<Gap> {
+  var gaps = List<Gap>(), expected: Int = first
+  for number in received {
+    if number > expected { gaps.push(Gap { low: expected, high: number - 1 }) }
+    expected = number + 1
+  }
+
+  gaps
+}
+
+pub fn Gap.text(self) -> Text {
+  if @low == @high { "{@low}" } else { "{@low}-{@high}" }
+}
+
+// Adds the reports in a file's text, and returns how many of them were repeats.
+pub fn Record.read(edit self, text: Str) -> Int {
+  var repeats = 0
+  for line in syntax.significant_lines(text) {
+    report = parse_report(line)
+    is_new = @add(report) catch refusal {
+      fail line.error(match refusal {
+        :too_early => "report {report.number} is before the run's first, {@first} (see --first)"
+        :conflicts => "report {report.number} was already received, and said something else"
+      })
+    }
+
+    if not is_new { repeats += 1 }
+  }
+
+  repeats
+}
+
+fn parse_report(line: Line) -> Report {
+  words = line.text.words().list()
+  number = parse_number(words[0])
+    else fail line.error("a report begins with its number, of up to 18 digits")
+
+  content: Content = match words[1..] {
+    ["note", ..] => :note(words[2..].join(" "))
+    ["finished"] => :event("finished")
+    [step] if is_step_name(step) => :event(step)
+    [step, "true" | "false"] if is_step_name(step) => :event(words[1..].join(" "))
+    else => fail line.error(
+      "after the number, expected SEQUENCE.STEP, SEQUENCE.STEP true or false, finished, or note"
+    )
+  }
+
+  Report { number, content }
+}
+
+fn parse_number(text: Str) -> Number? { Number.of(try text.parse_digits(10)) }
+
+fn is_step_name(text: Str) -> Bool {
+  (sequence, some(label)) = text.cut('.') else return false
+  syntax.is_name(sequence) and syntax.is_name(label)
+}

@@ -1,0 +1,48 @@
+import ./syntax { InputError }
+
+fn record_of(text: Str, first: Number = 1) -> Record {
+  var record = Record.new(first)
+  _ = record.read(text)
+  record
+}
+
+fn gaps_in(text: Str, first: Number = 1) -> Text {
+  record_of(text, first).gaps().map(gap => gap.text()).join(" ")
+}
+
+expect gaps_in("") == ""
+expect gaps_in("1 a.b\n2 note\n3 finished") == ""
+expect gaps_in("9 finished\n3 a.b\n5 note hot") == "1-2 4 6-8"
+expect gaps_in("502 a.b", first: 500) == "500-501"
+expect gaps_in("999999999999999999 a.b", first: 0) == "0-999999999999999998"
+
+test "a repeat counts once, however it's spaced" {
+  var record = Record.new(1)
+  expect record.read("\u{feff}# pass 1\r\n2 a.b true\r\n\r\n3 note too hot\r\n") == 0
+  expect record.read("  02\ta.b   true\n3 note too  hot\n4 a.c\n4 a.c") == 3
+  expect record.reports.size == 3
+}
+
+test "two different reports can't share a number" {
+  expect record_of(
+    each("2 a.b\n2 a.c", "2 a.b true\n2 a.b false", "2 note x\n2 note y")
+  ) fails InputError { line: 2, message: "report 2 was already received, and said something else" }
+}
+
+test "a malformed report is refused with its line" {
+  line =
+    each("a.b", "-1 a.b", "0 a.b", "1000000000000000000 a.b", "7", "7 a", "7 a.", "7 a.b maybe")
+  expect record_of("# comment\n{line}") fails InputError { line: 2, .. }
+}
+
+type Small = Int where 1 <= it <= 12
+
+test "the gaps are the missing numbers, in any order of arrival" (numbers: List<Small>) {
+  gaps = record_of(numbers.map(number => "{number} note").join("\n")).gaps()
+  for number in 0..=13 {
+    is_missing = number >= 1 and numbers.all(n => n != number) and numbers.any(n => n > number)
+    expect gaps.count(gap => gap.low <= number <= gap.high) == if is_missing { 1 } else { 0 }
+  }
+
+  for i in 1..gaps.size { expect gaps[i - 1].high + 1 < gaps[i].low }
+}

@@ -1,0 +1,24 @@
+// What the two input formats share.
+
+pub data InputError { line: Int, message: Text }
+
+// A line that says something, without the space around it. Lines are numbered from 1.
+pub data Line { number: Int, text: Str }
+
+// Leaves out blank lines and comments. A # later in a line is ordinary text.
+pub fn significant_lines(text: Str) -> List<Line> {
+  var lines = List<Line>()
+  for index, raw in text.trim_prefix("\u{feff}").lines() {
+    line = raw.trim()
+    if line.is_empty() or line.starts_with("#") { continue }
+    lines.push(Line { number: index + 1, text: line })
+  }
+
+  lines
+}
+
+pub fn Line.error(self, message: Str) -> InputError { InputError { line: @number, message } }
+
+pub fn is_name(text: Str) -> Bool {
+  text.size > 0 and text.bytes.all(byte => byte.is_letter() or byte.is_digit() or byte is '_' | '-')
+}
