@@ -1,0 +1,22 @@
+import ./evidence
+import ./plan { Plan }
+import ./record { Record }
+import ./sequences
+import ./trace { Trace }
+
+pub data Case { plan: Plan, evidence: evidence.Evidence, trace: Trace }
+
+// Both texts may separate their lines by semicolons. The first sequence is named s.
+pub fn case_of(body: Str, reports: Str) -> Case {
+  built = plan.build(sequences.parse("sequence s\n" + body.replace(";", "\n")))
+  var received = Record.new(1)
+  _ = received.read(reports.replace(";", "\n"))
+  gathered = evidence.gather(built, received)
+  Case { plan: built, evidence: gathered, trace: trace.follow(built.flow, gathered.stretches) }
+}
+
+// One way through it takes one step, and the other takes two.
+pub const fork = "a: do A; b: if c; t: do T; else; e1: do E; e2: do E; end; z: do Z"
+
+// Either branch calls the same sequence.
+pub const twins = "b: if c; l: call f; else; r: call f; end; sequence f; x: do X; y: do Y; z: do Z"
