@@ -1,43 +1,73 @@
-// rover REPORTS...
+// rover SEQUENCES REPORTS...
 //
 // Reads the files and prints the answer. No other module uses a port.
 import cli
 import io
 import system
+import ./evidence
+import ./marks
+import ./plan { Plan }
 import ./record { Record }
 import ./render
+import ./sequences
 import ./syntax { InputError }
+import ./trace
 
 // Reconstructs which commands a rover executed from incomplete event reports.
 data Options {
+  sequences: cli.File,       // the uploaded sequences, beginning with the one that was started
   reports: ReportFiles,      // the reports that arrived, in any order, or - for standard input
   first: record.Number = 1,  // the number of the run's first report
 }
 
 type ReportFiles = List<cli.FileOrDash> where it.size > 0
 
-Options is cli.Cli { reports as "REPORTS", first as "--first NUMBER" }
-
-// The ways that a run can fail. Each one holds the message for the user.
-type Failure = bad_input(Text) | write_failed(Text)
-
-fn read_text(file: cli.FileOrDash) -> Text {
-  bytes = io.reader_or_stdin(file.path()).read_all() catch e { fail Failure.bad_input("{e}") }
-  bytes.into_text() else fail Failure.bad_input("{file.text()}: this isn't UTF-8 text")
+Options is cli.Cli {
+  sequences as "SEQUENCES", reports as "REPORTS", first as "--first NUMBER"
 }
 
-fn located(file: cli.FileOrDash, error: InputError) -> Failure {
-  :bad_input("{file.text()}:{error.line}: {error.message}")
+// The ways that a run can fail. Each one holds the message for the user.
+type Failure = contradiction(Text) | bad_input(Text) | write_failed(Text)
+
+// Reads standard input if there's no path.
+fn read_text(path: Path?, name: Str) -> Text {
+  bytes = io.reader_or_stdin(path).read_all() catch e { fail Failure.bad_input("{e}") }
+  bytes.into_text() else fail Failure.bad_input("{name}: this isn't UTF-8 text")
+}
+
+fn located(name: Str, error: InputError) -> Failure {
+  :bad_input("{name}:{error.line}: {error.message}")
+}
+
+fn read_plan(file: cli.File) -> Plan {
+  text = read_text(file.path(), file.text())
+  plan.build(sequences.parse(text)) catch e { fail located(file.text(), e) }
+}
+
+fn answer(uploaded: Plan, received: Record, repeats: Int) -> Text {
+  gathered = evidence.gather(uploaded, received) catch e {
+    fail Failure.contradiction("report {e.number} says `{e.event}`, which no uploaded step reports")
+  }
+
+  traced = trace.follow(uploaded.flow, gathered.stretches) catch e {
+    fail Failure.contradiction(render.contradiction(received, gathered, e.stretch))
+  }
+
+  findings = marks.find(uploaded.flow, traced)
+  [render.summary(received, repeats, findings), render.steps(uploaded, gathered, findings)].join(
+    "\n"
+  )
 }
 
 fn run(options: Options) {
+  uploaded = read_plan(options.sequences)
   var received = Record.new(options.first), repeats = 0
   for file in options.reports {
-    text = read_text(file)
-    repeats += (received.read(text) catch e { fail located(file, e) })
+    text = read_text(file.path(), file.text())
+    repeats += (received.read(text) catch e { fail located(file.text(), e) })
   }
 
-  output = render.summary(received, repeats)
+  output = answer(uploaded, received, repeats)
   io.with_stdout(printer => printer(output)) catch e {
     fail Failure.write_failed("the output is incomplete: {e.text()}")
   }
@@ -52,6 +82,7 @@ fn main() -> u8 {
   options = cli.read<Options>("rover") catch e { return cli.report(e) }
   run(options) catch failure {
     return match failure {
+      :contradiction(message) => report_error(1, message)
       :bad_input(message) => report_error(2, message)
       :write_failed(message) => report_error(3, message)
     }

@@ -1,9 +1,33 @@
 // These tests run the real main on a simulated machine.
 import server/scenarios { CommandResult, run_command, start_command, write_file }
 
+const uploaded = """
+  sequence sol
+  wake: do WAKE
+  sunny: if power is high
+    left: call photo
+  else
+    right: call photo
+  end
+  park: do PARK
+
+  sequence photo
+  shot: do SHOOT
+  """
+
 fn with_tool(scene: fn()) {
-  files = [("pass1", "7 sol.park\n3 note warm\n"), ("pass2", "1 sol.wake\n7 sol.park\n")]
-  scenarios.run(main, autostart: false, files: files.map(x => (x.0, x.1.bytes)), scene)
+  files = [
+    ("plan", uploaded),
+    ("pass1", "7 sol.park\n3 note warm\n"),
+    ("pass2", "1 sol.wake\n7 sol.park\n"),
+  ]
+
+  scenarios.run(
+    main,
+    autostart: false,
+    files: files.map(((name, text)) => (name, text.bytes)),
+    scene,
+  )
 }
 
 fn refused(exit_code: u8, message: Str) -> CommandResult {
@@ -12,30 +36,63 @@ fn refused(exit_code: u8, message: Str) -> CommandResult {
 
 test "reports from several files and standard input are merged" with scenarios {
   with_tool(() => {
-    expect run_command("pass1 pass2 -", input: "5 note cold")
-      == CommandResult { stdout: "Reports: 4 received, 1 repeat ignored\nGaps: 2, 4, 6\n" }
-    expect run_command("pass1 --first 3")
-      == CommandResult { stdout: "Reports: 2 received\nGaps: 4-6\n" }
+    expect run_command("plan pass1 pass2 -", input: "5 photo.shot") == CommandResult {
+      stdout: """
+        Reports: 4 received, 1 repeat ignored
+        Gaps: 2, 4, 6
+        Steps: 2 observed, 1 implied, 0 skipped, 5 unknown
+
+        MARK      REPORT  STEP
+        observed  1       wake: do WAKE
+        implied           sunny: if power is high => true or false
+        unknown             left: call photo
+        unknown   5?          shot: do SHOOT
+        unknown             right: call photo
+        unknown   5?          shot: do SHOOT
+        observed  7       park: do PARK
+        unknown           finished
+
+        """,
+    }
   })
 }
 
-test "reports that can't be read are refused" with scenarios {
+test "a run can begin at any number" with scenarios {
   with_tool(() => {
-    expect run_command("x") == refused(2, "\"x\": no such file or folder")
-    expect run_command("pass1 -", input: "\n7 sol.wake")
+    output = run_command("plan - --first 500", input: "502 sol.right").stdout
+    expect output.contains("Gaps: 500-501\n") and output.contains("power is high => false\n")
+  })
+}
+
+test "reports that contradict the sequences are refused" with scenarios {
+  with_tool(() => {
+    expect run_command("plan pass2 -", input: "4 photo.shot\n5 note\n6 sol.left")
+      == refused(1, "no path explains report 6 (sol.left) after report 4 (photo.shot)")
+    expect run_command("plan -", input: "2 sol.park")
+      == refused(1, "no path explains report 2 (sol.park) after the start")
+    expect run_command("plan -", input: "2 sol.sunny")
+      == refused(1, "report 2 says `sol.sunny`, which no uploaded step reports")
+  })
+}
+
+test "input that can't be read is refused" with scenarios {
+  with_tool(() => {
+    expect run_command("plan x") == refused(2, "\"x\": no such file or folder")
+    expect run_command("plan pass1 -", input: "\n7 sol.wake")
       == refused(2, "-:2: report 7 was already received, and said something else")
-    expect run_command("pass1 --first 4")
+    expect run_command("plan pass1 --first 4")
       == refused(2, "pass1:2: report 3 is before the run's first, 4 (see --first)")
+    expect run_command("pass1 plan") == refused(2, "pass1:1: expected `sequence NAME`")
 
     write_file("binary", [0xff, 0xfe])
-    expect run_command("binary") == refused(2, "binary: this isn't UTF-8 text")
-    expect run_command("").exit_code == 2
+    expect run_command("plan binary") == refused(2, "binary: this isn't UTF-8 text")
+    expect run_command("plan").exit_code == 2
   })
 }
 
 test "a reader that goes away ends the tool with 141" with scenarios {
   with_tool(() => {
-    process = start_command("pass1")
+    process = start_command("plan pass1")
     process.close_output()
     expect process.wait_for_exit(1m) == 141
   })

@@ -88,7 +88,7 @@ pub fn build(uploaded: [Sequence]) -> Plan {
             return_to: next,
             caller: at,
             depth: depth + 1,
-            timeouts: frame.timeouts + other,
+            timeouts: (copy frame.timeouts) + other,
           }
 
           frames.push(inner)
@@ -218,4 +218,11 @@ pub fn Plan.name(self, step: Int) -> Text {
   }
 
   labels.reversed().join("/")
+}
+
+// Which way a node goes, if its step is a branch.
+pub fn Plan.outcome(self, node: Int) -> Bool? {
+  step = @flow.nodes[node].step
+  if @steps[step].kind is not :branch { return none }
+  @flow.nodes[node - 1].step != step
 }

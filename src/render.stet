@@ -1,9 +1,62 @@
 // Writes each section of the answer as text.
+import unicode
+import ./evidence { Evidence }
+import ./marks { Findings, Mark }
+import ./plan { Plan }
 import ./record { Record }
 
-pub fn summary(received: Record, repeats: Int) -> Text {
+pub fn summary(received: Record, repeats: Int, findings: Findings) -> Text {
   gaps = received.gaps()
   listed = if gaps.is_empty() { "none" } else { gaps.map(gap => gap.text()).join(", ") }
   ignored = if repeats == 0 { "" } else { ", {repeats.with_noun("repeat", "repeats")} ignored" }
-  "Reports: {received.reports.size} received{ignored}\nGaps: {listed}\n"
+  counts = Mark.all.map(mark => "{findings.marks[1..].count(each => each == mark)} {mark.name}")
+  "Reports: {received.reports.size} received{ignored}\nGaps: {listed}\nSteps: {counts.join(", ")}\n"
+}
+
+pub fn steps(plan: Plan, evidence: Evidence, findings: Findings) -> Text {
+  var outcomes = List<Text>.filled(plan.steps.size, "")
+  for node, is_possible in findings.is_possible {
+    if is_possible and plan.outcome(node) is some(outcome) {
+      edit text = outcomes[plan.flow.nodes[node].step]
+      text = if text.is_empty() { " => {outcome}" } else { " => true or false" }
+    }
+  }
+
+  var rows: List<List<Text>> = [["MARK", "REPORT", "STEP"]]
+  for at in 1..plan.steps.size {
+    step = plan.steps[at]
+    mark = findings.marks[at]
+    written = if step.text.is_empty() { step.label } else { "{step.label}: {step.text}" }
+    outcome = if mark is :observed | :implied { outcomes[at] } else { "" }
+    rows.push([
+      mark.name,
+      source(evidence, findings, at),
+      "  ".repeat(step.depth) + written + outcome,
+    ])
+  }
+
+  unicode.format_table(rows, [])
+}
+
+// Shows which received report a step issued, with a question mark if that isn't certain.
+fn source(evidence: Evidence, findings: Findings, step: Int) -> Text {
+  (first, last) = findings.usages[step].reports else return ""
+  if first != last { return "{evidence.ends[first]}..{evidence.ends[last]}?" }
+  if findings.marks[step] is :observed {
+    "{evidence.ends[first]}"
+  } else {
+    "{evidence.ends[first]}?"
+  }
+}
+
+// Says which report can't be explained, and which step report came before it.
+pub fn contradiction(received: Record, evidence: Evidence, stretch: Int) -> Text {
+  before = evidence.stretches[..stretch].find_last_where(each => each.event is not none)
+  after = if before is some(at) { cite(received, evidence.ends[at]) } else { "the start" }
+  "no path explains {cite(received, evidence.ends[stretch])} after {after}"
+}
+
+fn cite(received: Record, number: Int) -> Text {
+  (:event(text) | :note(text)) = received.reports[number]
+  "report {number} ({text})"
 }

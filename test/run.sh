@@ -19,10 +19,16 @@ expect_text() {
 }
 
 printf '4 note warm\n1 sol.wake\n' > reports
-expect_exit 0 "$PROGRAM" reports
+printf 'sequence sol\nwake: do WAKE\npark: do PARK\n' > plan
+expect_exit 0 "$PROGRAM" plan reports
 expect_text out 'Gaps: 2-3'
+expect_text out '1 observed, 0 implied, 0 skipped, 2 unknown'
 
-expect_exit 2 "$PROGRAM" missing
+printf '2 finished\n' > impossible
+expect_exit 1 "$PROGRAM" plan reports impossible
+expect_text err 'no path explains report 2'
+
+expect_exit 2 "$PROGRAM" plan missing
 expect_text err 'no such file or folder'
 
 expect_exit 0 "$PROGRAM" --help
