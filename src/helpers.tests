@@ -8,9 +8,13 @@ pub data Case { plan: Plan, evidence: evidence.Evidence, trace: Trace }
 
 // Both texts may separate their lines by semicolons. The first sequence is named s.
 pub fn case_of(body: Str, reports: Str) -> Case {
-  built = plan.build(sequences.parse("sequence s\n" + body.replace(";", "\n")))
+  case_from("sequence s\n" + body.replace(";", "\n"), reports.replace(";", "\n"))
+}
+
+pub fn case_from(uploaded: Str, reports: Str) -> Case {
+  built = plan.build(sequences.parse(uploaded))
   var received = Record.new(1)
-  _ = received.read(reports.replace(";", "\n"))
+  _ = received.read(reports)
   gathered = evidence.gather(built, received)
   Case { plan: built, evidence: gathered, trace: trace.follow(built.flow, gathered.stretches) }
 }

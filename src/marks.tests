@@ -1,4 +1,6 @@
-import ./helpers { case_of, fork, twins }
+import ./helpers { case_from, case_of, fork, twins }
+import ./model
+import ./trace { Contradiction }
 
 // Shows the first letter of each step's mark. The last is for the report that the run finished.
 fn marked(body: Str, reports: Str) -> Text {
@@ -38,3 +40,42 @@ test "a timeout may have cut a call short" {
 }
 
 expect marked("a: stop; b: do B", "") == "usu"
+
+test "the marks are the model's, and a record is refused just if no path fits it" {
+  var seen = Map<Text, Int>()
+  for seed in 0..1000 {
+    world = model.invent(u64(seed))
+    stories = world.stories()
+    if stories.is_empty() {
+      expect case_from(world.text, world.reports()) fails Contradiction { .. }
+      seen.increment("refused")
+      continue
+    }
+
+    case = case_from(world.text, world.reports())
+    marks = find(case.plan.flow, case.trace).marks
+    for step in 1..marks.size {
+      expect (seed, marks[step].name) == (seed, world.mark(stories, case.plan.name(step)))
+      seen.increment(marks[step].name)
+    }
+  }
+
+  // The made-up worlds have to keep reaching every kind of answer.
+  expect seen.size == 5 and seen.all((_, count) => count >= 10)
+}
+
+test "losing a report never makes a step certain" (seed: u64) {
+  var world = model.invent(seed)
+  if world.stories().is_empty() { return }
+  var case = case_from(world.text, world.reports())
+  for lost in 0..world.slots.size {
+    before = find(case.plan.flow, case.trace).marks
+    world.slots[lost] = :missing
+    case = case_from(world.text, world.reports())
+    for step, mark in find(case.plan.flow, case.trace).marks {
+      expect mark is :unknown
+        or mark == before[step]
+        or (before[step], mark) == (:observed, :implied)
+    }
+  }
+}
