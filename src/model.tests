@@ -229,3 +229,33 @@ pub fn World.mark(self, stories: [Story], step: Str) -> Str {
 
   if is_seen { "observed" } else { "implied" }
 }
+
+// Each run of missing numbers, as its first slot and the slot after it. The last has no end.
+pub fn World.ranges(self) -> List<(Int, Int)> {
+  var ranges = List<(Int, Int)>(), start = 0
+  for at, slot in @slots {
+    if slot is :missing { continue }
+    if start < at { ranges.push((start, at)) }
+    start = at + 1
+  }
+
+  ranges + [(start, Int.max_value())]
+}
+
+// Groups the stories by what the range would turn out to hold. A doubt is settled if the stories
+// in some group agree about it.
+pub fn settled_by(stories: [Story], range: (Int, Int), doubts: [Text]) -> List<Text> {
+  var groups = Map<List<Text>, List<Story>>()
+  for story in stories {
+    var held = List<Text>()
+    for at, issued in story.path {
+      if range.0 <= story.taken[at] < range.1 { held.push(issued.event) }
+    }
+
+    groups.get_or_insert(held, []).push(story)
+  }
+
+  doubts.filter(step => {
+    groups.any((_, group) => group.all(story => story.runs(step) == group[0].runs(step)))
+  })
+}

@@ -1,0 +1,63 @@
+import ./helpers { Case, case_from, case_of, fork, twins }
+import ./marks
+import ./model
+
+// Returns each stretch in rank order, with the names of the doubts that it could settle.
+fn ranked(case: Case, batch_size: BatchSize = 32) -> List<(Int, List<Text>)> {
+  found = marks.find(case.plan.flow, case.trace)
+  rank(case.plan.flow, case.trace, found.marks, batch_size)
+    .map(prospect => (prospect.stretch, prospect.doubts.map(step => case.plan.name(step))))
+}
+
+fn counts(body: Str, reports: Str) -> List<(Int, Int)> {
+  ranked(case_of(body, reports)).map(((stretch, doubts)) => (stretch, doubts.size))
+}
+
+expect counts(fork, "5 s.z; 1 s.a") == [(1, 3), (2, 1)]
+expect counts(fork, "") == [(0, 7)]
+
+test "a range that holds only the branch's report settles both of its ways" {
+  expect counts(fork, "1 s.a; 3 note; 6 s.z; 7 finished") == [(1, 3), (2, 3), (4, 0)]
+}
+
+test "a range inside an ambiguous call doesn't say which call it was" {
+  expect counts(twins, "3 f.x; 5 f.z; 6 finished") == [(0, 8), (1, 0), (3, 0)]
+}
+
+test "doubts in several batches, behind exponentially many ways to fill a range" {
+  var body = "b: if c; l: call f; else; r: call f; end; sequence f; x: do X"
+  for n in 0..50 { body += "; b{n}: if c; t{n}: do T; end" }
+  ranks = ranked(case_of(body + "; z: do Z", "3 f.x; 200 f.z; 201 finished"))
+
+  // The first range says which call ran, and so rules out all of the other. The second can only
+  // rule out a step of both calls at once.
+  expect ranks.map(((stretch, doubts)) => (stretch, doubts.size)) == [(0, 206), (1, 100), (3, 0)]
+  expect ranks[1].1.all(name => name.contains("/t"))
+}
+
+test "the ranking is the model's" {
+  set_time_limit(180s)
+  var partial = 0
+  for seed in 0..1000 {
+    world = model.invent(u64(seed))
+    stories = world.stories()
+    if stories.is_empty() { continue }
+    case = case_from(world.text, world.reports())
+    doubts = List
+      .filled_by(case.plan.steps.size, step => case.plan.name(step))
+      .filter(name => world.mark(stories, name) == "unknown")
+
+    // A range is named by the number after it, or by none if it has no end.
+    expected = world.ranges()
+      .map(range => (range, model.settled_by(stories, range, doubts)))
+      .sorted_by(((range, settled)) => (-settled.size, range.1 - range.0, range.0))
+      .map(((range, settled)) => (range.1.checked_add(1), settled))
+
+    actual = ranked(case).map(((stretch, settled)) => (case.evidence.ends.get(stretch), settled))
+    expect (seed, actual) == (seed, expected)
+    expect (seed, ranked(case, batch_size: 3)) == (seed, ranked(case))
+    if expected.any(((_, settled)) => 0 < settled.size < doubts.size) { partial += 1 }
+  }
+
+  expect partial >= 50
+}
