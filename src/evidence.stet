@@ -3,8 +3,9 @@ import ./plan { Plan }
 import ./record { Record }
 import ./trace { Stretch }
 
-// `ends` has the number of the report that ends each stretch but the last.
-pub data Evidence { stretches: List<Stretch>, ends: List<Int> }
+// `ends` has the number of the report that ends each stretch but the last, which begins at
+// `unheard`.
+pub data Evidence { stretches: List<Stretch>, ends: List<Int>, unheard: Int }
 
 pub data UnknownEvent { number: Int, event: Text }
 
@@ -25,5 +26,5 @@ pub fn gather(plan: Plan, received: Record) -> Evidence {
   }
 
   stretches.push(Stretch { room: Int.max_value(), event: none })
-  Evidence { stretches, ends }
+  Evidence { stretches, ends, unheard: expected }
 }

@@ -7,6 +7,7 @@ import system
 import ./evidence
 import ./marks
 import ./plan { Plan }
+import ./ranking
 import ./record { Record }
 import ./render
 import ./sequences
@@ -54,9 +55,12 @@ fn answer(uploaded: Plan, received: Record, repeats: Int) -> Text {
   }
 
   findings = marks.find(uploaded.flow, traced)
-  [render.summary(received, repeats, findings), render.steps(uploaded, gathered, findings)].join(
-    "\n"
-  )
+  prospects = ranking.rank(uploaded.flow, traced, findings.marks)
+  [
+    render.summary(received, repeats, findings),
+    render.steps(uploaded, gathered, findings),
+    render.ranges(uploaded, gathered, findings, prospects),
+  ].join("\n")
 }
 
 fn run(options: Options) {

@@ -52,6 +52,12 @@ test "reports from several files and standard input are merged" with scenarios {
         observed  7       park: do PARK
         unknown           finished
 
+        MISSING   COULD SETTLE  DOUBTS
+        2         4             left, left/shot, right, right/shot
+        4         4             left, left/shot, right, right/shot
+        8 onward  1             finished
+        6         0
+
         """,
     }
   })
@@ -61,6 +67,17 @@ test "a run can begin at any number" with scenarios {
   with_tool(() => {
     output = run_command("plan - --first 500", input: "502 sol.right").stdout
     expect output.contains("Gaps: 500-501\n") and output.contains("power is high => false\n")
+  })
+}
+
+test "a full record leaves nothing to ask for, and an empty one leaves everything" with scenarios {
+  with_tool(() => {
+    full = "1 sol.wake\n2 sol.sunny true\n3 sol.left\n4 photo.shot\n5 sol.park\n6 finished"
+    output = run_command("plan -", input: full).stdout
+    expect output.contains("Gaps: none\nSteps: 6 observed, 0 implied, 2 skipped, 0 unknown\n")
+    expect output.ends_with("\nNo report is missing.\n")
+    expect run_command("plan -", input: "").stdout
+      .ends_with("\n1 onward  8             wake, sunny, left, left/shot and 4 more\n")
   })
 }
 

@@ -3,7 +3,8 @@ import unicode
 import ./evidence { Evidence }
 import ./marks { Findings, Mark }
 import ./plan { Plan }
-import ./record { Record }
+import ./ranking { Prospect }
+import ./record { Gap, Record }
 
 pub fn summary(received: Record, repeats: Int, findings: Findings) -> Text {
   gaps = received.gaps()
@@ -59,4 +60,29 @@ pub fn contradiction(received: Record, evidence: Evidence, stretch: Int) -> Text
 fn cite(received: Record, number: Int) -> Text {
   (:event(text) | :note(text)) = received.reports[number]
   "report {number} ({text})"
+}
+
+// How many of a range's doubts are named.
+const named_doubts = 4
+
+pub fn ranges(plan: Plan, evidence: Evidence, findings: Findings, prospects: [Prospect]) -> Text {
+  has_finished = findings.marks.last() is some(:observed)
+  var rows: List<List<Text>> = [["MISSING", "COULD SETTLE", "DOUBTS"]]
+  for prospect in prospects {
+    // The numbers after the last report are no part of a run that's known to have finished.
+    if has_finished and prospect.stretch == evidence.ends.size { continue }
+    var names = prospect.doubts.first_items(named_doubts).map(step => plan.name(step)).join(", ")
+    if prospect.doubts.size > named_doubts {
+      names += " and {prospect.doubts.size - named_doubts} more"
+    }
+
+    rows.push([missing_range(evidence, prospect.stretch), "{prospect.doubts.size}", names])
+  }
+
+  if rows.size == 1 { "No report is missing.\n" } else { unicode.format_table(rows, []) }
+}
+
+fn missing_range(evidence: Evidence, stretch: Int) -> Text {
+  end = evidence.ends.get(stretch) else return "{evidence.unheard} onward"
+  Gap { low: end - evidence.stretches[stretch].room, high: end - 1 }.text()
 }
