@@ -6,6 +6,7 @@ import io
 import system
 import ./evidence
 import ./marks
+import ./paths
 import ./plan { Plan }
 import ./ranking
 import ./record { Record }
@@ -19,12 +20,16 @@ data Options {
   sequences: cli.File,       // the uploaded sequences, beginning with the one that was started
   reports: ReportFiles,      // the reports that arrived, in any order, or - for standard input
   first: record.Number = 1,  // the number of the run's first report
+  paths: Size = 5,           // how many consistent paths to list
 }
 
 type ReportFiles = List<cli.FileOrDash> where it.size > 0
 
 Options is cli.Cli {
-  sequences as "SEQUENCES", reports as "REPORTS", first as "--first NUMBER"
+  sequences as "SEQUENCES",
+  reports as "REPORTS",
+  first as "--first NUMBER",
+  paths as "--paths COUNT"
 }
 
 // The ways that a run can fail. Each one holds the message for the user.
@@ -45,7 +50,7 @@ fn read_plan(file: cli.File) -> Plan {
   plan.build(sequences.parse(text)) catch e { fail located(file.text(), e) }
 }
 
-fn answer(uploaded: Plan, received: Record, repeats: Int) -> Text {
+fn answer(uploaded: Plan, received: Record, repeats: Int, path_limit: Size) -> Text {
   gathered = evidence.gather(uploaded, received) catch e {
     fail Failure.contradiction("report {e.number} says `{e.event}`, which no uploaded step reports")
   }
@@ -59,6 +64,7 @@ fn answer(uploaded: Plan, received: Record, repeats: Int) -> Text {
   [
     render.summary(received, repeats, findings),
     render.steps(uploaded, gathered, findings),
+    render.path_list(uploaded, findings, paths.list(uploaded.flow, traced, path_limit)),
     render.ranges(uploaded, gathered, findings, prospects),
   ].join("\n")
 }
@@ -71,7 +77,7 @@ fn run(options: Options) {
     repeats += (received.read(text) catch e { fail located(file.text(), e) })
   }
 
-  output = answer(uploaded, received, repeats)
+  output = answer(uploaded, received, repeats, options.paths)
   io.with_stdout(printer => printer(output)) catch e {
     fail Failure.write_failed("the output is incomplete: {e.text()}")
   }

@@ -52,6 +52,10 @@ test "reports from several files and standard input are merged" with scenarios {
         observed  7       park: do PARK
         unknown           finished
 
+        Paths up to the last step report: 2
+          1. sunny true, reaches park
+          2. sunny false, reaches park
+
         MISSING   COULD SETTLE  DOUBTS
         2         4             left, left/shot, right, right/shot
         4         4             left, left/shot, right, right/shot
@@ -78,6 +82,17 @@ test "a full record leaves nothing to ask for, and an empty one leaves everythin
     expect output.ends_with("\nNo report is missing.\n")
     expect run_command("plan -", input: "").stdout
       .ends_with("\n1 onward  8             wake, sunny, left, left/shot and 4 more\n")
+  })
+}
+
+test "paths say where a timeout struck, and can be limited" with scenarios {
+  with_tool(() => {
+    write_file("timed", "sequence s\nc: call f\nlate: timeout\nend\nsequence f\nx: do X\n")
+    expect run_command("timed -", input: "3 s.late").stdout
+      .contains("report: 2\n  1. late after c/x, reaches late\n  2. late after c, reaches late\n")
+    expect run_command("timed - --paths 1", input: "3 s.late").stdout
+      .contains("report: more than 1\n  1. late after c/x, reaches late\n\n")
+    expect run_command("timed -", input: "3 note").stdout.contains("no step report arrived")
   })
 }
 

@@ -2,6 +2,7 @@
 import unicode
 import ./evidence { Evidence }
 import ./marks { Findings, Mark }
+import ./paths { Listing }
 import ./plan { Plan }
 import ./ranking { Prospect }
 import ./record { Gap, Record }
@@ -15,20 +16,14 @@ pub fn summary(received: Record, repeats: Int, findings: Findings) -> Text {
 }
 
 pub fn steps(plan: Plan, evidence: Evidence, findings: Findings) -> Text {
-  var outcomes = List<Text>.filled(plan.steps.size, "")
-  for node, is_possible in findings.is_possible {
-    if is_possible and plan.outcome(node) is some(outcome) {
-      edit text = outcomes[plan.flow.nodes[node].step]
-      text = if text.is_empty() { " => {outcome}" } else { " => true or false" }
-    }
-  }
-
+  ways = possible_ways(plan, findings)
   var rows: List<List<Text>> = [["MARK", "REPORT", "STEP"]]
   for at in 1..plan.steps.size {
     step = plan.steps[at]
     mark = findings.marks[at]
     written = if step.text.is_empty() { step.label } else { "{step.label}: {step.text}" }
-    outcome = if mark is :observed | :implied { outcomes[at] } else { "" }
+    is_decided = step.kind is :branch and mark is :observed | :implied
+    outcome = if is_decided { " => " + ways[at].map(way => "{way}").join(" or ") } else { "" }
     rows.push([
       mark.name,
       source(evidence, findings, at),
@@ -37,6 +32,18 @@ pub fn steps(plan: Plan, evidence: Evidence, findings: Findings) -> Text {
   }
 
   unicode.format_table(rows, [])
+}
+
+// For each step that's a branch, the ways that consistent paths go.
+fn possible_ways(plan: Plan, findings: Findings) -> List<List<Bool>> {
+  var ways = List.filled(plan.steps.size, List<Bool>())
+  for node, is_possible in findings.is_possible {
+    if is_possible and plan.outcome(node) is some(way) {
+      ways[plan.flow.nodes[node].step].push(way)
+    }
+  }
+
+  ways
 }
 
 // Shows which received report a step issued, with a question mark if that isn't certain.
@@ -85,4 +92,31 @@ pub fn ranges(plan: Plan, evidence: Evidence, findings: Findings, prospects: [Pr
 fn missing_range(evidence: Evidence, stretch: Int) -> Text {
   end = evidence.ends.get(stretch) else return "{evidence.unheard} onward"
   Gap { low: end - evidence.stretches[stretch].room, high: end - 1 }.text()
+}
+
+// A path is told by its timeouts, the branches that are in doubt, and the step that it reaches.
+pub fn path_list(plan: Plan, findings: Findings, listing: Listing) -> Text {
+  if listing.paths.is_empty() and not listing.has_more {
+    return "Paths: no step report arrived, so the rover may not have begun\n"
+  }
+
+  ways = possible_ways(plan, findings)
+  count = "{if listing.has_more { "more than " } else { "" }}{listing.paths.size}"
+  var text = "Paths up to the last step report: {count}\n"
+  for index, path in listing.paths {
+    steps_run = path.map(node => plan.flow.nodes[node].step)
+    var turns = List<Text>()
+    for at, step in steps_run {
+      if plan.steps[step].kind is :timeout {
+        turns.push("{plan.name(step)} after {plan.name(steps_run[at - 1])}")
+      } else if ways[step].size == 2 and plan.outcome(path[at]) is some(way) {
+        turns.push("{plan.name(step)} {way}")
+      }
+    }
+
+    turns.push("reaches {plan.name(steps_run[path.size - 1])}")
+    text += "  {index + 1}. {turns.join(", ")}\n"
+  }
+
+  text
 }
