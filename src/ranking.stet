@@ -4,6 +4,7 @@
 // could settle the doubt just if one side can fill it with a list of reports that the other can't.
 // That may be so even if the step's own report can't be in the range.
 import graph { Graph }
+import parallel
 import ./flow { Flow }
 import ./marks { Mark }
 import ./regions { Layer, Region }
@@ -35,19 +36,24 @@ fn weigh(flow: Flow, trace: Trace, region: Region, batch_size: BatchSize) -> Lis
   }
 
   layers = region.layers(flow, trace)
+  batches = region.doubts.chunks(batch_size).list()
   var settled = List.filled(layers.size, List<Int>())
-  for doubts in region.doubts.chunks(batch_size) {
-    batch = Batch.new(doubts)
-    exits = exit_lanes(layers, batch)
-    for at, entries in entry_lanes(layers, batch) {
-      lanes = search(layers[at], batch, entries, exits[at])
-      for lane, doubt in doubts {
+  for index, answers in parallel.map(batches, doubts => weigh_batch(layers, Batch.new(doubts))) {
+    for at, lanes in answers {
+      for lane, doubt in batches[index] {
         if ((lanes >> lane) & 1) == 1 { settled[at].push(doubt) }
       }
     }
   }
 
   settled
+}
+
+// Returns a word for each layer, with a bit for each of the batch's doubts that it could settle.
+fn weigh_batch(layers: [Layer], batch: Batch) -> List<u64> {
+  entries = entry_lanes(layers, batch)
+  exits = exit_lanes(layers, batch)
+  List.filled_by(layers.size, at => search(layers[at], batch, entries[at], exits[at]))
 }
 
 // Doubts are weighed up to 32 at a time. In a word of lanes, bit n stands for the paths that run

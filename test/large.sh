@@ -1,0 +1,47 @@
+#!/bin/sh
+# Runs the built program, $PROGRAM, on the largest plan that it accepts, and on awkward shapes.
+set -eu
+
+expect_line() {
+  grep -qxF -- "$1" out || { echo "expected the line '$1', but got: $(head -c 600 out)"; exit 1; }
+}
+
+# A million steps, in blocks of five. Each block's first report arrives, and the gap after it is too
+# short for the else in odd blocks, and long enough for either way in even ones.
+awk 'BEGIN {
+  print "sequence s"
+  for (i = 0; i < 200000; i++)
+    printf "a%d: do A\nb%d: if c\nt%d: do T\nelse\ne%d: do E\nf%d: do F\nend\n", i, i, i, i, i
+}' > plan
+awk 'BEGIN {
+  n = 1
+  for (i = 0; i < 200000; i++) { printf "%d s.a%d\n", n, i; n += 4 - i % 2 }
+  printf "%d finished\n", n
+}' > reports
+"$PROGRAM" plan reports reports > out
+expect_line 'Reports: 200001 received, 200,001 repeats ignored'
+expect_line 'Steps: 200001 observed, 300000 implied, 200000 skipped, 300000 unknown'
+
+echo 'extra: do X' >> plan
+if "$PROGRAM" plan reports > out 2>&1; then echo 'a plan over the limit was accepted'; exit 1; fi
+expect_line 'rover: plan:1400002: with its calls, s has over 1,000,000 steps'
+
+# Calls 2,000 deep.
+awk 'BEGIN {
+  for (i = 0; i < 2000; i++) printf "sequence s%d\nc: call s%d\n", i, i + 1
+  print "sequence s2000\nx: do X"
+}' > plan
+echo '2001 s2000.x' | "$PROGRAM" plan - > out
+expect_line 'Steps: 1 observed, 2000 implied, 0 skipped, 1 unknown'
+
+# The hard case for the ranking: 1,000 doubts that no step report divides, and 100 gaps among them.
+awk 'BEGIN {
+  print "sequence s"
+  for (i = 0; i < 250; i++) printf "b%d: if c\nc%d: call f\nend\n", i, i
+  print "sequence f\nx: do X\ny: do Y"
+}' > plan
+awk 'BEGIN { for (i = 1; i <= 100; i++) printf "%d note\n", 7 * i }' | "$PROGRAM" plan - > out
+expect_line 'Steps: 0 observed, 0 implied, 0 skipped, 1001 unknown'
+
+# Six numbers could hold six false branches, each of which settles its own four steps.
+grep -q '^1-6  *24  ' out || { echo "the first range was misjudged: $(grep '^1-6 ' out)"; exit 1; }
