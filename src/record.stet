@@ -52,11 +52,51 @@ pub fn Record.add(edit self, report: Report) -> Bool {
 }
 
 // The gaps below the highest number that was received, in ascending order.
-pub fn Record.gaps(self) -> List<Gap> { gaps_among(@first, @reports.keys().sorted()) }
+pub fn Record.gaps(self) -> List<Gap> {
+  // Every missing number is listed, and no other.
+  claim every number: Number {
+    is_listed(result, number)
+      == (number >= @first
+        and not @reports.has(number)
+        and any later, _ in @reports { later > number })
+  }
+
+  claim are_apart(result)
+
+  gaps_among(@first, @reports.keys().sorted())
+}
+
+pub spec fn is_listed(gaps: [Gap], number: Int) -> Bool {
+  any gap in gaps { gap.low <= number <= gap.high }
+}
+
+// No gap is empty, listed twice, or split in two.
+pub spec fn are_apart(gaps: [Gap]) -> Bool {
+  (every gap in gaps { 0 <= gap.low <= gap.high })
+    and every i in 1..gaps.size { gaps[i - 1].high + 1 < gaps[i].low }
+}
 
 fn gaps_among(first: Number, received: [Number]) -> List<Gap> {
+  proved require every number in received { number >= first }
+  proved require every j in 0..received.size {
+    every i in 0..j { received[i] <= received[j] }
+  }
+
+  claim every number: Number {
+    is_listed(result, number)
+      == (number >= first and not received.has(number) and any later in received { later > number })
+  }
+
+  claim are_apart(result)
+
   var gaps = List<Gap>(), expected: Int = first
-  for number in received {
+  for at, number in received {
+    invariant expected == if at == 0 { first } else { received[at - 1] + 1 }
+    invariant are_apart(gaps) and every gap in gaps { gap.high + 1 < expected }
+    invariant every other: Number {
+      is_listed(gaps, other) == (first <= other < expected and not received[..at].has(other))
+    }
+
     if number > expected { gaps.push(Gap { low: expected, high: number - 1 }) }
     expected = number + 1
   }
