@@ -1,7 +1,7 @@
 // Puts the record in the plan's terms, as stretches of missing numbers.
+import ./consistency { Stretch }
 import ./plan { Plan }
 import ./record { Record }
-import ./trace { Stretch }
 
 // `ends` has the number of the report that ends each stretch but the last, which begins at
 // `unheard`.

@@ -9,14 +9,43 @@ pub type Flow {
   pub readonly next: List<List<Int>>,
   pub readonly previous: List<List<Int>>,
 }
+  claim @nodes.size > 0 and @next.size == @nodes.size and @previous.size == @nodes.size
+  claim @nodes[0].step == 0
+  claim every node in @nodes { 0 <= node.step <= @nodes[@nodes.size - 1].step }
+  claim every from, targets in @next {
+    every to in targets { 0 <= to < @previous.size and @previous[to].has(from) }
+  }
 
 pub fn Flow.new(take nodes: List<Node>, take next: List<List<Int>>) -> Flow {
+  require nodes.size > 0 and next.size == nodes.size and nodes[0].step == 0
+  require nodes.all(node => 0 <= node.step <= nodes[nodes.size - 1].step)
+
   var previous = List.filled(nodes.size, List<Int>())
   for from, targets in next {
-    for to in targets { previous[to].push(from) }
+    invariant previous.size == nodes.size
+    invariant every done in 0..from {
+      every to in next[done] { 0 <= to < previous.size and previous[to].has(done) }
+    }
+
+    for at, to in targets {
+      invariant previous.size == nodes.size
+      invariant every done in 0..from {
+        every other in next[done] { 0 <= other < previous.size and previous[other].has(done) }
+      }
+
+      invariant every other in targets[..at] {
+        0 <= other < previous.size and previous[other].has(from)
+      }
+
+      previous[to].push(from)
+    }
   }
 
   Flow { nodes, next, previous }
 }
 
 pub fn Flow.step_count(self) -> Int { @nodes[@nodes.size - 1].step + 1 }
+
+pub spec fn Flow.has_edge(self, from: Int, to: Int) -> Bool {
+  0 <= from < @next.size and 0 <= to < @nodes.size and @next[from].has(to)
+}

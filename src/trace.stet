@@ -1,105 +1,180 @@
 // Finds the moves that consistent paths make, without listing the paths, of which there may be very
 // many. A path is consistent if its steps can issue the step reports that arrived, in order, with
 // its other steps fitting into the missing numbers between them.
+part proofs/trace
+
+import ./consistency { Place, Stretch, closes, hides, is_consistent, issues }
 import ./flow { Flow }
+import ./nearby { is_spread, is_within, spread }
 
-// A run of missing numbers, each of which may hide a step, and the received report that ends it.
-// The event is none if that report is a note. The last stretch has no report, and a path may halt
-// anywhere in it.
-pub data Stretch { room: Int, event: Int? }
-
-// What a stretch allows. `since` has the fewest of its numbers that a path needs to get to a node,
-// and `until` the fewest more that it needs from there, if it's to explain all that follows.
-data Stage { since: Map<Int, Int>, until: Map<Int, Int> }
-
-pub type Trace { pub readonly stretches: List<Stretch>, stages: List<Stage> }
+// For each stretch, `since` has the fewest of its numbers that a path needs to get to a node, and
+// `until` the fewest more that it needs from there, if it's to explain all that follows.
+pub type Trace {
+  pub readonly stretches: List<Stretch>,
+  since: List<Map<Int, Int>>,
+  until: List<Map<Int, Int>>,
+}
+  claim @since.size == @stretches.size and @until.size == @stretches.size
+  claim @stretches.last() is some(last) and last.event is none
 
 pub data Move { from: Int, to: Int }
 
 // No path explains the report that ends this stretch, together with those before it.
 pub data Contradiction { stretch: Int }
 
-pub fn follow(flow: Flow, take stretches: List<Stretch>) -> Trace {
-  var stages = look_forward(flow, stretches)
-  last = stages.size - 1
-  for at in reverse 0..stages.size {
-    var exits = List<Int>()
-    for node, _ in stages[at].since {
-      if at == last or can_close(flow, node, stretches[at], stages[at + 1].until) {
-        exits.push(node)
+pub spec fn Trace.allows(self, place: Place) -> Bool {
+  is_covered(@stretches, @since, @until, place)
+}
+
+pub fn follow(flow: Flow, stretches: [Stretch]) -> Trace {
+  require stretches.last() is some(last) and last.event is none
+  claim if succeeds { result.stretches == stretches }
+
+  // No consistent path is lost, and the evidence is never refused while there is one.
+  claim every path: List<Place> {
+    if is_consistent(flow, stretches, path) {
+      succeeds and every place in path { result.allows(place) }
+    }
+  }
+
+  since = look_forward(flow, stretches)
+  if since[since.size - 1].is_empty() {
+    prove every path: List<Place> { not is_consistent(flow, stretches, path) } by {
+      if is_consistent(flow, stretches, path) {
+        is_reached(flow, stretches, since, path, path.size - 1)
       }
     }
 
-    stages[at].until = spread(flow.previous, exits, stretches[at].room)
+    fail Contradiction { stretch: since.count(nodes => not nodes.is_empty()) - 1 }
   }
 
-  Trace { stretches, stages }
+  until = look_back(flow, stretches, since)
+  prove every path: List<Place> {
+    if is_consistent(flow, stretches, path) {
+      every i in 0..path.size { is_covered(stretches, since, until, path[i]) }
+    }
+  } by {
+    prove every i in 0..path.size { is_covered(stretches, since, until, path[i]) } by {
+      is_kept(flow, stretches, since, until, path, i)
+    }
+  }
+
+  Trace { stretches, since, until }
 }
 
-fn look_forward(flow: Flow, stretches: [Stretch]) -> List<Stage> {
-  var stages = List<Stage>(), entries: List<Int> = [0]
+fn look_forward(flow: Flow, stretches: [Stretch]) -> List<Map<Int, Int>> {
+  claim result.size == stretches.size
+  claim every at in 0..result.size { is_forward_closed(flow, stretches, result, at) }
+
+  var since = List<Map<Int, Int>>()
   for at, stretch in stretches {
-    since = spread(flow.next, entries, stretch.room)
-    entries = []
-    for node, _ in since { entries.append(after_report(flow, node, stretch)) }
-    if entries.is_empty() { fail Contradiction { stretch: at } }
-    stages.push(Stage { since, until: Map() })
+    invariant since.size == at
+    invariant every done in 0..at { is_forward_closed(flow, stretches, since, done) }
+
+    entries: List<Int> = if at == 0 {
+      [0]
+    } else {
+      entries_after(flow, stretches[at - 1], since[at - 1])
+    }
+
+    since.push(spread(flow.next, entries, stretch.room))
   }
 
-  stages
+  since
+}
+
+fn entries_after(flow: Flow, stretch: Stretch, since: Map<Int, Int>) -> List<Int> {
+  claim every from, _ in since {
+    every to: Int {
+      if issues(flow, stretch, from, to) { result.has(to) }
+    }
+  }
+
+  var entries = List<Int>()
+  for node, _ in since { entries.append(after_report(flow, node, stretch)) }
+  entries
+}
+
+fn look_back(flow: Flow, stretches: [Stretch], since: [Map<Int, Int>]) -> List<Map<Int, Int>> {
+  proved require since.size == stretches.size
+  claim result.size == stretches.size
+  claim every at in 0..result.size { is_backward_closed(flow, stretches, since, result, at) }
+
+  var until = List.filled(since.size, Map<Int, Int>())
+  for at in reverse 0..since.size {
+    invariant until.size == since.size
+    invariant every done in at..since.size {
+      is_backward_closed(flow, stretches, since, until, done)
+    }
+
+    exits = if at == since.size - 1 {
+      since[at].keys()
+    } else {
+      exits_before(flow, stretches[at], since[at], until[at + 1])
+    }
+
+    until[at] = spread(flow.previous, exits, stretches[at].room)
+  }
+
+  until
+}
+
+fn exits_before(
+  flow: Flow,
+  stretch: Stretch,
+  since: Map<Int, Int>,
+  later: Map<Int, Int>,
+) -> List<Int> {
+  claim every from, _ in since {
+    every to, _ in later {
+      if issues(flow, stretch, from, to) { result.has(from) }
+    }
+  }
+
+  var exits = List<Int>()
+  for node, _ in since {
+    if after_report(flow, node, stretch).any(to => later.has(to)) { exits.push(node) }
+  }
+
+  exits
 }
 
 // Where a path that's at `node` can be once the report that ends the stretch has been issued.
-pub fn after_report(flow: Flow, node: Int, stretch: Stretch) -> List<Int> {
+fn after_report(flow: Flow, node: Int, stretch: Stretch) -> List<Int> {
+  claim every to: Int {
+    if issues(flow, stretch, node, to) { result.has(to) }
+  }
+
   event = stretch.event else return [node]
   flow.next[node].filter(to => flow.nodes[to].event == event)
-}
-
-fn can_close(flow: Flow, node: Int, stretch: Stretch, later: Map<Int, Int>) -> Bool {
-  after_report(flow, node, stretch).any(to => later.has(to))
-}
-
-// Returns the distance of each node that's at most `limit` links from one of `starts`.
-fn spread(links: [List<Int>], starts: [Int], limit: Int) -> Map<Int, Int> {
-  var distances = Map<Int, Int>(), frontier = List<Int>(), distance = 0
-  for node in starts {
-    if not distances.has(node) {
-      distances[node] = 0
-      frontier.push(node)
-    }
-  }
-
-  while distance < limit and not frontier.is_empty() {
-    distance += 1
-    var reached = List<Int>()
-    for from in frontier {
-      for to in links[from] {
-        if not distances.has(to) {
-          distances[to] = distance
-          reached.push(to)
-        }
-      }
-    }
-
-    frontier = reached
-  }
-
-  distances
 }
 
 // Whether a path that's at `node`, and has used `used` of the stretch's numbers, can explain all
 // that follows.
 pub fn Trace.can_finish(self, at: Int, node: Int, used: Int) -> Bool {
-  @stages[at].until.get(node) is some(needed) and used + needed <= @stretches[at].room
+  @until[at].get(node) is some(needed) and used + needed <= @stretches[at].room
 }
 
 // The moves that consistent paths make under the stretch's missing numbers.
 pub fn Trace.hidden_moves(self, flow: Flow, at: Int) -> List<Move> {
-  var moves = List<Move>()
-  for from, used in @stages[at].since {
-    for to in flow.next[from] {
-      if @can_finish(at, to, used + 1) { moves.push(Move { from, to }) }
+  claim every from: Place, to: Place {
+    if from.stretch == at and @allows(from) and @allows(to) and hides(flow, @stretches, from, to) {
+      result.has(Move { from: from.node, to: to.node })
     }
+  }
+
+  var moves = List<Move>()
+  since = @since[at]
+  for from, used in since {
+    invariant every done, taken in since {
+      _rest.has(done) or every to in flow.next[done] {
+        if is_within(@until[at], to, @stretches[at].room - taken - 1) {
+          moves.has(Move { from: done, to })
+        }
+      }
+    }
+
+    add_moves(edit moves, from, flow.next[from].filter(to => @can_finish(at, to, used + 1)))
   }
 
   moves
@@ -107,12 +182,41 @@ pub fn Trace.hidden_moves(self, flow: Flow, at: Int) -> List<Move> {
 
 // The moves by which consistent paths leave the stretch. At a note or the end, they stay put.
 pub fn Trace.closing_moves(self, flow: Flow, at: Int) -> List<Move> {
-  var moves = List<Move>()
-  for from, _ in @stages[at].since {
-    for to in after_report(flow, from, @stretches[at]) {
-      if at == @stages.size - 1 or @can_finish(at + 1, to, 0) { moves.push(Move { from, to }) }
+  claim every from: Place, to: Place {
+    if from.stretch == at and @allows(from) and @allows(to) and closes(flow, @stretches, from, to) {
+      result.has(Move { from: from.node, to: to.node })
     }
   }
 
+  claim every end: Place {
+    if end.stretch == at == @stretches.size - 1 and @allows(end) {
+      result.has(Move { from: end.node, to: end.node })
+    }
+  }
+
+  var moves = List<Move>()
+  is_last = at == @stretches.size - 1
+  since = @since[at]
+  for from, _ in since {
+    invariant every done, _ in since {
+      _rest.has(done) or every to: Int {
+        if issues(flow, @stretches[at], done, to)
+            and (is_last or is_within(@until[at + 1], to, @stretches[at + 1].room)) {
+          moves.has(Move { from: done, to })
+        }
+      }
+    }
+
+    targets = after_report(flow, from, @stretches[at])
+    add_moves(edit moves, from, targets.filter(to => is_last or @can_finish(at + 1, to, 0)))
+  }
+
   moves
+}
+
+fn add_moves(edit moves: List<Move>, from: Int, targets: [Int]) {
+  claim every move in old moves { moves.has(move) }
+  claim every to in targets { moves.has(Move { from, to }) }
+
+  for to in targets { moves.push(Move { from, to }) }
 }

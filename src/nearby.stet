@@ -1,0 +1,95 @@
+// A breadth-first search that's proved to miss nothing within its limit.
+
+// Returns the distance of each node that's at most `limit` links from one of `starts`.
+pub fn spread(links: [List<Int>], starts: [Int], limit: Int) -> Map<Int, Int> {
+  claim every node in starts { result.get(node) == 0 }
+  claim is_spread(links, result, limit)
+
+  var distances = Map<Int, Int>(), frontier = List<Int>(), distance = 0
+  for at, node in starts {
+    invariant every done in starts[..at] { distances.get(done) == 0 }
+    invariant every known, steps in distances { steps == 0 and frontier.has(known) }
+
+    if not distances.has(node) {
+      distances[node] = 0
+      frontier.push(node)
+    }
+  }
+
+  while distance < limit and not frontier.is_empty() {
+    invariant distance >= 0
+    invariant every node in starts { distances.get(node) == 0 }
+    invariant every node, steps in distances {
+      0 <= steps <= distance
+        and (is_followed(links, distances, node, steps + 1)
+          or (steps == distance and frontier.has(node)))
+    }
+
+    distance += 1
+    frontier = advance(links, edit distances, frontier, distance)
+  }
+
+  distances
+}
+
+// Gives `distance` to each new node that's one link from the frontier, and returns those nodes.
+fn advance(
+  links: [List<Int>],
+  edit distances: Map<Int, Int>,
+  frontier: [Int],
+  distance: Int,
+) -> List<Int> {
+  proved require every _, steps in distances { steps <= distance }
+  claim has_grown(old distances, distances, result, distance)
+  claim every from in frontier { is_followed(links, distances, from, distance) }
+
+  var reached = List<Int>()
+  for at, from in frontier {
+    invariant has_grown(old distances, distances, reached, distance)
+    invariant every done in frontier[..at] { is_followed(links, distances, done, distance) }
+
+    for link, to in links[from] {
+      invariant has_grown(old distances, distances, reached, distance)
+      invariant every done in frontier[..at] { is_followed(links, distances, done, distance) }
+      invariant every done in links[from][..link] { is_within(distances, done, distance) }
+
+      if not distances.has(to) {
+        distances[to] = distance
+        reached.push(to)
+      }
+    }
+  }
+
+  reached
+}
+
+pub spec fn is_within(distances: Map<Int, Int>, node: Int, most: Int) -> Bool {
+  distances.get(node) is some(steps) and steps <= most
+}
+
+pub spec fn is_followed(
+  links: [List<Int>],
+  distances: Map<Int, Int>,
+  from: Int,
+  most: Int,
+) -> Bool {
+  0 <= from < links.size and every to in links[from] { is_within(distances, to, most) }
+}
+
+// No link within the limit was missed.
+pub spec fn is_spread(links: [List<Int>], distances: Map<Int, Int>, limit: Int) -> Bool {
+  every node, steps in distances {
+    steps >= limit or is_followed(links, distances, node, steps + 1)
+  }
+}
+
+spec fn has_grown(
+  before: Map<Int, Int>,
+  after: Map<Int, Int>,
+  added: [Int],
+  distance: Int,
+) -> Bool {
+  (every node, steps in before { after.get(node) == steps }) and every node, steps in after {
+    before.get(node) == steps or (steps == distance and added.has(node))
+  }
+}

@@ -1,0 +1,91 @@
+// Why the two passes lose no consistent path: each is closed under a path's moves, so induction
+// along the path, forward and then backward, shows that they cover its every place.
+part of trace
+
+spec fn is_covered(
+  stretches: [Stretch],
+  since: [Map<Int, Int>],
+  until: [Map<Int, Int>],
+  place: Place,
+) -> Bool {
+  0 <= place.stretch < stretches.size
+    and since.size == stretches.size
+    and until.size == stretches.size
+    and is_within(since[place.stretch], place.node, place.used)
+    and is_within(until[place.stretch], place.node, stretches[place.stretch].room - place.used)
+}
+
+spec fn is_forward_closed(
+  flow: Flow,
+  stretches: [Stretch],
+  since: [Map<Int, Int>],
+  at: Int,
+) -> Bool {
+  if not (0 <= at < since.size <= stretches.size) { return false }
+  if not is_spread(flow.next, since[at], stretches[at].room) { return false }
+  if at == 0 { return since[0].get(0) == 0 }
+  every from, _ in since[at - 1] {
+    every to: Int {
+      if issues(flow, stretches[at - 1], from, to) { since[at].get(to) == 0 }
+    }
+  }
+}
+
+spec fn is_backward_closed(
+  flow: Flow,
+  stretches: [Stretch],
+  since: [Map<Int, Int>],
+  until: [Map<Int, Int>],
+  at: Int,
+) -> Bool {
+  if not (0 <= at < since.size and since.size == until.size == stretches.size) { return false }
+  if not is_spread(flow.previous, until[at], stretches[at].room) { return false }
+  if at == since.size - 1 {
+    return every from, _ in since[at] { until[at].get(from) == 0 }
+  }
+
+  every from, _ in since[at] {
+    every to, _ in until[at + 1] {
+      if issues(flow, stretches[at], from, to) { until[at].get(from) == 0 }
+    }
+  }
+}
+
+proof fn is_reached(
+  flow: Flow,
+  stretches: [Stretch],
+  since: [Map<Int, Int>],
+  path: [Place],
+  i: Int,
+) {
+  require since.size == stretches.size
+    and stretches.size > 0
+    and is_consistent(flow, stretches, path)
+    and 0 <= i < path.size
+  require every at in 0..since.size { is_forward_closed(flow, stretches, since, at) }
+  claim 0 <= path[i].stretch < stretches.size
+    and 0 <= path[i].used <= stretches[path[i].stretch].room
+  claim is_within(since[path[i].stretch], path[i].node, path[i].used)
+  decreases i
+
+  if i > 0 { is_reached(flow, stretches, since, path, i - 1) }
+}
+
+proof fn is_kept(
+  flow: Flow,
+  stretches: [Stretch],
+  since: [Map<Int, Int>],
+  until: [Map<Int, Int>],
+  path: [Place],
+  i: Int,
+) {
+  require since.size == until.size == stretches.size and stretches.size > 0
+  require is_consistent(flow, stretches, path) and 0 <= i < path.size
+  require every at in 0..since.size { is_forward_closed(flow, stretches, since, at) }
+  require every at in 0..since.size { is_backward_closed(flow, stretches, since, until, at) }
+  claim is_covered(stretches, since, until, path[i])
+  decreases path.size - i
+
+  is_reached(flow, stretches, since, path, i)
+  if i < path.size - 1 { is_kept(flow, stretches, since, until, path, i + 1) }
+}
