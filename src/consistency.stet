@@ -41,3 +41,18 @@ pub spec fn issues(flow: Flow, stretch: Stretch, from: Int, to: Int) -> Bool {
   event = stretch.event else return to == from
   flow.has_edge(from, to) and flow.nodes[to].event == event
 }
+
+pub spec fn is_at(flow: Flow, place: Place, step: Int) -> Bool {
+  0 <= place.node < flow.nodes.size and flow.nodes[place.node].step == step
+}
+
+pub spec fn runs(flow: Flow, path: [Place], step: Int) -> Bool {
+  any place in path { is_at(flow, place, step) }
+}
+
+// Whether the path has the step's report among the missing ones.
+pub spec fn runs_unseen(flow: Flow, stretches: [Stretch], path: [Place], step: Int) -> Bool {
+  any i in 1..path.size {
+    hides(flow, stretches, path[i - 1], path[i]) and is_at(flow, path[i], step)
+  }
+}

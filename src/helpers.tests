@@ -1,10 +1,11 @@
 import ./evidence
+import ./marks { Mark }
 import ./plan { Plan }
 import ./record { Record }
 import ./sequences
 import ./trace { Trace }
 
-pub data Case { plan: Plan, evidence: evidence.Evidence, trace: Trace }
+pub data Case { plan: Plan, evidence: evidence.Evidence, trace: Trace, marks: List<Mark> }
 
 // Both texts may separate their lines by semicolons. The first sequence is named s.
 pub fn case_of(body: Str, reports: Str) -> Case {
@@ -16,7 +17,8 @@ pub fn case_from(uploaded: Str, reports: Str) -> Case {
   var received = Record.new(1)
   _ = received.read(reports)
   gathered = evidence.gather(built, received)
-  Case { plan: built, evidence: gathered, trace: trace.follow(built.flow, gathered.stretches) }
+  found = marks.reconstruct(built.flow, gathered.stretches)
+  Case { plan: built, evidence: gathered, trace: found.trace, marks: found.findings.marks }
 }
 
 // One way through it takes one step, and the other takes two.

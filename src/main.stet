@@ -5,7 +5,7 @@ import cli
 import io
 import system
 import ./evidence
-import ./marks
+import ./marks { Reconstruction }
 import ./paths
 import ./plan { Plan }
 import ./ranking
@@ -13,7 +13,6 @@ import ./record { Record }
 import ./render
 import ./sequences
 import ./syntax { InputError }
-import ./trace
 
 // Reconstructs which commands a rover executed from incomplete event reports.
 data Options {
@@ -55,16 +54,17 @@ fn answer(uploaded: Plan, received: Record, repeats: Int, path_limit: Size) -> T
     fail Failure.contradiction("report {e.number} says `{e.event}`, which no uploaded step reports")
   }
 
-  traced = trace.follow(uploaded.flow, gathered.stretches) catch e {
+  Reconstruction { trace, findings } = marks.reconstruct(
+    uploaded.flow, gathered.stretches,
+  ) catch e {
     fail Failure.contradiction(render.contradiction(received, gathered, e.stretch))
   }
 
-  findings = marks.find(uploaded.flow, traced)
-  prospects = ranking.rank(uploaded.flow, traced, findings.marks)
+  prospects = ranking.rank(uploaded.flow, trace, findings.marks)
   [
     render.summary(received, repeats, findings),
     render.steps(uploaded, gathered, findings),
-    render.path_list(uploaded, findings, paths.list(uploaded.flow, traced, path_limit)),
+    render.path_list(uploaded, findings, paths.list(uploaded.flow, trace, path_limit)),
     render.ranges(uploaded, gathered, findings, prospects),
   ].join("\n")
 }

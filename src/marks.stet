@@ -1,4 +1,7 @@
 // Marks each step by the paths that are consistent with the evidence.
+part proofs/marks
+
+import ./consistency { Place, Stretch, closes, hides, is_at, is_consistent, runs, runs_unseen }
 import ./flow { Flow }
 import ./trace { Move, Trace }
 
@@ -20,42 +23,121 @@ pub data Findings {
   is_possible: List<Bool>,  // for each node, whether a consistent path has it
 }
 
-pub fn find(flow: Flow, trace: Trace) -> Findings {
-  var usages = List.filled(flow.step_count(), Usage {})
-  var is_possible = List.filled(flow.nodes.size, false)
-  for at, stretch in trace.stretches {
-    for move in trace.hidden_moves(flow, at) {
-      note_move(edit usages, flow, move)
-      usages[flow.nodes[move.to].step].may_be_hidden = true
-      is_possible[move.to] = true
-    }
+pub data Reconstruction { trace: Trace, findings: Findings }
 
-    for move in trace.closing_moves(flow, at) {
-      edit usage = usages[flow.nodes[move.to].step]
-      if at == trace.stretches.size - 1 {
-        usage.reach = flow.step_count()
-      } else if stretch.event is not none {
-        usage.reports = (if usage.reports is some((first, _)) { first } else { at }, at)
-        note_move(edit usages, flow, move)
-        is_possible[move.to] = true
-      }
+// Whether a path bears out everything that the marks say.
+pub spec fn agrees(flow: Flow, stretches: [Stretch], marks: [Mark], path: [Place]) -> Bool {
+  every step, mark in marks {
+    match mark {
+      :observed => runs(flow, path, step) and not runs_unseen(flow, stretches, path, step)
+      :implied => runs(flow, path, step)
+      :skipped => not runs(flow, path, step)
+      :unknown => true
+    }
+  }
+}
+
+pub fn reconstruct(flow: Flow, stretches: [Stretch]) -> Reconstruction {
+  // Whatever the rover really did, its reports aren't refused, and no mark is wrong.
+  claim every path: List<Place> {
+    if is_consistent(flow, stretches, path) {
+      succeeds and agrees(flow, stretches, result.findings.marks, path)
     }
   }
 
-  Findings { marks: marks_of(usages), usages, is_possible }
+  traced = trace.follow(flow, stretches)
+  Reconstruction { findings: find(flow, traced), trace: traced }
 }
 
-fn note_move(edit usages: [Usage], flow: Flow, move: Move) {
-  from = flow.nodes[move.from].step
-  to = flow.nodes[move.to].step
-  usages[to].may_run = true
-  usages[from].reach = max(usages[from].reach, to)
+fn find(flow: Flow, trace: Trace) -> Findings {
+  claim every path: List<Place> {
+    if is_consistent(flow, trace.stretches, path) and every place in path { trace.allows(place) } {
+      agrees(flow, trace.stretches, result.marks, path)
+    }
+  }
+
+  var usages = List.filled(flow.step_count(), Usage {})
+  var is_possible = List.filled(flow.nodes.size, false)
+  for at, stretch in trace.stretches {
+    invariant usages.size == flow.step_count()
+    invariant has_stretches(flow, trace, usages, at)
+
+    note_moves(edit usages, edit is_possible, flow, trace.hidden_moves(flow, at), none)
+    if at == trace.stretches.size - 1 {
+      note_halts(edit usages, flow, trace.closing_moves(flow, at))
+    } else if stretch.event is not none {
+      note_moves(edit usages, edit is_possible, flow, trace.closing_moves(flow, at), at)
+    }
+  }
+
+  marks = marks_of(usages)
+  prove every path: List<Place> {
+    if is_consistent(flow, trace.stretches, path) and every place in path { trace.allows(place) } {
+      agrees(flow, trace.stretches, marks, path)
+    }
+  } by {
+    marks_hold(flow, trace, usages, marks, path)
+  }
+
+  Findings { marks, usages, is_possible }
+}
+
+// `ending` is the stretch whose received report the moves issue, or none if they're hidden.
+fn note_moves(
+  edit usages: [Usage],
+  edit is_possible: [Bool],
+  flow: Flow,
+  moves: [Move],
+  ending: Int?,
+) {
+  claim has_grown(old usages, usages)
+  claim every move in moves { has_move(flow, usages, move.from, move.to, ending is none) }
+
+  for index, move in moves {
+    invariant has_grown(old usages, usages)
+    invariant every done in moves[..index] {
+      has_move(flow, usages, done.from, done.to, ending is none)
+    }
+
+    from = flow.nodes[move.from].step
+    to = flow.nodes[move.to].step
+    is_possible[move.to] = true
+    usages[from].reach = max(usages[from].reach, to)
+    edit usage = usages[to]
+    usage.may_run = true
+    if ending is some(at) {
+      usage.reports = (if usage.reports is some((first, _)) { first } else { at }, at)
+    } else {
+      usage.may_be_hidden = true
+    }
+  }
+}
+
+fn note_halts(edit usages: [Usage], flow: Flow, halts: [Move]) {
+  claim has_grown(old usages, usages)
+  claim every halt in halts { has_halt(flow, usages, halt.to) }
+
+  past_all = usages.size
+  for index, halt in halts {
+    invariant has_grown(old usages, usages)
+    invariant every done in halts[..index] { has_halt(flow, usages, done.to) }
+
+    edit usage = usages[flow.nodes[halt.to].step]
+    usage.reach = max(usage.reach, past_all)
+  }
 }
 
 // Paths only go forward, so one avoids a step just if it leaps over it, or halts before it.
 fn marks_of(usages: [Usage]) -> List<Mark> {
+  claim result.size == usages.size
+  claim every step, mark in result { is_justified(usages, step, mark) }
+
   var marks = List<Mark>(), reach = 0
   for step, usage in usages {
+    invariant marks.size == step and (step > 0 or reach == 0)
+    invariant every earlier in 0..step { usages[earlier].reach <= reach }
+    invariant every earlier, mark in marks { is_justified(usages, earlier, mark) }
+
     marks.push(mark_of(reach > step, usage.may_run, usage.may_be_hidden))
     reach = max(reach, usage.reach)
   }

@@ -5,7 +5,7 @@ import ./trace { Contradiction }
 // Shows the first letter of each step's mark. The last is for the report that the run finished.
 fn marked(body: Str, reports: Str) -> Text {
   case = case_of(body, reports)
-  find(case.plan.flow, case.trace).marks[1..].map(mark => mark.name.first_bytes(1)).join("")
+  case.marks[1..].map(mark => mark.name.first_bytes(1)).join("")
 }
 
 test "a report from one branch implies it, and rules out the other" {
@@ -53,7 +53,7 @@ test "the marks are the model's, and a record is refused just if no path fits it
     }
 
     case = case_from(world.text, world.reports())
-    marks = find(case.plan.flow, case.trace).marks
+    marks = case.marks
     for step in 1..marks.size {
       expect (seed, marks[step].name) == (seed, world.mark(stories, case.plan.name(step)))
       seen.increment(marks[step].name)
@@ -69,10 +69,10 @@ test "losing a report never makes a step certain" (seed: u64) {
   if world.stories().is_empty() { return }
   var case = case_from(world.text, world.reports())
   for lost in 0..world.slots.size {
-    before = find(case.plan.flow, case.trace).marks
+    before = case.marks
     world.slots[lost] = :missing
     case = case_from(world.text, world.reports())
-    for step, mark in find(case.plan.flow, case.trace).marks {
+    for step, mark in case.marks {
       expect mark is :unknown
         or mark == before[step]
         or (before[step], mark) == (:observed, :implied)

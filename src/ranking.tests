@@ -1,11 +1,9 @@
 import ./helpers { Case, case_from, case_of, fork, twins }
-import ./marks
 import ./model
 
 // Returns each stretch in rank order, with the names of the doubts that it could settle.
 fn ranked(case: Case, batch_size: BatchSize = 32) -> List<(Int, List<Text>)> {
-  found = marks.find(case.plan.flow, case.trace)
-  rank(case.plan.flow, case.trace, found.marks, batch_size)
+  rank(case.plan.flow, case.trace, case.marks, batch_size)
     .map(prospect => (prospect.stretch, prospect.doubts.map(step => case.plan.name(step))))
 }
 

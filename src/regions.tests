@@ -1,9 +1,6 @@
 import ./helpers { Case, case_of, fork, twins }
-import ./marks
 
-fn regions_of(case: Case) -> List<Region> {
-  split(case.plan.flow, case.trace, marks.find(case.plan.flow, case.trace).marks)
-}
+fn regions_of(case: Case) -> List<Region> { split(case.plan.flow, case.trace, case.marks) }
 
 // Shows each region's stretches and doubts.
 fn shown(body: Str, reports: Str) -> Text {
