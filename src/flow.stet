@@ -22,23 +22,7 @@ pub fn Flow.new(take nodes: List<Node>, take next: List<List<Int>>) -> Flow {
 
   var previous = List.filled(nodes.size, List<Int>())
   for from, targets in next {
-    invariant previous.size == nodes.size
-    invariant every done in 0..from {
-      every to in next[done] { 0 <= to < previous.size and previous[to].has(done) }
-    }
-
-    for at, to in targets {
-      invariant previous.size == nodes.size
-      invariant every done in 0..from {
-        every other in next[done] { 0 <= other < previous.size and previous[other].has(done) }
-      }
-
-      invariant every other in targets[..at] {
-        0 <= other < previous.size and previous[other].has(from)
-      }
-
-      previous[to].push(from)
-    }
+    for to in targets { previous[to].push(from) }
   }
 
   Flow { nodes, next, previous }

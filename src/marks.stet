@@ -60,6 +60,8 @@ fn find(flow: Flow, trace: Trace) -> Findings {
   var is_possible = List.filled(flow.nodes.size, false)
   for at, stretch in trace.stretches {
     invariant usages.size == flow.step_count()
+
+    // Every move that the trace allows before this stretch has been recorded.
     invariant has_stretches(flow, trace, usages, at)
 
     note_moves(edit usages, edit is_possible, flow, trace.hidden_moves(flow, at), none)
@@ -93,12 +95,7 @@ fn note_moves(
   claim has_grown(old usages, usages)
   claim every move in moves { has_move(flow, usages, move.from, move.to, ending is none) }
 
-  for index, move in moves {
-    invariant has_grown(old usages, usages)
-    invariant every done in moves[..index] {
-      has_move(flow, usages, done.from, done.to, ending is none)
-    }
-
+  for move in moves {
     from = flow.nodes[move.from].step
     to = flow.nodes[move.to].step
     is_possible[move.to] = true
@@ -118,10 +115,7 @@ fn note_halts(edit usages: [Usage], flow: Flow, halts: [Move]) {
   claim every halt in halts { has_halt(flow, usages, halt.to) }
 
   past_all = usages.size
-  for index, halt in halts {
-    invariant has_grown(old usages, usages)
-    invariant every done in halts[..index] { has_halt(flow, usages, done.to) }
-
+  for halt in halts {
     edit usage = usages[flow.nodes[halt.to].step]
     usage.reach = max(usage.reach, past_all)
   }
@@ -134,9 +128,7 @@ fn marks_of(usages: [Usage]) -> List<Mark> {
 
   var marks = List<Mark>(), reach = 0
   for step, usage in usages {
-    invariant marks.size == step and (step > 0 or reach == 0)
     invariant every earlier in 0..step { usages[earlier].reach <= reach }
-    invariant every earlier, mark in marks { is_justified(usages, earlier, mark) }
 
     marks.push(mark_of(reach > step, usage.may_run, usage.may_be_hidden))
     reach = max(reach, usage.reach)

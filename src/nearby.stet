@@ -6,8 +6,7 @@ pub fn spread(links: [List<Int>], starts: [Int], limit: Int) -> Map<Int, Int> {
   claim is_spread(links, result, limit)
 
   var distances = Map<Int, Int>(), frontier = List<Int>(), distance = 0
-  for at, node in starts {
-    invariant every done in starts[..at] { distances.get(done) == 0 }
+  for node in starts {
     invariant every known, steps in distances { steps == 0 and frontier.has(known) }
 
     if not distances.has(node) {
@@ -17,7 +16,6 @@ pub fn spread(links: [List<Int>], starts: [Int], limit: Int) -> Map<Int, Int> {
   }
 
   while distance < limit and not frontier.is_empty() {
-    invariant distance >= 0
     invariant every node in starts { distances.get(node) == 0 }
     invariant every node, steps in distances {
       0 <= steps <= distance
@@ -45,9 +43,6 @@ fn advance(
 
   var reached = List<Int>()
   for at, from in frontier {
-    invariant has_grown(old distances, distances, reached, distance)
-    invariant every done in frontier[..at] { is_followed(links, distances, done, distance) }
-
     for link, to in links[from] {
       invariant has_grown(old distances, distances, reached, distance)
       invariant every done in frontier[..at] { is_followed(links, distances, done, distance) }

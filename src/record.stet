@@ -92,7 +92,8 @@ fn gaps_among(first: Number, received: [Number]) -> List<Gap> {
   var gaps = List<Gap>(), expected: Int = first
   for at, number in received {
     invariant expected == if at == 0 { first } else { received[at - 1] + 1 }
-    invariant are_apart(gaps) and every gap in gaps { gap.high + 1 < expected }
+
+    // The list is exact below the number that's expected next.
     invariant every other: Number {
       is_listed(gaps, other) == (first <= other < expected and not received[..at].has(other))
     }

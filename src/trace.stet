@@ -68,9 +68,6 @@ fn look_forward(flow: Flow, stretches: [Stretch]) -> List<Map<Int, Int>> {
 
   var since = List<Map<Int, Int>>()
   for at, stretch in stretches {
-    invariant since.size == at
-    invariant every done in 0..at { is_forward_closed(flow, stretches, since, done) }
-
     entries: List<Int> = if at == 0 {
       [0]
     } else {
@@ -102,11 +99,6 @@ fn look_back(flow: Flow, stretches: [Stretch], since: [Map<Int, Int>]) -> List<M
 
   var until = List.filled(since.size, Map<Int, Int>())
   for at in reverse 0..since.size {
-    invariant until.size == since.size
-    invariant every done in at..since.size {
-      is_backward_closed(flow, stretches, since, until, done)
-    }
-
     exits = if at == since.size - 1 {
       since[at].keys()
     } else {

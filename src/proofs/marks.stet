@@ -71,23 +71,12 @@ spec fn has_path(flow: Flow, usages: [Usage], path: [Place]) -> Bool {
   }
 }
 
-proof fn lands_where_recorded(flow: Flow, usages: [Usage], path: [Place], i: Int) {
-  require has_path(flow, usages, path) and 0 <= i < path.size
-  claim is_counted(flow, usages, path[i].node)
-  claim path[i].node == 0 or usages[flow.nodes[path[i].node].step].may_run
-  decreases i
-
-  if i > 0 { lands_where_recorded(flow, usages, path, i - 1) }
-}
-
 proof fn cannot_pass(flow: Flow, usages: [Usage], path: [Place], step: Int, i: Int) {
   require has_path(flow, usages, path) and 0 <= i < path.size
   require step >= 0 and is_never_leapt(usages, step)
   claim runs(flow, path, step)
     or (is_counted(flow, usages, path[i].node) and flow.nodes[path[i].node].step < step)
   decreases i
-
-  prove is_at(flow, path[0], 0)
 
   if i > 0 { cannot_pass(flow, usages, path, step, i - 1) }
 }
@@ -98,7 +87,6 @@ proof fn marks_hold(flow: Flow, trace: Trace, usages: [Usage], marks: [Mark], pa
   require every step, mark in marks { is_justified(usages, step, mark) }
   claim agrees(flow, trace.stretches, marks, path)
 
-  prove has_halt(flow, usages, path[path.size - 1].node)
   prove has_path(flow, usages, path)
   prove every step in 0..usages.size {
     if is_never_leapt(usages, step) { runs(flow, path, step) }
@@ -109,8 +97,6 @@ proof fn marks_hold(flow: Flow, trace: Trace, usages: [Usage], marks: [Mark], pa
   prove every i in 0..path.size {
     is_counted(flow, usages, path[i].node)
       and (path[i].node == 0 or usages[flow.nodes[path[i].node].step].may_run)
-  } by {
-    lands_where_recorded(flow, usages, path, i)
   }
 
   prove every step in 0..usages.size {
