@@ -38,7 +38,7 @@ test "reports from several files and standard input are merged" with scenarios {
   with_tool(() => {
     expect run_command("plan pass1 pass2 -", input: "5 photo.shot") == CommandResult {
       stdout: """
-        Reports: 4 received, 1 repeat ignored
+        Reports: 4 received, 1 repeated
         Gaps: 2, 4, 6
         Steps: 2 observed, 1 implied, 0 skipped, 5 unknown
 

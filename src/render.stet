@@ -10,9 +10,9 @@ import ./record { Gap, Record }
 pub fn summary(received: Record, repeats: Int, findings: Findings) -> Text {
   gaps = received.gaps()
   listed = if gaps.is_empty() { "none" } else { gaps.map(gap => gap.text()).join(", ") }
-  ignored = if repeats == 0 { "" } else { ", {repeats.with_noun("repeat", "repeats")} ignored" }
+  repeated = if repeats == 0 { "" } else { ", {repeats} repeated" }
   counts = Mark.all.map(mark => "{findings.marks[1..].count(each => each == mark)} {mark.name}")
-  "Reports: {received.reports.size} received{ignored}\nGaps: {listed}\nSteps: {counts.join(", ")}\n"
+  "Reports: {received.reports.size} received{repeated}\nGaps: {listed}\nSteps: {counts.join(", ")}\n"
 }
 
 pub fn steps(plan: Plan, evidence: Evidence, findings: Findings) -> Text {

@@ -19,7 +19,7 @@ awk 'BEGIN {
   printf "%d finished\n", n
 }' > reports
 "$PROGRAM" plan reports reports > out
-expect_line 'Reports: 200001 received, 200,001 repeats ignored'
+expect_line 'Reports: 200001 received, 200001 repeated'
 expect_line 'Steps: 200001 observed, 300000 implied, 200000 skipped, 300000 unknown'
 
 echo 'extra: do X' >> plan
