@@ -23,3 +23,19 @@ SPEC.md gives no file formats and doesn't say how the rover reports. These are t
 5. The gaps in the numbering are listed exactly: every missing number, and no received one.
 6. A range is credited with just the doubts that it could settle, and those with most come first.
 7. Evidence that contradicts itself or the sequences is refused, and never explained away.
+
+## Other rules
+- Commands, conditions and time limits are only text. Any branch may go either way, and any timeout
+  may strike, since reports carry no times.
+- There are no loops, and a sequence can't call itself, even through others.
+- A sequence may have at most 1,000,000 steps once its calls are expanded. SPEC.md gives no limit,
+  but calls multiply, and a short file could otherwise exhaust the memory.
+- Sequences that are never called are checked but not listed. A step that can't be reached is
+  marked skipped.
+- Report numbers have up to 18 digits and don't wrap around. One below `--first` is refused.
+- Two reports are the same if they have the same number and words, however they're spaced.
+- The numbers after the highest report aren't a gap. They're ranked as "N onward", unless the report
+  that the run finished has arrived.
+- Of two ranges that could settle as many doubts, the shorter comes first, and then the earlier.
+- A contradiction names the first report that no path explains along with those before it. The
+  faulty report may be an earlier one.

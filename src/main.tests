@@ -129,3 +129,15 @@ test "a reader that goes away ends the tool with 141" with scenarios {
     expect process.wait_for_exit(1m) == 141
   })
 }
+
+const example_plan: [u8] = embed "../example/sol412.seq"
+const example_reports: [u8] = embed "../example/morning.log"
+const example_answer: [u8] = embed "../example/answer.txt"
+
+test "the example in the README" with scenarios {
+  with_tool(() => {
+    write_file("sol", example_plan)
+    write_file("morning", example_reports)
+    expect run_command("sol morning").stdout.bytes == example_answer
+  })
+}
