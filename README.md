@@ -104,3 +104,4 @@ are refused; the listed paths; and the ranking.
 A million steps with 160,000 reports take about 5 seconds and under 1 GB. The work grows much faster
 where many doubts and gaps lie together, with no report that pins down one step among them. On four
 cores, 2,700 such doubts with 120 gaps take about 2 seconds, and twice as many of each take 20.
+The listing indents each call, so its size also grows with the square of how deep the calls go.

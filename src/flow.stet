@@ -13,7 +13,7 @@ pub type Flow {
   claim @nodes[0].step == 0
   claim every node in @nodes { 0 <= node.step <= @nodes[@nodes.size - 1].step }
   claim every from, targets in @next {
-    every to in targets { 0 <= to < @previous.size and @previous[to].has(from) }
+    every to in targets { from < to < @previous.size and @previous[to].has(from) }
   }
 
 pub fn Flow.new(take nodes: List<Node>, take next: List<List<Int>>) -> Flow {
@@ -22,7 +22,10 @@ pub fn Flow.new(take nodes: List<Node>, take next: List<List<Int>>) -> Flow {
 
   var previous = List.filled(nodes.size, List<Int>())
   for from, targets in next {
-    for to in targets { previous[to].push(from) }
+    for to in targets {
+      if to <= from { panic("every edge leads to a later step") }
+      previous[to].push(from)
+    }
   }
 
   Flow { nodes, next, previous }

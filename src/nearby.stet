@@ -1,9 +1,14 @@
 // A breadth-first search that's proved to miss nothing within its limit.
 
+// The nodes that a search may move to.
+pub data Window { low: Int, high: Int }
+
+pub fn Window.has(self, node: Int) -> Bool { @low <= node <= @high }
+
 // Returns the distance of each node that's at most `limit` links from one of `starts`.
-pub fn spread(links: [List<Int>], starts: [Int], limit: Int) -> Map<Int, Int> {
+pub fn spread(links: [List<Int>], window: Window, starts: [Int], limit: Int) -> Map<Int, Int> {
   claim every node in starts { result.get(node) == 0 }
-  claim is_spread(links, result, limit)
+  claim is_spread(links, window, result, limit)
 
   var distances = Map<Int, Int>(), frontier = List<Int>(), distance = 0
   for node in starts {
@@ -19,12 +24,12 @@ pub fn spread(links: [List<Int>], starts: [Int], limit: Int) -> Map<Int, Int> {
     invariant every node in starts { distances.get(node) == 0 }
     invariant every node, steps in distances {
       0 <= steps <= distance
-        and (is_followed(links, distances, node, steps + 1)
+        and (is_followed(links, window, distances, node, steps + 1)
           or (steps == distance and frontier.has(node)))
     }
 
     distance += 1
-    frontier = advance(links, edit distances, frontier, distance)
+    frontier = advance(links, window, edit distances, frontier, distance)
   }
 
   distances
@@ -33,22 +38,28 @@ pub fn spread(links: [List<Int>], starts: [Int], limit: Int) -> Map<Int, Int> {
 // Gives `distance` to each new node that's one link from the frontier, and returns those nodes.
 fn advance(
   links: [List<Int>],
+  window: Window,
   edit distances: Map<Int, Int>,
   frontier: [Int],
   distance: Int,
 ) -> List<Int> {
   proved require every _, steps in distances { steps <= distance }
   claim has_grown(old distances, distances, result, distance)
-  claim every from in frontier { is_followed(links, distances, from, distance) }
+  claim every from in frontier { is_followed(links, window, distances, from, distance) }
 
   var reached = List<Int>()
   for at, from in frontier {
     for link, to in links[from] {
       invariant has_grown(old distances, distances, reached, distance)
-      invariant every done in frontier[..at] { is_followed(links, distances, done, distance) }
-      invariant every done in links[from][..link] { is_within(distances, done, distance) }
+      invariant every done in frontier[..at] {
+        is_followed(links, window, distances, done, distance)
+      }
 
-      if not distances.has(to) {
+      invariant every done in links[from][..link] {
+        not window.has(done) or is_within(distances, done, distance)
+      }
+
+      if window.has(to) and not distances.has(to) {
         distances[to] = distance
         reached.push(to)
       }
@@ -64,17 +75,24 @@ pub spec fn is_within(distances: Map<Int, Int>, node: Int, most: Int) -> Bool {
 
 pub spec fn is_followed(
   links: [List<Int>],
+  window: Window,
   distances: Map<Int, Int>,
   from: Int,
   most: Int,
 ) -> Bool {
-  0 <= from < links.size and every to in links[from] { is_within(distances, to, most) }
+  0 <= from < links.size
+    and every to in links[from] { not window.has(to) or is_within(distances, to, most) }
 }
 
 // No link within the limit was missed.
-pub spec fn is_spread(links: [List<Int>], distances: Map<Int, Int>, limit: Int) -> Bool {
+pub spec fn is_spread(
+  links: [List<Int>],
+  window: Window,
+  distances: Map<Int, Int>,
+  limit: Int,
+) -> Bool {
   every node, steps in distances {
-    steps >= limit or is_followed(links, distances, node, steps + 1)
+    steps >= limit or is_followed(links, window, distances, node, steps + 1)
   }
 }
 

@@ -5,7 +5,7 @@ part proofs/trace
 
 import ./consistency { Place, Stretch, closes, hides, is_consistent, issues }
 import ./flow { Flow }
-import ./nearby { is_spread, is_within, spread }
+import ./nearby { Window, is_spread, is_within, spread }
 
 // For each stretch, `since` has the fewest of its numbers that a path needs to get to a node, and
 // `until` the fewest more that it needs from there, if it's to explain all that follows.
@@ -37,15 +37,16 @@ pub fn follow(flow: Flow, stretches: [Stretch]) -> Trace {
     }
   }
 
-  since = look_forward(flow, stretches)
+  ceilings = find_ceilings(flow, stretches)
+  since = look_forward(flow, stretches, ceilings)
   if since[since.size - 1].is_empty() {
     prove every path: List<Place> { not is_consistent(flow, stretches, path) } by {
       if is_consistent(flow, stretches, path) {
-        is_reached(flow, stretches, since, path, path.size - 1)
+        is_reached(flow, stretches, ceilings, since, path, path.size - 1)
       }
     }
 
-    fail Contradiction { stretch: since.count(nodes => not nodes.is_empty()) - 1 }
+    fail Contradiction { stretch: first_unexplained(flow, stretches) }
   }
 
   until = look_back(flow, stretches, since)
@@ -55,16 +56,45 @@ pub fn follow(flow: Flow, stretches: [Stretch]) -> Trace {
     }
   } by {
     prove every i in 0..path.size { is_covered(stretches, since, until, path[i]) } by {
-      is_kept(flow, stretches, since, until, path, i)
+      is_kept(flow, stretches, ceilings, since, until, path, i)
     }
   }
 
   Trace { stretches, since, until }
 }
 
-fn look_forward(flow: Flow, stretches: [Stretch]) -> List<Map<Int, Int>> {
+// Bisects for the first report that no path explains, given that some report is like that.
+fn first_unexplained(flow: Flow, stretches: [Stretch]) -> Int {
+  List.filled_by(stretches.size - 1, at => at).partition_point(at => {
+    so_far = stretches[..=at] + [Stretch { room: 0, event: none }]
+    not look_forward(flow, so_far, find_ceilings(flow, so_far))[at + 1].is_empty()
+  })
+}
+
+// For each stretch, the last node from which the later step reports could still be issued in order.
+// Without this, the search of a wide gap would run far past the report that ends it.
+fn find_ceilings(flow: Flow, stretches: [Stretch]) -> List<Int> {
+  claim are_ceilings(flow, stretches, result)
+
+  var ceilings = List.filled(stretches.size, flow.nodes.size - 1)
+  for at in reverse 0..stretches.size - 1 {
+    ceilings[at] = ceiling_before(flow, stretches[at], ceilings[at + 1])
+  }
+
+  ceilings
+}
+
+fn ceiling_before(flow: Flow, stretch: Stretch, later: Int) -> Int {
+  claim is_ceiling(flow, stretch, result, later)
+
+  event = stretch.event else return later
+  issuer = flow.nodes[..later + 1].find_last_where(node => node.event == event) else return -1
+  issuer - 1
+}
+
+fn look_forward(flow: Flow, stretches: [Stretch], ceilings: [Int]) -> List<Map<Int, Int>> {
   claim result.size == stretches.size
-  claim every at in 0..result.size { is_forward_closed(flow, stretches, result, at) }
+  claim every at in 0..result.size { is_forward_closed(flow, stretches, ceilings, result, at) }
 
   var since = List<Map<Int, Int>>()
   for at, stretch in stretches {
@@ -74,7 +104,7 @@ fn look_forward(flow: Flow, stretches: [Stretch]) -> List<Map<Int, Int>> {
       entries_after(flow, stretches[at - 1], since[at - 1])
     }
 
-    since.push(spread(flow.next, entries, stretch.room))
+    since.push(spread(flow.next, Window { low: 0, high: ceilings[at] }, entries, stretch.room))
   }
 
   since
@@ -105,7 +135,9 @@ fn look_back(flow: Flow, stretches: [Stretch], since: [Map<Int, Int>]) -> List<M
       exits_before(flow, stretches[at], since[at], until[at + 1])
     }
 
-    until[at] = spread(flow.previous, exits, stretches[at].room)
+    low = since[at].keys().min() else panic("some path gets through every stretch")
+    until[at] =
+      spread(flow.previous, Window { low, high: flow.nodes.size }, exits, stretches[at].room)
   }
 
   until

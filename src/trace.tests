@@ -1,5 +1,6 @@
 import ./evidence { UnknownEvent }
-import ./helpers { case_of, fork, twins }
+import ./helpers { case_from, case_of, fork, twins }
+import ./model
 
 // Shows the steps that may be hidden in one stretch.
 fn hidden(body: Str, reports: Str, at: Int) -> Text {
@@ -32,4 +33,30 @@ test "the first report that no path explains is the one blamed" {
 test "a report has to be one that some step could issue" {
   event = each("s.q", "t.a", "s.b", "s.a true")
   expect case_of(fork, "4 {event}") fails UnknownEvent { number: 4, .. }
+}
+
+test "the blamed report is the first that the model can't explain" {
+  for seed in 0..1000 {
+    world = model.invent(u64(seed))
+    if not world.stories().is_empty() { continue }
+    size = List.filled_by(world.slots.size + 1, n => n).first_where(n => {
+      model.World { ..world, slots: copy world.slots[..n] }.stories().is_empty()
+    }) else panic("the whole record has no story")
+
+    // Each received report ends a stretch, apart from a note with no gap before it.
+    stretch = List.filled_by(size - 1, at => at).count(at => match world.slots[at] {
+      :missing => false
+      :note => at > 0 and world.slots[at - 1] is :missing
+      :event(_) => true
+    })
+
+    blamed = {
+      _ = case_from(world.text, world.reports())
+      -1
+    } catch Contradiction(e) {
+      e.stretch
+    }
+
+    expect (seed, blamed) == (seed, stretch)
+  }
 }

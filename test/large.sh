@@ -22,6 +22,11 @@ awk 'BEGIN {
 expect_line 'Reports: 200001 received, 200001 repeated'
 expect_line 'Steps: 200001 observed, 300000 implied, 200000 skipped, 300000 unknown'
 
+# With gaps that could each hide the whole plan, every branch is in doubt.
+awk '{ print $1 "0000000", $2 }' reports > sparse
+"$PROGRAM" plan sparse > out
+expect_line 'Steps: 200001 observed, 200000 implied, 0 skipped, 600000 unknown'
+
 echo 'extra: do X' >> plan
 if "$PROGRAM" plan reports > out 2>&1; then echo 'a plan over the limit was accepted'; exit 1; fi
 expect_line 'rover: plan:1400002: with its calls, s has over 1,000,000 steps'

@@ -15,18 +15,49 @@ spec fn is_covered(
     and is_within(until[place.stretch], place.node, stretches[place.stretch].room - place.used)
 }
 
+spec fn is_ceiling(flow: Flow, stretch: Stretch, ceiling: Int, later: Int) -> Bool {
+  every from: Int, to: Int {
+    if to <= later and issues(flow, stretch, from, to) { from <= ceiling }
+  }
+}
+
+spec fn are_ceilings(flow: Flow, stretches: [Stretch], ceilings: [Int]) -> Bool {
+  ceilings.size == stretches.size
+    and (ceilings.size == 0 or ceilings[ceilings.size - 1] == flow.nodes.size - 1)
+    and every at in 0..stretches.size - 1 {
+      is_ceiling(flow, stretches[at], ceilings[at], ceilings[at + 1])
+    }
+}
+
 spec fn is_forward_closed(
   flow: Flow,
   stretches: [Stretch],
+  ceilings: [Int],
   since: [Map<Int, Int>],
   at: Int,
 ) -> Bool {
-  if not (0 <= at < since.size <= stretches.size) { return false }
-  if not is_spread(flow.next, since[at], stretches[at].room) { return false }
+  if not (0 <= at < since.size <= stretches.size and at < ceilings.size) { return false }
+  if not is_spread(
+    flow.next,
+    Window { low: 0, high: ceilings[at] },
+    since[at],
+    stretches[at].room,
+  ) {
+    return false
+  }
+
   if at == 0 { return since[0].get(0) == 0 }
   every from, _ in since[at - 1] {
     every to: Int {
       if issues(flow, stretches[at - 1], from, to) { since[at].get(to) == 0 }
+    }
+  }
+}
+
+spec fn is_spread_back(flow: Flow, since: Map<Int, Int>, until: Map<Int, Int>, room: Int) -> Bool {
+  every to, steps in until {
+    steps >= room or every from, _ in since {
+      if flow.has_edge(from, to) { is_within(until, from, steps + 1) }
     }
   }
 }
@@ -39,7 +70,7 @@ spec fn is_backward_closed(
   at: Int,
 ) -> Bool {
   if not (0 <= at < since.size and since.size == until.size == stretches.size) { return false }
-  if not is_spread(flow.previous, until[at], stretches[at].room) { return false }
+  if not is_spread_back(flow, since[at], until[at], stretches[at].room) { return false }
   if at == since.size - 1 {
     return every from, _ in since[at] { until[at].get(from) == 0 }
   }
@@ -51,9 +82,27 @@ spec fn is_backward_closed(
   }
 }
 
+proof fn is_under_ceiling(
+  flow: Flow,
+  stretches: [Stretch],
+  ceilings: [Int],
+  path: [Place],
+  i: Int,
+) {
+  require are_ceilings(flow, stretches, ceilings) and stretches.size > 0
+  require is_consistent(flow, stretches, path) and 0 <= i < path.size
+  claim 0 <= path[i].stretch < stretches.size and path[i].node <= ceilings[path[i].stretch]
+  decreases path.size - i
+
+  prove every j in 0..path.size { path[j].node < flow.nodes.size }
+
+  if i < path.size - 1 { is_under_ceiling(flow, stretches, ceilings, path, i + 1) }
+}
+
 proof fn is_reached(
   flow: Flow,
   stretches: [Stretch],
+  ceilings: [Int],
   since: [Map<Int, Int>],
   path: [Place],
   i: Int,
@@ -62,18 +111,21 @@ proof fn is_reached(
     and stretches.size > 0
     and is_consistent(flow, stretches, path)
     and 0 <= i < path.size
-  require every at in 0..since.size { is_forward_closed(flow, stretches, since, at) }
+  require are_ceilings(flow, stretches, ceilings)
+  require every at in 0..since.size { is_forward_closed(flow, stretches, ceilings, since, at) }
   claim 0 <= path[i].stretch < stretches.size
     and 0 <= path[i].used <= stretches[path[i].stretch].room
   claim is_within(since[path[i].stretch], path[i].node, path[i].used)
   decreases i
 
-  if i > 0 { is_reached(flow, stretches, since, path, i - 1) }
+  is_under_ceiling(flow, stretches, ceilings, path, i)
+  if i > 0 { is_reached(flow, stretches, ceilings, since, path, i - 1) }
 }
 
 proof fn is_kept(
   flow: Flow,
   stretches: [Stretch],
+  ceilings: [Int],
   since: [Map<Int, Int>],
   until: [Map<Int, Int>],
   path: [Place],
@@ -81,11 +133,14 @@ proof fn is_kept(
 ) {
   require since.size == until.size == stretches.size and stretches.size > 0
   require is_consistent(flow, stretches, path) and 0 <= i < path.size
-  require every at in 0..since.size { is_forward_closed(flow, stretches, since, at) }
+  require are_ceilings(flow, stretches, ceilings)
+  require every at in 0..since.size { is_forward_closed(flow, stretches, ceilings, since, at) }
   require every at in 0..since.size { is_backward_closed(flow, stretches, since, until, at) }
   claim is_covered(stretches, since, until, path[i])
   decreases path.size - i
 
-  is_reached(flow, stretches, since, path, i)
-  if i < path.size - 1 { is_kept(flow, stretches, since, until, path, i + 1) }
+  is_reached(flow, stretches, ceilings, since, path, i)
+  if i < path.size - 1 {
+    is_kept(flow, stretches, ceilings, since, until, path, i + 1)
+  }
 }
