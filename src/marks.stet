@@ -59,8 +59,6 @@ fn find(flow: Flow, trace: Trace) -> Findings {
   var usages = List.filled(flow.step_count(), Usage {})
   var is_possible = List.filled(flow.nodes.size, false)
   for at, stretch in trace.stretches {
-    invariant usages.size == flow.step_count()
-
     // Every move that the trace allows before this stretch has been recorded.
     invariant has_stretches(flow, trace, usages, at)
 

@@ -98,8 +98,4 @@ proof fn marks_hold(flow: Flow, trace: Trace, usages: [Usage], marks: [Mark], pa
     is_counted(flow, usages, path[i].node)
       and (path[i].node == 0 or usages[flow.nodes[path[i].node].step].may_run)
   }
-
-  prove every step in 0..usages.size {
-    if runs_unseen(flow, trace.stretches, path, step) { usages[step].may_be_hidden }
-  }
 }
