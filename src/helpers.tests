@@ -1,7 +1,8 @@
 import ./evidence
 import ./marks { Mark }
+import ./model { World }
 import ./plan { Plan }
-import ./record { Record }
+import ./record { Number, Record }
 import ./sequences
 import ./trace { Trace }
 
@@ -9,12 +10,14 @@ pub data Case { plan: Plan, evidence: evidence.Evidence, trace: Trace, marks: Li
 
 // Both texts may separate their lines by semicolons. The first sequence is named s.
 pub fn case_of(body: Str, reports: Str) -> Case {
-  case_from("sequence s\n" + body.replace(";", "\n"), reports.replace(";", "\n"))
+  case_from("sequence s\n" + body.replace(";", "\n"), reports.replace(";", "\n"), 1)
 }
 
-pub fn case_from(uploaded: Str, reports: Str) -> Case {
+pub fn case_in(world: World) -> Case { case_from(world.text, world.reports(), world.first) }
+
+fn case_from(uploaded: Str, reports: Str, first: Number) -> Case {
   built = plan.build(sequences.parse(uploaded))
-  var received = Record.new(1)
+  var received = Record.new(first)
   _ = received.read(reports)
   gathered = evidence.gather(built, received)
   found = marks.reconstruct(built.flow, gathered.stretches)

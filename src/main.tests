@@ -71,6 +71,10 @@ test "a run can begin at any number" with scenarios {
   with_tool(() => {
     output = run_command("plan - --first 500", input: "502 sol.right").stdout
     expect output.contains("Gaps: 500-501\n") and output.contains("power is high => false\n")
+
+    // The numbers below the first hide nothing, so these two can't hold the four steps before park.
+    expect run_command("plan - --first 500", input: "502 sol.park")
+      == refused(1, "no path explains report 502 (sol.park) after the start")
   })
 }
 

@@ -1,4 +1,4 @@
-import ./helpers { case_from, case_of, fork, twins }
+import ./helpers { case_in, case_of, fork, twins }
 import ./model
 import ./trace { Contradiction }
 
@@ -47,12 +47,12 @@ test "the marks are the model's, and a record is refused just if no path fits it
     world = model.invent(u64(seed))
     stories = world.stories()
     if stories.is_empty() {
-      expect case_from(world.text, world.reports()) fails Contradiction { .. }
+      expect case_in(world) fails Contradiction { .. }
       seen.increment("refused")
       continue
     }
 
-    case = case_from(world.text, world.reports())
+    case = case_in(world)
     marks = case.marks
     for step in 1..marks.size {
       expect (seed, marks[step].name) == (seed, world.mark(stories, case.plan.name(step)))
@@ -67,11 +67,11 @@ test "the marks are the model's, and a record is refused just if no path fits it
 test "losing a report never makes a step certain" (seed: u64) {
   var world = model.invent(seed)
   if world.stories().is_empty() { return }
-  var case = case_from(world.text, world.reports())
+  var case = case_in(world)
   for lost in 0..world.slots.size {
     before = case.marks
     world.slots[lost] = :missing
-    case = case_from(world.text, world.reports())
+    case = case_in(world)
     for step, mark in case.marks {
       expect mark is :unknown
         or mark == before[step]

@@ -17,8 +17,8 @@ data Run { issued: List<Issued>, ending: Ending = :fell_through }
 // What's known of one report number.
 pub type Slot = missing | note | event(Text)
 
-// `slots[0]` is report 1. Every number past the slots is missing.
-pub data World { text: Text, paths: List<List<Issued>>, slots: List<Slot> }
+// `slots[0]` is report `first`. Every number past the slots is missing.
+pub data World { text: Text, paths: List<List<Issued>>, slots: List<Slot>, first: Int }
 
 // A path, and the slot that each of its steps took.
 pub data Story { path: List<Issued>, taken: List<Int> }
@@ -36,7 +36,9 @@ pub fn invent(seed: u64) -> World {
     whole.push(issued)
   }
 
-  World { text, paths: paths.keys(), slots: invent_slots(edit rng, whole) }
+  slots = invent_slots(edit rng, whole)
+  first = [0, 1, 2, 95, 500, 999_999_999_999_999_986][rng.below(6)]
+  World { text, paths: paths.keys(), slots, first }
 }
 
 // The model's work is exponential, so this draws again until the calls expand to few enough steps.
@@ -193,8 +195,8 @@ pub fn World.reports(self) -> Text {
   for at, slot in @slots {
     match slot {
       :missing => {}
-      :note => text += "{at + 1} note\n"
-      :event(event) => text += "{at + 1} {event}\n"
+      :note => text += "{@first + at} note\n"
+      :event(event) => text += "{@first + at} {event}\n"
     }
   }
 
@@ -240,6 +242,11 @@ pub fn World.ranges(self) -> List<(Int, Int)> {
   }
 
   ranges + [(start, Int.max_value())]
+}
+
+// The report that ends a range, if it has an end.
+pub fn World.number_after(self, range: (Int, Int)) -> Int? {
+  if range.1 < @slots.size { @first + range.1 } else { none }
 }
 
 // Groups the stories by what the range would turn out to hold. A doubt is settled if the stories

@@ -1,4 +1,4 @@
-import ./helpers { Case, case_from, case_of, fork, twins }
+import ./helpers { Case, case_in, case_of, fork, twins }
 import ./model
 
 fn named(case: Case, path: [Int]) -> List<(Text, Int)> {
@@ -39,7 +39,7 @@ test "the paths are the model's" {
     stories = world.stories()
     if stories.is_empty() { continue }
 
-    case = case_from(world.text, world.reports())
+    case = case_in(world)
     var expected = Set<List<(Text, Int)>>()
     for story in stories {
       if story.taken.last() != last { continue }

@@ -1,4 +1,4 @@
-import ./helpers { Case, case_from, case_of, fork, twins }
+import ./helpers { Case, case_in, case_of, fork, twins }
 import ./model
 
 // Returns each stretch in rank order, with the names of the doubts that it could settle.
@@ -40,7 +40,7 @@ test "the ranking is the model's" {
     world = model.invent(u64(seed))
     stories = world.stories()
     if stories.is_empty() { continue }
-    case = case_from(world.text, world.reports())
+    case = case_in(world)
     doubts = List
       .filled_by(case.plan.steps.size, step => case.plan.name(step))
       .filter(name => world.mark(stories, name) == "unknown")
@@ -49,7 +49,7 @@ test "the ranking is the model's" {
     expected = world.ranges()
       .map(range => (range, model.settled_by(stories, range, doubts)))
       .sorted_by(((range, settled)) => (-settled.size, range.1 - range.0, range.0))
-      .map(((range, settled)) => (range.1.checked_add(1), settled))
+      .map(((range, settled)) => (world.number_after(range), settled))
 
     actual = ranked(case).map(((stretch, settled)) => (case.evidence.ends.get(stretch), settled))
     expect (seed, actual) == (seed, expected)

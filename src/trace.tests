@@ -1,5 +1,5 @@
 import ./evidence { UnknownEvent }
-import ./helpers { case_from, case_of, fork, twins }
+import ./helpers { case_in, case_of, fork, twins }
 import ./model
 
 // Shows the steps that may be hidden in one stretch.
@@ -51,7 +51,7 @@ test "the blamed report is the first that the model can't explain" {
     })
 
     blamed = {
-      _ = case_from(world.text, world.reports())
+      _ = case_in(world)
       -1
     } catch Contradiction(e) {
       e.stretch
