@@ -1,5 +1,7 @@
 // These tests run the real main on a simulated machine.
 import server/scenarios { CommandResult, run_command, start_command, write_file }
+import ./model
+import ./model_answer
 
 const uploaded = """
   sequence sol
@@ -100,6 +102,20 @@ test "paths say where a timeout struck, and can be limited" with scenarios {
   })
 }
 
+test "a step that could have issued either of two reports is given neither" with scenarios {
+  with_tool(() => {
+    write_file("thrice", "sequence s\na: call f\nb: call f\nc: call f\nsequence f\nx: do X\n")
+    expect run_command("thrice -", input: "7 f.x\n12 f.x").stdout.contains("""
+      implied          a: call f
+      implied  7?        x: do X
+      implied          b: call f
+      implied  7..12?    x: do X
+      unknown          c: call f
+      unknown  12?       x: do X
+      """)
+  })
+}
+
 test "reports that contradict the sequences are refused" with scenarios {
   with_tool(() => {
     expect run_command("plan pass2 -", input: "4 photo.shot\n5 note\n6 sol.left")
@@ -143,5 +159,42 @@ test "the example in the README" with scenarios {
     write_file("sol", example_plan)
     write_file("morning", example_reports)
     expect run_command("sol morning").stdout.bytes == example_answer
+  })
+}
+
+// Each of these has to turn up in the model's answers, or the code that prints it goes untested.
+const rare_texts = [
+  "=> true\n",
+  "=> false\n",
+  "=> true or false\n",
+  "..",
+  "?  ",
+  "more than",
+  "-late after",
+  " more\n",
+  "Gaps: none",
+  "No report is missing",
+  "may not have begun",
+  "after the start",
+  "after report",
+]
+
+test "all that's printed is the model's" with scenarios {
+  set_time_limit(180s)
+  with_tool(() => {
+    var seen = Map<Text, Int>()
+    for seed in 0..500 {
+      world = model.invent(u64(seed), if seed < 300 { :varied } else { :repetitive })
+      path_limit = seed % 4
+      expected = model_answer.of(world, path_limit)
+      write_file("made-up", world.text)
+      arguments = "made-up - --first {world.first} --paths {path_limit}"
+      expect (seed, run_command(arguments, input: world.reports())) == (seed, expected)
+      for text in rare_texts {
+        if (expected.stdout + expected.stderr).contains(text) { seen.increment(text) }
+      }
+    }
+
+    for text in rare_texts { expect (text, min(seen.get(text) else 0, 5)) == (text, 5) }
   })
 }

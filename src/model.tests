@@ -17,15 +17,32 @@ data Run { issued: List<Issued>, ending: Ending = :fell_through }
 // What's known of one report number.
 pub type Slot = missing | note | event(Text)
 
+// A step with the calls expanded, and its line, which is indented for each block and call it's in.
+pub data Row { step: Text, line: Text }
+
 // `slots[0]` is report `first`. Every number past the slots is missing.
-pub data World { text: Text, paths: List<List<Issued>>, slots: List<Slot>, first: Int }
+pub data World {
+  text: Text,
+  rows: List<Row>,
+  paths: List<List<Issued>>,
+  slots: List<Slot>,
+  first: Int,
+}
 
 // A path, and the slot that each of its steps took.
 pub data Story { path: List<Issued>, taken: List<Int> }
 
-pub fn invent(seed: u64) -> World {
+// A varied world seldom has a report that more than one step could have issued. A repetitive one
+// calls the same sequence again and again, and loses most of the reports that say which call it is.
+pub type Style = varied | repetitive
+
+pub fn invent(seed: u64, style: Style = :varied) -> World {
   var rng = random.new(seed)
-  program = invent_program(edit rng)
+  program = match style {
+    :varied => invent_program(edit rng)
+    :repetitive => invent_repeats(edit rng)
+  }
+
   text = List.filled_by(3, id => "sequence s{id}\n" + written(program[id])).join("")
 
   // The rover may halt after any step.
@@ -36,9 +53,14 @@ pub fn invent(seed: u64) -> World {
     whole.push(issued)
   }
 
-  slots = invent_slots(edit rng, whole)
+  slots = match style {
+    :varied => invent_slots(edit rng, whole)
+    :repetitive => invent_ambiguous_slots(edit rng, whole)
+  }
+
   first = [0, 1, 2, 95, 500, 999_999_999_999_999_986][rng.below(6)]
-  World { text, paths: paths.keys(), slots, first }
+  rows = outline(program, program[0], "", "") + [Row { step: "finished", line: "finished" }]
+  World { text, rows, paths: paths.keys(), slots, first }
 }
 
 // The model's work is exponential, so this draws again until the calls expand to few enough steps.
@@ -52,6 +74,28 @@ fn invent_program(edit rng: random.Rng) -> List<List<Statement>> {
 
     if 4 <= step_count(program, program[0]) <= 16 { return program }
   }
+}
+
+fn invent_repeats(edit rng: random.Rng) -> List<List<Statement>> {
+  var calls = List<Statement>()
+  for n in 0..3 {
+    var handler: List<Statement>? = none
+    if rng.below(5) == 0 { handler = [] }
+    call = Statement.act("c{n}", 1, handler)
+    calls.push(match rng.below(4) {
+      0 => :choose("b{n}", [call], [])
+      1 => :choose("b{n}", [call], [:act("d{n}", 1, none)])
+      else => call
+    })
+  }
+
+  called: List<Statement> = match rng.below(4) {
+    0 => [:choose("x", [], [])]
+    1 => [:act("x", none, none), :act("y", none, none)]
+    else => [:act("x", none, none)]
+  }
+
+  [calls, called, []]
 }
 
 fn step_count(program: [List<Statement>], block: [Statement]) -> Int {
@@ -111,6 +155,26 @@ fn invent_slots(edit rng: random.Rng, whole: [List<Issued>]) -> List<Slot> {
     slots.push(if rng.below(10) < loss { :missing } else { :event(event) })
   }
 
+  as_received(slots)
+}
+
+fn invent_ambiguous_slots(edit rng: random.Rng, whole: [List<Issued>]) -> List<Slot> {
+  var slots = List.filled(rng.below(3), Slot.missing)
+  for issued in whole[rng.below(whole.size)] {
+    if rng.below(3) == 0 {
+      slots.push(if rng.below(5) == 0 { :note } else { :missing })
+    }
+
+    loss = if issued.event.starts_with("s1.") { 3 } else { 9 }
+    slots.push(if rng.below(10) < loss { :missing } else { :event(issued.event) })
+  }
+
+  slots.truncate(11)
+  as_received(slots)
+}
+
+// The record ends with a report that arrived, and is short enough to try every numbering of it.
+fn as_received(take slots: List<Slot>) -> List<Slot> {
   slots.truncate(14)
   while slots.last() is some(:missing) { _ = slots.pop() }
   slots
@@ -134,6 +198,39 @@ fn written(block: [Statement]) -> Text {
       :stop(label) => "{label}: stop\n"
     })
     .join("")
+}
+
+fn outline(program: [List<Statement>], block: [Statement], inside: Str, indent: Str) -> List<Row> {
+  var rows = List<Row>()
+  deeper = "{indent}  "
+  for statement in block {
+    match statement {
+      :leave(label) => rows.push(row(inside, indent, label, "return"))
+      :stop(label) => rows.push(row(inside, indent, label, "stop"))
+      :choose(label, yes, no) => {
+        rows.push(row(inside, indent, label, "if so"))
+        rows.append(outline(program, yes + no, inside, deeper))
+      }
+      :act(label, callee, handler) => {
+        if callee is some(id) {
+          rows.push(row(inside, indent, label, "call s{id}"))
+          rows.append(outline(program, program[id], "{inside}{label}/", deeper))
+        } else {
+          rows.push(row(inside, indent, label, "do IT"))
+        }
+
+        body = handler else continue
+        rows.push(row(inside, indent, "{label}-late", "timeout"))
+        rows.append(outline(program, body, inside, deeper))
+      }
+    }
+  }
+
+  rows
+}
+
+fn row(inside: Str, indent: Str, label: Str, action: Str) -> Row {
+  Row { step: "{inside}{label}", line: "{indent}{label}: {action}" }
 }
 
 fn runs(program: [List<Statement>], id: Int, block: [Statement], inside: Str) -> List<Run> {
