@@ -1,4 +1,5 @@
 // These tests run the real main on a simulated machine.
+import random
 import server/scenarios { CommandResult, run_command, start_command, write_file }
 import ./model
 import ./model_answer
@@ -196,5 +197,52 @@ test "all that's printed is the model's" with scenarios {
     }
 
     for text in rare_texts { expect (text, min(seen.get(text) else 0, 5)) == (text, 5) }
+  })
+}
+
+// Sends each report up to three times, spaced in different ways, and deals the copies out to two
+// files and standard input. Returns the three texts, and how many copies were extra.
+fn scatter(reports: [Str], edit rng: random.Rng) -> (List<Text>, Int) {
+  var copies = List<Text>(), texts: List<Text> = ["", "", ""]
+  for report in reports {
+    for _ in 0..=rng.below(3) {
+      copies.push(if rng.below(3) == 0 { " 0{report.replace(" ", " \t")}\r" } else { "{report}" })
+    }
+  }
+
+  rng.shuffle(edit copies)
+  for line in copies { texts[rng.below(3)] += "{line}\n" }
+  (texts, copies.size - reports.size)
+}
+
+test "shuffling, repeating and splitting the reports changes only the count of repeats" (
+  seed: u64,
+  style: model.Style,
+) with scenarios {
+  with_tool(() => {
+    var rng = random.new(seed)
+    world = model.invent(seed, style)
+    write_file("made-up", world.text)
+    in_order = world.reports()
+    plain = run_command("made-up - --first {world.first}", input: in_order)
+
+    (texts, repeats) = scatter(in_order.lines(), edit rng)
+    write_file("early", texts[0])
+    write_file("late", texts[1])
+    counted = if repeats == 0 { " received\n" } else { " received, {repeats} repeated\n" }
+    expected = CommandResult { ..plain, stdout: plain.stdout.replace(" received\n", counted) }
+    for files in ["early late -", "- late early"] {
+      expect run_command("made-up {files} --first {world.first}", input: texts[2]) == expected
+    }
+  })
+}
+
+test "two reports that share a number are refused, whichever comes first" with scenarios {
+  with_tool(() => {
+    write_file("one", "2 sol.sunny true")
+    write_file("other", each("2 sol.sunny false", "2 note sol.sunny true", "2 finished"))
+    (files, blamed) = each(("one other", "other"), ("other one", "one"), ("one one other", "other"))
+    expect run_command("plan {files}")
+      == refused(2, "{blamed}:1: report 2 was already received, and said something else")
   })
 }
