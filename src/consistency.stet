@@ -9,7 +9,10 @@ pub data Stretch { room: Int, event: Int? } where room >= 0
 
 // A point on a path: the node that it last ran, the stretch that the numbering has reached, and how
 // many of that stretch's missing numbers its steps have taken.
-pub data Place { node: Int, stretch: Int, used: Int }
+pub spec data Place { node: Int, stretch: Int, used: Int }
+
+// A path of any length. `every` and `any` over a bare List would leave out the longest ones.
+pub spec data Route { places: List<Place> }
 
 pub spec fn is_consistent(flow: Flow, stretches: [Stretch], path: [Place]) -> Bool {
   path.size > 0
@@ -18,6 +21,10 @@ pub spec fn is_consistent(flow: Flow, stretches: [Stretch], path: [Place]) -> Bo
     and every i in 1..path.size {
       hides(flow, stretches, path[i - 1], path[i]) or closes(flow, stretches, path[i - 1], path[i])
     }
+}
+
+pub spec fn is_explicable(flow: Flow, stretches: [Stretch]) -> Bool {
+  any route: Route { is_consistent(flow, stretches, route.places) }
 }
 
 // A step runs, and its report is one of the missing ones.

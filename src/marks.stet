@@ -1,7 +1,9 @@
 // Marks each step by the paths that are consistent with the evidence.
 part proofs/marks
 
-import ./consistency { Place, Stretch, closes, hides, is_at, is_consistent, runs, runs_unseen }
+import ./consistency {
+  Place, Route, Stretch, closes, hides, is_at, is_consistent, runs, runs_unseen,
+}
 import ./flow { Flow }
 import ./trace { Move, Trace }
 
@@ -39,9 +41,9 @@ pub spec fn agrees(flow: Flow, stretches: [Stretch], marks: [Mark], path: [Place
 
 pub fn reconstruct(flow: Flow, stretches: [Stretch]) -> Reconstruction {
   // Whatever the rover really did, its reports aren't refused, and no mark is wrong.
-  claim every path: List<Place> {
-    if is_consistent(flow, stretches, path) {
-      succeeds and agrees(flow, stretches, result.findings.marks, path)
+  claim every route: Route {
+    if is_consistent(flow, stretches, route.places) {
+      succeeds and agrees(flow, stretches, result.findings.marks, route.places)
     }
   }
 
@@ -50,9 +52,10 @@ pub fn reconstruct(flow: Flow, stretches: [Stretch]) -> Reconstruction {
 }
 
 fn find(flow: Flow, trace: Trace) -> Findings {
-  claim every path: List<Place> {
-    if is_consistent(flow, trace.stretches, path) and every place in path { trace.allows(place) } {
-      agrees(flow, trace.stretches, result.marks, path)
+  claim every route: Route {
+    if is_consistent(flow, trace.stretches, route.places)
+        and every place in route.places { trace.allows(place) } {
+      agrees(flow, trace.stretches, result.marks, route.places)
     }
   }
 
@@ -71,12 +74,13 @@ fn find(flow: Flow, trace: Trace) -> Findings {
   }
 
   marks = marks_of(usages)
-  prove every path: List<Place> {
-    if is_consistent(flow, trace.stretches, path) and every place in path { trace.allows(place) } {
-      agrees(flow, trace.stretches, marks, path)
+  prove every route: Route {
+    if is_consistent(flow, trace.stretches, route.places)
+        and every place in route.places { trace.allows(place) } {
+      agrees(flow, trace.stretches, marks, route.places)
     }
   } by {
-    marks_hold(flow, trace, usages, marks, path)
+    marks_hold(flow, trace, usages, marks, route.places)
   }
 
   Findings { marks, usages, is_possible }

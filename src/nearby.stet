@@ -1,4 +1,4 @@
-// A breadth-first search that's proved to miss nothing within its limit.
+// A breadth-first search that's proved to miss nothing within its limit, and to invent nothing.
 
 // The nodes that a search may move to.
 pub data Window { low: Int, high: Int }
@@ -9,10 +9,14 @@ pub fn Window.has(self, node: Int) -> Bool { @low <= node <= @high }
 pub fn spread(links: [List<Int>], window: Window, starts: [Int], limit: Int) -> Map<Int, Int> {
   claim every node in starts { result.get(node) == 0 }
   claim is_spread(links, window, result, limit)
+  claim every node, steps in result {
+    steps <= max(limit, 0) and is_led_to(links, starts, node, steps)
+  }
 
   var distances = Map<Int, Int>(), frontier = List<Int>(), distance = 0
   for node in starts {
     invariant every known, steps in distances { steps == 0 and frontier.has(known) }
+    invariant every known in frontier { starts.has(known) }
 
     if not distances.has(node) {
       distances[node] = 0
@@ -21,6 +25,9 @@ pub fn spread(links: [List<Int>], window: Window, starts: [Int], limit: Int) -> 
   }
 
   while distance < limit and not frontier.is_empty() {
+    invariant 0 <= distance <= max(limit, 0)
+    invariant every node in frontier { is_led_to(links, starts, node, distance) }
+    invariant every node, steps in distances { is_led_to(links, starts, node, steps) }
     invariant every node in starts { distances.get(node) == 0 }
     invariant every node, steps in distances {
       0 <= steps <= distance
@@ -46,11 +53,13 @@ fn advance(
   proved require every _, steps in distances { steps <= distance }
   claim has_grown(old distances, distances, result, distance)
   claim every from in frontier { is_followed(links, window, distances, from, distance) }
+  claim every to in result { is_next_to(links, frontier, to) }
 
   var reached = List<Int>()
   for at, from in frontier {
     for link, to in links[from] {
       invariant has_grown(old distances, distances, reached, distance)
+      invariant every done in reached { is_next_to(links, frontier, done) }
       invariant every done in frontier[..at] {
         is_followed(links, window, distances, done, distance)
       }
@@ -67,6 +76,20 @@ fn advance(
   }
 
   reached
+}
+
+// Some chain of exactly `steps` links leads from one of `starts` to the node.
+pub spec fn is_led_to(links: [List<Int>], starts: [Int], node: Int, steps: Int) -> Bool {
+  decreases max(steps, 0)
+
+  if steps <= 0 { return steps == 0 and starts.has(node) }
+  any from in 0..links.size {
+    links[from].has(node) and is_led_to(links, starts, from, steps - 1)
+  }
+}
+
+spec fn is_next_to(links: [List<Int>], sources: [Int], to: Int) -> Bool {
+  any from in sources { 0 <= from < links.size and links[from].has(to) }
 }
 
 pub spec fn is_within(distances: Map<Int, Int>, node: Int, most: Int) -> Bool {

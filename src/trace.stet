@@ -1,11 +1,12 @@
 // Finds the moves that consistent paths make, without listing the paths, of which there may be very
 // many. A path is consistent if its steps can issue the step reports that arrived, in order, with
 // its other steps fitting into the missing numbers between them.
-part proofs/trace
+part proofs/trace, proofs/trace_exact
 
-import ./consistency { Place, Stretch, closes, hides, is_consistent, issues }
+import ./consistency { Place, Route, Stretch, closes, hides, is_consistent, is_explicable, issues }
 import ./flow { Flow }
-import ./nearby { Window, is_spread, is_within, spread }
+import ./nearby { Window, is_led_to, is_spread, is_within, spread }
+import ./witness { is_reachable }
 
 // For each stretch, `since` has the fewest of its numbers that a path needs to get to a node, and
 // `until` the fewest more that it needs from there, if it's to explain all that follows.
@@ -31,32 +32,38 @@ pub fn follow(flow: Flow, stretches: [Stretch]) -> Trace {
   claim if succeeds { result.stretches == stretches }
 
   // No consistent path is lost, and the evidence is never refused while there is one.
-  claim every path: List<Place> {
-    if is_consistent(flow, stretches, path) {
-      succeeds and every place in path { result.allows(place) }
+  claim every route: Route {
+    if is_consistent(flow, stretches, route.places) {
+      succeeds and every place in route.places { result.allows(place) }
     }
   }
+
+  // Evidence that no path fits is refused.
+  claim if succeeds { is_explicable(flow, stretches) }
 
   ceilings = find_ceilings(flow, stretches)
   since = look_forward(flow, stretches, ceilings)
   if since[since.size - 1].is_empty() {
-    prove every path: List<Place> { not is_consistent(flow, stretches, path) } by {
-      if is_consistent(flow, stretches, path) {
-        is_reached(flow, stretches, ceilings, since, path, path.size - 1)
+    prove every route: Route { not is_consistent(flow, stretches, route.places) } by {
+      if is_consistent(flow, stretches, route.places) {
+        is_reached(flow, stretches, ceilings, since, route, route.places.size - 1)
       }
     }
 
     fail Contradiction { stretch: first_unexplained(flow, stretches) }
   }
 
+  proof is_explained(flow, stretches, since)
   until = look_back(flow, stretches, since)
-  prove every path: List<Place> {
-    if is_consistent(flow, stretches, path) {
-      every i in 0..path.size { is_covered(stretches, since, until, path[i]) }
+  prove every route: Route {
+    if is_consistent(flow, stretches, route.places) {
+      every i in 0..route.places.size { is_covered(stretches, since, until, route.places[i]) }
     }
   } by {
-    prove every i in 0..path.size { is_covered(stretches, since, until, path[i]) } by {
-      is_kept(flow, stretches, ceilings, since, until, path, i)
+    prove every i in 0..route.places.size {
+      is_covered(stretches, since, until, route.places[i])
+    } by {
+      is_kept(flow, stretches, ceilings, since, until, route, i)
     }
   }
 
@@ -95,9 +102,13 @@ fn ceiling_before(flow: Flow, stretch: Stretch, later: Int) -> Int {
 fn look_forward(flow: Flow, stretches: [Stretch], ceilings: [Int]) -> List<Map<Int, Int>> {
   claim result.size == stretches.size
   claim every at in 0..result.size { is_forward_closed(flow, stretches, ceilings, result, at) }
+  claim every at in 0..result.size { are_reachable(flow, stretches, at, result[at]) }
 
   var since = List<Map<Int, Int>>()
   for at, stretch in stretches {
+    invariant since.size == at
+    invariant every done in 0..at { are_reachable(flow, stretches, done, since[done]) }
+
     entries: List<Int> = if at == 0 {
       [0]
     } else {
@@ -105,6 +116,7 @@ fn look_forward(flow: Flow, stretches: [Stretch], ceilings: [Int]) -> List<Map<I
     }
 
     since.push(spread(flow.next, Window { low: 0, high: ceilings[at] }, entries, stretch.room))
+    proof spread_is_reachable(flow, stretches, since, entries, at)
   }
 
   since
@@ -116,6 +128,8 @@ fn entries_after(flow: Flow, stretch: Stretch, since: Map<Int, Int>) -> List<Int
       if issues(flow, stretch, from, to) { result.has(to) }
     }
   }
+
+  claim every to in result { is_entered(flow, stretch, since, to) }
 
   var entries = List<Int>()
   for node, _ in since { entries.append(after_report(flow, node, stretch)) }
@@ -165,9 +179,7 @@ fn exits_before(
 
 // Where a path that's at `node` can be once the report that ends the stretch has been issued.
 fn after_report(flow: Flow, node: Int, stretch: Stretch) -> List<Int> {
-  claim every to: Int {
-    if issues(flow, stretch, node, to) { result.has(to) }
-  }
+  claim every to: Int { result.has(to) == issues(flow, stretch, node, to) }
 
   event = stretch.event else return [node]
   flow.next[node].filter(to => flow.nodes[to].event == event)

@@ -82,21 +82,16 @@ spec fn is_backward_closed(
   }
 }
 
-proof fn is_under_ceiling(
-  flow: Flow,
-  stretches: [Stretch],
-  ceilings: [Int],
-  path: [Place],
-  i: Int,
-) {
+proof fn is_under_ceiling(flow: Flow, stretches: [Stretch], ceilings: [Int], route: Route, i: Int) {
   require are_ceilings(flow, stretches, ceilings) and stretches.size > 0
-  require is_consistent(flow, stretches, path) and 0 <= i < path.size
-  claim 0 <= path[i].stretch < stretches.size and path[i].node <= ceilings[path[i].stretch]
-  decreases path.size - i
+  require is_consistent(flow, stretches, route.places) and 0 <= i < route.places.size
+  claim 0 <= route.places[i].stretch < stretches.size
+    and route.places[i].node <= ceilings[route.places[i].stretch]
+  decreases route.places.size - i
 
-  prove every j in 0..path.size { path[j].node < flow.nodes.size }
+  prove every j in 0..route.places.size { 0 <= route.places[j].node < flow.nodes.size }
 
-  if i < path.size - 1 { is_under_ceiling(flow, stretches, ceilings, path, i + 1) }
+  if i < route.places.size - 1 { is_under_ceiling(flow, stretches, ceilings, route, i + 1) }
 }
 
 proof fn is_reached(
@@ -104,22 +99,22 @@ proof fn is_reached(
   stretches: [Stretch],
   ceilings: [Int],
   since: [Map<Int, Int>],
-  path: [Place],
+  route: Route,
   i: Int,
 ) {
   require since.size == stretches.size
     and stretches.size > 0
-    and is_consistent(flow, stretches, path)
-    and 0 <= i < path.size
+    and is_consistent(flow, stretches, route.places)
+    and 0 <= i < route.places.size
   require are_ceilings(flow, stretches, ceilings)
   require every at in 0..since.size { is_forward_closed(flow, stretches, ceilings, since, at) }
-  claim 0 <= path[i].stretch < stretches.size
-    and 0 <= path[i].used <= stretches[path[i].stretch].room
-  claim is_within(since[path[i].stretch], path[i].node, path[i].used)
+  claim 0 <= route.places[i].stretch < stretches.size
+    and 0 <= route.places[i].used <= stretches[route.places[i].stretch].room
+  claim is_within(since[route.places[i].stretch], route.places[i].node, route.places[i].used)
   decreases i
 
-  is_under_ceiling(flow, stretches, ceilings, path, i)
-  if i > 0 { is_reached(flow, stretches, ceilings, since, path, i - 1) }
+  is_under_ceiling(flow, stretches, ceilings, route, i)
+  if i > 0 { is_reached(flow, stretches, ceilings, since, route, i - 1) }
 }
 
 proof fn is_kept(
@@ -128,19 +123,19 @@ proof fn is_kept(
   ceilings: [Int],
   since: [Map<Int, Int>],
   until: [Map<Int, Int>],
-  path: [Place],
+  route: Route,
   i: Int,
 ) {
   require since.size == until.size == stretches.size and stretches.size > 0
-  require is_consistent(flow, stretches, path) and 0 <= i < path.size
+  require is_consistent(flow, stretches, route.places) and 0 <= i < route.places.size
   require are_ceilings(flow, stretches, ceilings)
   require every at in 0..since.size { is_forward_closed(flow, stretches, ceilings, since, at) }
   require every at in 0..since.size { is_backward_closed(flow, stretches, since, until, at) }
-  claim is_covered(stretches, since, until, path[i])
-  decreases path.size - i
+  claim is_covered(stretches, since, until, route.places[i])
+  decreases route.places.size - i
 
-  is_reached(flow, stretches, ceilings, since, path, i)
-  if i < path.size - 1 {
-    is_kept(flow, stretches, ceilings, since, until, path, i + 1)
+  is_reached(flow, stretches, ceilings, since, route, i)
+  if i < route.places.size - 1 {
+    is_kept(flow, stretches, ceilings, since, until, route, i + 1)
   }
 }
