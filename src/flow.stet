@@ -15,6 +15,14 @@ pub type Flow {
   claim every from, targets in @next {
     every to in targets { from < to < @previous.size and @previous[to].has(from) }
   }
+  claim every from, targets in @next {
+    every to in targets {
+      0 <= to < @nodes.size and @nodes[from].step < @nodes[to].step
+    }
+  }
+  claim every to, sources in @previous {
+    every from in sources { 0 <= from < @next.size and @next[from].has(to) }
+  }
 
 pub fn Flow.new(take nodes: List<Node>, take next: List<List<Int>>) -> Flow {
   require nodes.size > 0 and next.size == nodes.size and nodes[0].step == 0
@@ -23,7 +31,10 @@ pub fn Flow.new(take nodes: List<Node>, take next: List<List<Int>>) -> Flow {
   var previous = List.filled(nodes.size, List<Int>())
   for from, targets in next {
     for to in targets {
-      if to <= from { panic("every edge leads to a later step") }
+      if to <= from or nodes[to].step <= nodes[from].step {
+        panic("every edge leads to a later step")
+      }
+
       previous[to].push(from)
     }
   }

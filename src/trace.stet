@@ -6,7 +6,7 @@ part proofs/trace, proofs/trace_exact
 import ./consistency { Place, Route, Stretch, closes, hides, is_consistent, is_explicable, issues }
 import ./flow { Flow }
 import ./nearby { Window, is_led_to, is_spread, is_within, spread }
-import ./witness { is_reachable }
+import ./witness { can_end, is_made, is_reachable }
 
 // For each stretch, `since` has the fewest of its numbers that a path needs to get to a node, and
 // `until` the fewest more that it needs from there, if it's to explain all that follows.
@@ -27,6 +27,45 @@ pub spec fn Trace.allows(self, place: Place) -> Bool {
   is_covered(@stretches, @since, @until, place)
 }
 
+// All that the trace records is true of some path through this flow.
+pub spec fn Trace.is_true_of(self, flow: Flow) -> Bool {
+  opaque
+  every at in 0..@stretches.size {
+    are_reachable(flow, @stretches, at, @since[at])
+      and can_all_end(flow, @stretches, at, @until[at])
+  }
+}
+
+// Some consistent path makes the move under one of the stretch's missing numbers.
+pub spec fn is_hidden_move(flow: Flow, stretches: [Stretch], at: Int, move: Move) -> Bool {
+  opaque
+  any from: Place, to: Place {
+    from.node == move.from
+      and to.node == move.to
+      and from.stretch == at
+      and hides(flow, stretches, from, to)
+      and is_made(flow, stretches, from, to)
+  }
+}
+
+// Some consistent path leaves the stretch by this move, or halts there if it's the last.
+pub spec fn is_closing_move(flow: Flow, stretches: [Stretch], at: Int, move: Move) -> Bool {
+  opaque
+  if at == stretches.size - 1 {
+    return any end: Place {
+      end.node == move.to and end.stretch == at and is_reachable(flow, stretches, end)
+    }
+  }
+
+  any from: Place, to: Place {
+    from.node == move.from
+      and to.node == move.to
+      and from.stretch == at
+      and closes(flow, stretches, from, to)
+      and is_made(flow, stretches, from, to)
+  }
+}
+
 pub fn follow(flow: Flow, stretches: [Stretch]) -> Trace {
   require stretches.last() is some(last) and last.event is none
   claim if succeeds { result.stretches == stretches }
@@ -40,6 +79,7 @@ pub fn follow(flow: Flow, stretches: [Stretch]) -> Trace {
 
   // Evidence that no path fits is refused.
   claim if succeeds { is_explicable(flow, stretches) }
+  claim if succeeds { result.is_true_of(flow) }
 
   ceilings = find_ceilings(flow, stretches)
   since = look_forward(flow, stretches, ceilings)
@@ -140,9 +180,13 @@ fn look_back(flow: Flow, stretches: [Stretch], since: [Map<Int, Int>]) -> List<M
   proved require since.size == stretches.size
   claim result.size == stretches.size
   claim every at in 0..result.size { is_backward_closed(flow, stretches, since, result, at) }
+  claim every at in 0..result.size { can_all_end(flow, stretches, at, result[at]) }
 
   var until = List.filled(since.size, Map<Int, Int>())
   for at in reverse 0..since.size {
+    invariant until.size == since.size
+    invariant every done in at..since.size { can_all_end(flow, stretches, done, until[done]) }
+
     exits = if at == since.size - 1 {
       since[at].keys()
     } else {
@@ -152,6 +196,7 @@ fn look_back(flow: Flow, stretches: [Stretch], since: [Map<Int, Int>]) -> List<M
     low = since[at].keys().min() else panic("some path gets through every stretch")
     until[at] =
       spread(flow.previous, Window { low, high: flow.nodes.size }, exits, stretches[at].room)
+    proof spread_can_end(flow, stretches, until, exits, at)
   }
 
   until
@@ -168,6 +213,8 @@ fn exits_before(
       if issues(flow, stretch, from, to) { result.has(from) }
     }
   }
+
+  claim every from in result { is_left(flow, stretch, from, later) }
 
   var exits = List<Int>()
   for node, _ in since {
@@ -199,9 +246,14 @@ pub fn Trace.hidden_moves(self, flow: Flow, at: Int) -> List<Move> {
     }
   }
 
+  claim if @is_true_of(flow) {
+    every move in result { is_hidden_move(flow, @stretches, at, move) }
+  }
+
   var moves = List<Move>()
   since = @since[at]
   for from, used in since {
+    invariant every move in moves { @fits_hidden(flow, at, move) }
     invariant every done, taken in since {
       _rest.has(done) or every to in flow.next[done] {
         if is_within(@until[at], to, @stretches[at].room - taken - 1) {
@@ -211,6 +263,14 @@ pub fn Trace.hidden_moves(self, flow: Flow, at: Int) -> List<Move> {
     }
 
     add_moves(edit moves, from, flow.next[from].filter(to => @can_finish(at, to, used + 1)))
+  }
+
+  prove if @is_true_of(flow) {
+    every move in moves { is_hidden_move(flow, @stretches, at, move) }
+  } by {
+    prove every move in moves { is_hidden_move(flow, @stretches, at, move) } by {
+      hidden_move_is_made(flow, self, at, move)
+    }
   }
 
   moves
@@ -230,10 +290,15 @@ pub fn Trace.closing_moves(self, flow: Flow, at: Int) -> List<Move> {
     }
   }
 
+  claim if @is_true_of(flow) {
+    every move in result { is_closing_move(flow, @stretches, at, move) }
+  }
+
   var moves = List<Move>()
   is_last = at == @stretches.size - 1
   since = @since[at]
   for from, _ in since {
+    invariant every move in moves { @fits_closing(flow, at, move) }
     invariant every done, _ in since {
       _rest.has(done) or every to: Int {
         if issues(flow, @stretches[at], done, to)
@@ -247,12 +312,23 @@ pub fn Trace.closing_moves(self, flow: Flow, at: Int) -> List<Move> {
     add_moves(edit moves, from, targets.filter(to => is_last or @can_finish(at + 1, to, 0)))
   }
 
+  prove if @is_true_of(flow) {
+    every move in moves { is_closing_move(flow, @stretches, at, move) }
+  } by {
+    prove every move in moves { is_closing_move(flow, @stretches, at, move) } by {
+      closing_move_is_made(flow, self, at, move)
+    }
+  }
+
   moves
 }
 
 fn add_moves(edit moves: List<Move>, from: Int, targets: [Int]) {
   claim every move in old moves { moves.has(move) }
   claim every to in targets { moves.has(Move { from, to }) }
+  claim every move in moves {
+    (old moves).has(move) or (move.from == from and targets.has(move.to))
+  }
 
   for to in targets { moves.push(Move { from, to }) }
 }

@@ -53,3 +53,88 @@ pub proof fn reach_end(flow: Flow, stretches: [Stretch], end: Place) {
     if is_way_to(flow, stretches, walk, end) { is_consistent(flow, stretches, walk.places) }
   }
 }
+
+spec fn is_way_on(flow: Flow, stretches: [Stretch], walk: Route, place: Place) -> Bool {
+  is_walk(flow, stretches, walk.places)
+    and walk.places[0] == place
+    and walk.places[walk.places.size - 1].stretch == stretches.size - 1
+}
+
+// Some path goes on from this place, and explains the reports after it.
+pub spec fn can_end(flow: Flow, stretches: [Stretch], place: Place) -> Bool {
+  opaque
+  any walk: Route { is_way_on(flow, stretches, walk, place) }
+}
+
+proof fn end_by(flow: Flow, stretches: [Stretch], walk: Route, place: Place) {
+  require is_way_on(flow, stretches, walk, place)
+  claim can_end(flow, stretches, place)
+}
+
+pub proof fn end_here(flow: Flow, stretches: [Stretch], place: Place) {
+  require place.stretch == stretches.size - 1
+  claim can_end(flow, stretches, place)
+
+  end_by(flow, stretches, Route { places: [place] }, place)
+}
+
+pub proof fn end_later(flow: Flow, stretches: [Stretch], from: Place, to: Place) {
+  require is_move(flow, stretches, from, to) and can_end(flow, stretches, to)
+  claim can_end(flow, stretches, from)
+
+  prove every walk: Route {
+    if is_way_on(flow, stretches, walk, to) { can_end(flow, stretches, from) }
+  } by {
+    end_by(flow, stretches, Route { places: [from] + walk.places }, from)
+  }
+}
+
+pub spec fn makes(path: [Place], from: Place, to: Place) -> Bool {
+  any i in 1..path.size { path[i - 1] == from and path[i] == to }
+}
+
+// Some consistent path makes this move.
+pub spec fn is_made(flow: Flow, stretches: [Stretch], from: Place, to: Place) -> Bool {
+  opaque
+  any route: Route {
+    is_consistent(flow, stretches, route.places) and makes(route.places, from, to)
+  }
+}
+
+proof fn make_by(flow: Flow, stretches: [Stretch], route: Route, i: Int) {
+  require is_consistent(flow, stretches, route.places) and 0 < i < route.places.size
+  claim is_made(flow, stretches, route.places[i - 1], route.places[i])
+
+  prove makes(route.places, route.places[i - 1], route.places[i])
+}
+
+proof fn join_walks(
+  flow: Flow,
+  stretches: [Stretch],
+  before: Route,
+  from: Place,
+  to: Place,
+  after: Route,
+) {
+  require is_way_to(flow, stretches, before, from) and is_way_on(flow, stretches, after, to)
+  require is_move(flow, stretches, from, to)
+  claim is_made(flow, stretches, from, to)
+
+  make_by(flow, stretches, Route { places: before.places + after.places }, before.places.size)
+}
+
+pub proof fn join(flow: Flow, stretches: [Stretch], from: Place, to: Place) {
+  require is_reachable(flow, stretches, from) and can_end(flow, stretches, to)
+  require is_move(flow, stretches, from, to)
+  claim is_made(flow, stretches, from, to)
+
+  prove every before: Route {
+    if is_way_to(flow, stretches, before, from) { is_made(flow, stretches, from, to) }
+  } by {
+    prove every after: Route {
+      if is_way_on(flow, stretches, after, to) { is_made(flow, stretches, from, to) }
+    } by {
+      join_walks(flow, stretches, before, from, to, after)
+    }
+  }
+}

@@ -91,3 +91,129 @@ proof fn is_explained(flow: Flow, stretches: [Stretch], since: [Map<Int, Int>]) 
     witness.reach_end(flow, stretches, Place { node, stretch: since.size - 1, used })
   }
 }
+
+// A path that's at the node can end if it has at least `needed` of the stretch's numbers left.
+spec fn can_end_within(flow: Flow, stretches: [Stretch], at: Int, node: Int, needed: Int) -> Bool {
+  0 <= at < stretches.size and 0 <= needed <= stretches[at].room and every place: Place {
+    if place.node == node and place.stretch == at and place.used + needed <= stretches[at].room {
+      can_end(flow, stretches, place)
+    }
+  }
+}
+
+spec fn can_all_end(flow: Flow, stretches: [Stretch], at: Int, until: Map<Int, Int>) -> Bool {
+  every node, needed in until { can_end_within(flow, stretches, at, node, needed) }
+}
+
+spec fn is_left(flow: Flow, stretch: Stretch, from: Int, later: Map<Int, Int>) -> Bool {
+  any to, _ in later { issues(flow, stretch, from, to) }
+}
+
+proof fn chain_can_end(flow: Flow, stretches: [Stretch], exits: [Int], place: Place, needed: Int) {
+  require 0 <= place.stretch < stretches.size
+  require place.used + needed <= stretches[place.stretch].room
+  require every exit in exits { can_end_within(flow, stretches, place.stretch, exit, 0) }
+  require is_led_to(flow.previous, exits, place.node, needed)
+  claim can_end(flow, stretches, place)
+  decreases max(needed, 0)
+
+  if needed > 0 {
+    prove every node in 0..flow.previous.size {
+      if flow.previous[node].has(place.node) and is_led_to(flow.previous, exits, node, needed - 1) {
+        can_end(flow, stretches, place)
+      }
+    } by {
+      to = Place { node, stretch: place.stretch, used: place.used + 1 }
+      chain_can_end(flow, stretches, exits, to, needed - 1)
+      witness.end_later(flow, stretches, place, to)
+    }
+  }
+}
+
+proof fn exit_can_end(flow: Flow, stretches: [Stretch], later: Map<Int, Int>, place: Place) {
+  require 0 <= place.stretch < stretches.size - 1
+  require can_all_end(flow, stretches, place.stretch + 1, later)
+  require is_left(flow, stretches[place.stretch], place.node, later)
+  claim can_end(flow, stretches, place)
+
+  prove every node, _ in later {
+    if issues(flow, stretches[place.stretch], place.node, node) { can_end(flow, stretches, place) }
+  } by {
+    witness.end_later(flow, stretches, place, Place { node, stretch: place.stretch + 1, used: 0 })
+  }
+}
+
+proof fn spread_can_end(
+  flow: Flow,
+  stretches: [Stretch],
+  until: [Map<Int, Int>],
+  exits: [Int],
+  at: Int,
+) {
+  require 0 <= at < until.size and until.size == stretches.size
+  require at == until.size - 1
+    or (can_all_end(flow, stretches, at + 1, until[at + 1])
+      and every exit in exits { is_left(flow, stretches[at], exit, until[at + 1]) })
+
+  require every node, needed in until[at] {
+    needed <= stretches[at].room and is_led_to(flow.previous, exits, node, needed)
+  }
+
+  claim can_all_end(flow, stretches, at, until[at])
+
+  prove every place: Place {
+    if place.stretch == at and exits.has(place.node) { can_end(flow, stretches, place) }
+  } by {
+    if at == until.size - 1 {
+      witness.end_here(flow, stretches, place)
+    } else {
+      exit_can_end(flow, stretches, until[at + 1], place)
+    }
+  }
+
+  prove every node, needed in until[at] { can_end_within(flow, stretches, at, node, needed) } by {
+    prove every place: Place {
+      if place.node == node and place.stretch == at and place.used + needed <= stretches[at].room {
+        can_end(flow, stretches, place)
+      }
+    } by {
+      chain_can_end(flow, stretches, exits, place, needed)
+    }
+  }
+}
+
+spec fn Trace.fits_hidden(self, flow: Flow, at: Int, move: Move) -> Bool {
+  0 <= at < @stretches.size
+    and flow.has_edge(move.from, move.to)
+    and @since[at].get(move.from) is some(used)
+    and is_within(@until[at], move.to, @stretches[at].room - used - 1)
+}
+
+spec fn Trace.fits_closing(self, flow: Flow, at: Int, move: Move) -> Bool {
+  0 <= at < @stretches.size
+    and issues(flow, @stretches[at], move.from, move.to)
+    and @since[at].has(move.from)
+    and (at == @stretches.size - 1 or @until[at + 1].has(move.to))
+}
+
+proof fn hidden_move_is_made(flow: Flow, trace: Trace, at: Int, move: Move) {
+  require trace.is_true_of(flow) and trace.fits_hidden(flow, at, move)
+  claim is_hidden_move(flow, trace.stretches, at, move)
+
+  from = Place { node: move.from, stretch: at, used: trace.since[at][move.from] }
+  to = Place { node: move.to, stretch: at, used: from.used + 1 }
+  prove can_end_within(flow, trace.stretches, at, move.to, trace.until[at][move.to])
+  witness.join(flow, trace.stretches, from, to)
+}
+
+proof fn closing_move_is_made(flow: Flow, trace: Trace, at: Int, move: Move) {
+  require trace.is_true_of(flow) and trace.fits_closing(flow, at, move)
+  claim is_closing_move(flow, trace.stretches, at, move)
+
+  from = Place { node: move.from, stretch: at, used: trace.since[at][move.from] }
+  prove is_reachable(flow, trace.stretches, from)
+  if at < trace.stretches.size - 1 {
+    prove can_end_within(flow, trace.stretches, at + 1, move.to, trace.until[at + 1][move.to])
+    witness.join(flow, trace.stretches, from, Place { node: move.to, stretch: at + 1, used: 0 })
+  }
+}
