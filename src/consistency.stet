@@ -63,3 +63,25 @@ pub spec fn runs_unseen(flow: Flow, stretches: [Stretch], path: [Place], step: I
     hides(flow, stretches, path[i - 1], path[i]) and is_at(flow, path[i], step)
   }
 }
+
+pub spec fn may_run(flow: Flow, stretches: [Stretch], step: Int) -> Bool {
+  opaque
+  any route: Route {
+    is_consistent(flow, stretches, route.places) and runs(flow, route.places, step)
+  }
+}
+
+pub spec fn may_avoid(flow: Flow, stretches: [Stretch], step: Int) -> Bool {
+  opaque
+  any route: Route {
+    is_consistent(flow, stretches, route.places) and not runs(flow, route.places, step)
+  }
+}
+
+pub spec fn may_run_unseen(flow: Flow, stretches: [Stretch], step: Int) -> Bool {
+  opaque
+  any route: Route {
+    is_consistent(flow, stretches, route.places)
+      and runs_unseen(flow, stretches, route.places, step)
+  }
+}

@@ -1,11 +1,13 @@
 // Marks each step by the paths that are consistent with the evidence.
-part proofs/marks
+part proofs/marks, proofs/marks_exact
 
 import ./consistency {
-  Place, Route, Stretch, closes, hides, is_at, is_consistent, runs, runs_unseen,
+  Place, Route, Stretch, closes, hides, is_at, is_consistent, is_explicable, may_avoid, may_run,
+  may_run_unseen, runs, runs_unseen,
 }
 import ./flow { Flow }
-import ./trace { Move, Trace }
+import ./trace { Move, Trace, is_closing_move, is_hidden_move }
+import ./witness { is_made, is_reachable }
 
 pub type Mark = observed | implied | skipped | unknown
 
@@ -39,6 +41,17 @@ pub spec fn agrees(flow: Flow, stretches: [Stretch], marks: [Mark], path: [Place
   }
 }
 
+// Whether each mark that leaves something open has consistent paths to show for it.
+pub spec fn are_sharp(flow: Flow, stretches: [Stretch], marks: [Mark]) -> Bool {
+  every step, mark in marks {
+    match mark {
+      :unknown => may_run(flow, stretches, step) and may_avoid(flow, stretches, step)
+      :implied => may_run_unseen(flow, stretches, step)
+      :observed | :skipped => true
+    }
+  }
+}
+
 pub fn reconstruct(flow: Flow, stretches: [Stretch]) -> Reconstruction {
   // Whatever the rover really did, its reports aren't refused, and no mark is wrong.
   claim every route: Route {
@@ -47,11 +60,21 @@ pub fn reconstruct(flow: Flow, stretches: [Stretch]) -> Reconstruction {
     }
   }
 
+  // Reports that fit no path are refused. Every step has a mark, and none is vaguer than it must
+  // be.
+  claim if succeeds {
+    is_explicable(flow, stretches)
+      and result.findings.marks.size == flow.step_count()
+      and are_sharp(flow, stretches, result.findings.marks)
+  }
+
   traced = trace.follow(flow, stretches)
   Reconstruction { findings: find(flow, traced), trace: traced }
 }
 
 fn find(flow: Flow, trace: Trace) -> Findings {
+  proved require trace.is_true_of(flow)
+  claim result.marks.size == flow.step_count() and are_sharp(flow, trace.stretches, result.marks)
   claim every route: Route {
     if is_consistent(flow, trace.stretches, route.places)
         and every place in route.places { trace.allows(place) } {
@@ -65,11 +88,23 @@ fn find(flow: Flow, trace: Trace) -> Findings {
     // Every move that the trace allows before this stretch has been recorded.
     invariant has_stretches(flow, trace, usages, at)
 
-    note_moves(edit usages, edit is_possible, flow, trace.hidden_moves(flow, at), none)
+    // Nothing has been recorded that no consistent path does.
+    invariant are_borne_out(flow, trace.stretches, usages)
+
+    hidden = trace.hidden_moves(flow, at)
+    spec before = usages
+    note_moves(edit usages, edit is_possible, flow, hidden, none)
+    proof moves_bear_out(flow, trace.stretches, at, hidden, true, before, usages)
+
+    spec between = usages
     if at == trace.stretches.size - 1 {
-      note_halts(edit usages, flow, trace.closing_moves(flow, at))
+      halts = trace.closing_moves(flow, at)
+      note_halts(edit usages, flow, halts)
+      proof halts_bear_out(flow, trace.stretches, halts, between, usages)
     } else if stretch.event is not none {
-      note_moves(edit usages, edit is_possible, flow, trace.closing_moves(flow, at), at)
+      closing = trace.closing_moves(flow, at)
+      note_moves(edit usages, edit is_possible, flow, closing, at)
+      proof moves_bear_out(flow, trace.stretches, at, closing, false, between, usages)
     }
   }
 
@@ -96,8 +131,11 @@ fn note_moves(
 ) {
   claim has_grown(old usages, usages)
   claim every move in moves { has_move(flow, usages, move.from, move.to, ending is none) }
+  claim comes_from_moves(flow, moves, ending is none, old usages, usages)
 
   for move in moves {
+    invariant comes_from_moves(flow, moves, ending is none, old usages, usages)
+
     from = flow.nodes[move.from].step
     to = flow.nodes[move.to].step
     is_possible[move.to] = true
@@ -115,6 +153,7 @@ fn note_moves(
 fn note_halts(edit usages: [Usage], flow: Flow, halts: [Move]) {
   claim has_grown(old usages, usages)
   claim every halt in halts { has_halt(flow, usages, halt.to) }
+  claim comes_from_halts(flow, halts, old usages, usages)
 
   past_all = usages.size
   for halt in halts {
@@ -127,10 +166,12 @@ fn note_halts(edit usages: [Usage], flow: Flow, halts: [Move]) {
 fn marks_of(usages: [Usage]) -> List<Mark> {
   claim result.size == usages.size
   claim every step, mark in result { is_justified(usages, step, mark) }
+  claim every step, mark in result { is_called_for(usages, step, mark) }
 
   var marks = List<Mark>(), reach = 0
   for step, usage in usages {
     invariant every earlier in 0..step { usages[earlier].reach <= reach }
+    invariant reach == 0 or any earlier in 0..step { usages[earlier].reach == reach }
 
     marks.push(mark_of(reach > step, usage.may_run, usage.may_be_hidden))
     reach = max(reach, usage.reach)

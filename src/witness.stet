@@ -1,5 +1,8 @@
 // Builds consistent paths a move at a time, for the proofs that some path does a certain thing.
-import ./consistency { Place, Route, Stretch, closes, hides, is_consistent, is_explicable }
+import ./consistency {
+  Place, Route, Stretch, closes, hides, is_consistent, is_at, is_explicable, may_avoid, may_run,
+  may_run_unseen, runs, runs_unseen,
+}
 import ./flow { Flow }
 
 pub spec fn is_move(flow: Flow, stretches: [Stretch], from: Place, to: Place) -> Bool {
@@ -136,5 +139,63 @@ pub proof fn join(flow: Flow, stretches: [Stretch], from: Place, to: Place) {
     } by {
       join_walks(flow, stretches, before, from, to, after)
     }
+  }
+}
+
+spec fn is_node(flow: Flow, place: Place) -> Bool { 0 <= place.node < flow.nodes.size }
+
+pub proof fn only_goes_forward(flow: Flow, stretches: [Stretch], route: Route, i: Int) {
+  require is_consistent(flow, stretches, route.places) and 0 <= i < route.places.size
+  claim every k in 0..=i { is_node(flow, route.places[k]) }
+  claim every k in 0..=i {
+    every j in 0..=k {
+      flow.nodes[route.places[j].node].step <= flow.nodes[route.places[k].node].step
+    }
+  }
+
+  decreases i
+
+  if i > 0 { only_goes_forward(flow, stretches, route, i - 1) }
+}
+
+// The path that makes a move runs the step that it lands on, and avoids those that it leaps over.
+pub proof fn move_shows(flow: Flow, stretches: [Stretch], from: Place, to: Place) {
+  require is_made(flow, stretches, from, to) and is_node(flow, from) and is_node(flow, to)
+  claim may_run(flow, stretches, flow.nodes[to.node].step)
+  claim if hides(flow, stretches, from, to) {
+    may_run_unseen(flow, stretches, flow.nodes[to.node].step)
+  }
+
+  claim every step in flow.nodes[from.node].step + 1..flow.nodes[to.node].step {
+    may_avoid(flow, stretches, step)
+  }
+
+  landing = flow.nodes[to.node].step
+  prove every route: Route {
+    if is_consistent(flow, stretches, route.places) and makes(route.places, from, to) {
+      runs(flow, route.places, landing)
+        and (runs_unseen(flow, stretches, route.places, landing)
+          or not hides(flow, stretches, from, to))
+        and every step in flow.nodes[from.node].step + 1..landing {
+          not runs(flow, route.places, step)
+        }
+    }
+  } by {
+    only_goes_forward(flow, stretches, route, route.places.size - 1)
+  }
+}
+
+// A path that halts avoids every later step.
+pub proof fn halt_shows(flow: Flow, stretches: [Stretch], end: Place, step: Int) {
+  require is_reachable(flow, stretches, end) and end.stretch == stretches.size - 1
+  require is_node(flow, end) and step > flow.nodes[end.node].step
+  claim may_avoid(flow, stretches, step)
+
+  prove every route: Route {
+    if is_way_to(flow, stretches, route, end) {
+      is_consistent(flow, stretches, route.places) and not runs(flow, route.places, step)
+    }
+  } by {
+    only_goes_forward(flow, stretches, route, route.places.size - 1)
   }
 }
