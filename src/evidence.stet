@@ -10,8 +10,20 @@ pub data Evidence { stretches: List<Stretch>, ends: List<Int>, unheard: Int }
 pub data UnknownEvent { number: Int, event: Text }
 
 pub fn gather(plan: Plan, received: Record) -> Evidence {
+  // The stretches hold just the missing numbers, and leave out no report but a note.
+  claim if succeeds { result.describes(plan, received) }
+  claim fails
+    == any _, content in received.reports { content is :event(name) and not plan.events.has(name) }
+
   var stretches = List<Stretch>(), ends = List<Int>(), expected: Int = received.first
-  for number in received.reports.keys().sorted() {
+  numbers = received.numbers()
+  for at, number in numbers {
+    invariant expected == if at == 0 { received.first } else { numbers[at - 1] + 1 }
+    invariant are_stretches(plan, received, stretches, ends, expected)
+    invariant every done in numbers[..at] {
+      if received.reports.get(done) is some(:event(name)) { plan.events.has(name) }
+    }
+
     room = number - expected
     expected = number + 1
     event: Int? = match received.reports[number] {
@@ -27,4 +39,52 @@ pub fn gather(plan: Plan, received: Record) -> Evidence {
 
   stretches.push(Stretch { room: Int.max_value(), event: none })
   Evidence { stretches, ends, unheard: expected }
+}
+
+pub spec fn Evidence.describes(self, plan: Plan, received: Record) -> Bool {
+  @stretches.size == @ends.size + 1
+    and are_stretches(plan, received, @stretches[..@ends.size], @ends, @unheard)
+    and @stretches[@ends.size].room == Int.max_value()
+    and @stretches[@ends.size].event is none
+    and every number, _ in received.reports { number < @unheard }
+}
+
+// The stretches account for every number from the run's first up to `limit`. Each has some notes,
+// then its missing numbers, and then the report that ends it.
+spec fn are_stretches(
+  plan: Plan,
+  received: Record,
+  stretches: [Stretch],
+  ends: [Int],
+  limit: Int,
+) -> Bool {
+  stretches.size == ends.size
+    and are_notes(received, start_of(received, ends, ends.size), limit)
+    and every at in 0..ends.size {
+      is_stretch(plan, received, stretches[at], start_of(received, ends, at), ends[at])
+    }
+}
+
+pub spec fn start_of(received: Record, ends: [Int], at: Int) -> Int {
+  if 0 < at <= ends.size { ends[at - 1] + 1 } else { received.first }
+}
+
+pub spec fn is_stretch(
+  plan: Plan,
+  received: Record,
+  stretch: Stretch,
+  start: Int,
+  end: Int,
+) -> Bool {
+  are_notes(received, start, end - stretch.room)
+    and (every number in end - stretch.room..end { not received.reports.has(number) })
+    and match received.reports.get(end) {
+      none => false
+      some(:note(_)) => stretch.event is none
+      some(:event(name)) => stretch.event is not none and stretch.event == plan.events.get(name)
+    }
+}
+
+pub spec fn are_notes(received: Record, start: Int, limit: Int) -> Bool {
+  start <= limit and every number in start..limit { received.reports.get(number) is some(:note(_)) }
 }

@@ -51,6 +51,16 @@ pub fn Record.add(edit self, report: Report) -> Bool {
   true
 }
 
+// The numbers that were received, in ascending order.
+pub fn Record.numbers(self) -> List<Number> {
+  claim every number: Number { result.has(number) == @reports.has(number) }
+  claim every j in 0..result.size {
+    every i in 0..j { result[i] < result[j] }
+  }
+
+  @reports.keys().sorted()
+}
+
 // The gaps below the highest number that was received, in ascending order.
 pub fn Record.gaps(self) -> List<Gap> {
   // Every missing number is listed, and no other.
@@ -63,7 +73,7 @@ pub fn Record.gaps(self) -> List<Gap> {
 
   claim are_apart(result)
 
-  gaps_among(@first, @reports.keys().sorted())
+  gaps_among(@first, @numbers())
 }
 
 pub spec fn is_listed(gaps: [Gap], number: Int) -> Bool {
