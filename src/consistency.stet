@@ -49,9 +49,7 @@ pub spec fn issues(flow: Flow, stretch: Stretch, from: Int, to: Int) -> Bool {
   flow.has_edge(from, to) and flow.nodes[to].event == event
 }
 
-pub spec fn is_at(flow: Flow, place: Place, step: Int) -> Bool {
-  0 <= place.node < flow.nodes.size and flow.nodes[place.node].step == step
-}
+pub spec fn is_at(flow: Flow, place: Place, step: Int) -> Bool { flow.is_node_of(place.node, step) }
 
 pub spec fn runs(flow: Flow, path: [Place], step: Int) -> Bool {
   any place in path { is_at(flow, place, step) }

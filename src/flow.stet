@@ -47,3 +47,7 @@ pub fn Flow.step_count(self) -> Int { @nodes[@nodes.size - 1].step + 1 }
 pub spec fn Flow.has_edge(self, from: Int, to: Int) -> Bool {
   0 <= from < @next.size and 0 <= to < @nodes.size and @next[from].has(to)
 }
+
+pub spec fn Flow.is_node_of(self, node: Int, step: Int) -> Bool {
+  0 <= node < @nodes.size and @nodes[node].step == step
+}

@@ -4,8 +4,8 @@
 import cli
 import io
 import system
-import ./evidence
-import ./marks { Reconstruction }
+import ./evidence { UnknownEvent }
+import ./explanation { Explanation, Unexplained }
 import ./paths
 import ./plan { Plan }
 import ./ranking
@@ -50,22 +50,19 @@ fn read_plan(file: cli.File) -> Plan {
 }
 
 fn answer(uploaded: Plan, received: Record, repeats: Int, path_limit: Size) -> Text {
-  gathered = evidence.gather(uploaded, received) catch e {
-    fail Failure.contradiction("report {e.number} says `{e.event}`, which no uploaded step reports")
-  }
-
-  Reconstruction { trace, findings } = marks.reconstruct(
-    uploaded.flow, gathered.stretches,
-  ) catch e {
-    fail Failure.contradiction(render.contradiction(received, gathered, e.stretch))
+  Explanation { evidence, trace, findings } = explanation.explain(uploaded, received) catch e {
+    fail Failure.contradiction(match e {
+      UnknownEvent(odd) => "report {odd.number} says `{odd.event}`, which no uploaded step reports"
+      Unexplained(report) => render.contradiction(received, report)
+    })
   }
 
   prospects = ranking.rank(uploaded.flow, trace, findings.marks)
   [
     render.summary(received, repeats, findings),
-    render.steps(uploaded, gathered, findings),
+    render.steps(uploaded, evidence, findings),
     render.path_list(uploaded, findings, paths.list(uploaded.flow, trace, path_limit)),
-    render.ranges(uploaded, gathered, findings, prospects),
+    render.ranges(uploaded, evidence, findings, prospects),
   ].join("\n")
 }
 

@@ -1,6 +1,7 @@
 // Writes each section of the answer as text.
 import unicode
 import ./evidence { Evidence }
+import ./explanation { Unexplained }
 import ./marks { Findings, Mark }
 import ./paths { Listing }
 import ./plan { Plan }
@@ -58,10 +59,9 @@ fn source(evidence: Evidence, findings: Findings, step: Int) -> Text {
 }
 
 // Says which report can't be explained, and which step report came before it.
-pub fn contradiction(received: Record, evidence: Evidence, stretch: Int) -> Text {
-  before = evidence.stretches[..stretch].find_last_where(each => each.event is not none)
-  after = if before is some(at) { cite(received, evidence.ends[at]) } else { "the start" }
-  "no path explains {cite(received, evidence.ends[stretch])} after {after}"
+pub fn contradiction(received: Record, report: Unexplained) -> Text {
+  after = if report.after is some(number) { cite(received, number) } else { "the start" }
+  "no path explains {cite(received, report.number)} after {after}"
 }
 
 fn cite(received: Record, number: Int) -> Text {

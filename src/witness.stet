@@ -13,7 +13,7 @@ spec fn is_walk(flow: Flow, stretches: [Stretch], walk: [Place]) -> Bool {
   walk.size > 0 and every i in 1..walk.size { is_move(flow, stretches, walk[i - 1], walk[i]) }
 }
 
-spec fn is_way_to(flow: Flow, stretches: [Stretch], walk: Route, place: Place) -> Bool {
+pub spec fn is_way_to(flow: Flow, stretches: [Stretch], walk: Route, place: Place) -> Bool {
   is_walk(flow, stretches, walk.places)
     and walk.places[0] == Place { node: 0, stretch: 0, used: 0 }
     and walk.places[walk.places.size - 1] == place

@@ -12,12 +12,8 @@ spec fn are_borne_out(flow: Flow, stretches: [Stretch], usages: [Usage]) -> Bool
   every step, usage in usages { is_borne_out(flow, stretches, step, usage) }
 }
 
-spec fn is_of(flow: Flow, node: Int, step: Int) -> Bool {
-  0 <= node < flow.nodes.size and flow.nodes[node].step == step
-}
-
 spec fn lands_on(flow: Flow, moves: [Move], step: Int) -> Bool {
-  any move in moves { is_of(flow, move.to, step) }
+  any move in moves { flow.is_node_of(move.to, step) }
 }
 
 spec fn comes_from_moves(
@@ -32,7 +28,7 @@ spec fn comes_from_moves(
       and (usage.may_be_hidden == before[step].may_be_hidden
         or (are_hidden and lands_on(flow, moves, step)))
       and (usage.reach == before[step].reach or any move in moves {
-        is_of(flow, move.from, step) and is_of(flow, move.to, usage.reach)
+        flow.is_node_of(move.from, step) and flow.is_node_of(move.to, usage.reach)
       })
   }
 }

@@ -1,0 +1,74 @@
+// Takes the plan and the record to the marks. The program's main claims are here.
+part proofs/explanation
+
+import ./consistency {
+  Place, Route, Stretch, closes, hides, is_at, is_consistent, runs, runs_unseen,
+}
+import ./evidence { Evidence, start_of }
+import ./flow { Flow }
+import ./history { History, can_number }
+import ./marks { Findings, Mark, Reconstruction, agrees }
+import ./plan { Plan }
+import ./record { Record }
+import ./trace { Trace }
+import ./witness { is_move, is_way_to }
+
+pub data Explanation { evidence: Evidence, trace: Trace, findings: Findings }
+
+// No path explains the report `number`. `after` is the step report before it, if there is one.
+pub data Unexplained { number: Int, after: Int? }
+
+// Whether a history bears out a step's mark.
+pub spec fn is_right(
+  plan: Plan,
+  received: Record,
+  history: History,
+  step: Int,
+  mark: Mark,
+) -> Bool {
+  match mark {
+    :observed => history.runs(plan, step) and not history.runs_unseen(plan, received, step)
+    :implied => history.runs(plan, step)
+    :skipped => not history.runs(plan, step)
+    :unknown => true
+  }
+}
+
+pub fn explain(plan: Plan, received: Record) -> Explanation {
+  // Whatever the rover really did, its reports aren't refused, and no mark is wrong.
+  claim every history: History {
+    if history.fits(plan, received) {
+      succeeds and every step, mark in result.findings.marks {
+        is_right(plan, received, history, step, mark)
+      }
+    }
+  }
+
+  gathered = evidence.gather(plan, received)
+  prove every history: History {
+    if history.fits(plan, received) { consistency.is_explicable(plan.flow, gathered.stretches) }
+  } by {
+    history_has_route(Question { plan, received, evidence: gathered, step: 0 }, history)
+  }
+
+  Reconstruction { trace, findings } = marks.reconstruct(plan.flow, gathered.stretches) catch e {
+    fail unexplained(gathered, e.stretch)
+  }
+
+  prove every history: History {
+    if history.fits(plan, received) {
+      every step, mark in findings.marks { is_right(plan, received, history, step, mark) }
+    }
+  } by {
+    prove every step, mark in findings.marks { is_right(plan, received, history, step, mark) } by {
+      history_has_route(Question { plan, received, evidence: gathered, step }, history)
+    }
+  }
+
+  Explanation { evidence: gathered, trace, findings }
+}
+
+fn unexplained(gathered: Evidence, stretch: Int) -> Unexplained {
+  before = gathered.stretches[..stretch].find_last_where(each => each.event is not none)
+  Unexplained { number: gathered.ends[stretch], after: before.map(at => gathered.ends[at]) }
+}

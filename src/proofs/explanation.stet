@@ -1,0 +1,202 @@
+// Why the claims about stretches carry over to report numbers: a path through the stretches and a
+// history can be built side by side, a number at a time, so that each does what the other does.
+part of explanation
+
+// A record, its stretches, and the step that's being asked about.
+spec data Question { plan: Plan, received: Record, evidence: Evidence, step: Int }
+
+spec fn Question.is_sound(self) -> Bool { @evidence.describes(@plan, @received) }
+
+// Where the stretch's missing numbers begin.
+spec fn Question.low(self, at: Int) -> Int {
+  if 0 <= at < @evidence.ends.size and at < @evidence.stretches.size {
+    @evidence.ends[at] - @evidence.stretches[at].room
+  } else {
+    @evidence.unheard
+  }
+}
+
+// Whether the number comes before the report that ends the stretch.
+spec fn Question.is_inside(self, at: Int, number: Int) -> Bool {
+  at == @evidence.ends.size or (0 <= at < @evidence.ends.size and number < @evidence.ends[at])
+}
+
+// The two do the same at the step.
+spec fn Question.are_alike(self, route: Route, history: History) -> Bool {
+  runs(@plan.flow, route.places, @step) == history.runs(@plan, @step)
+    and runs_unseen(@plan.flow, @evidence.stretches, route.places, @step)
+      == history.runs_unseen(@plan, @received, @step)
+}
+
+// The two are right so far, are alike, and have both got to `place`.
+spec fn Question.are_abreast(self, route: Route, history: History, place: Place) -> Bool {
+  next = history.next_number(@received)
+  is_way_to(@plan.flow, @evidence.stretches, route, place)
+    and history.fits_so_far(@plan, @received)
+    and @are_alike(route, history)
+    and history.nodes[history.nodes.size - 1] == place.node
+    and start_of(@received, @evidence.ends, place.stretch) <= next
+    and @is_inside(place.stretch, next - 1)
+    and 0 <= place.used <= place.node < @plan.flow.nodes.size
+    and place.used <= max(next - @low(place.stretch), 0)
+}
+
+spec fn longer(history: History, node: Int) -> History { History { nodes: history.nodes + [node] } }
+spec fn further(route: Route, place: Place) -> Route { Route { places: route.places + [place] } }
+
+proof fn history_grows(plan: Plan, received: Record, history: History, to: Int, step: Int) {
+  require history.fits_so_far(plan, received)
+
+  spec from = history.nodes[history.nodes.size - 1]
+  spec next = history.next_number(received)
+
+  require can_number(plan, received, next, from, to)
+
+  claim longer(history, to).fits_so_far(plan, received)
+  claim longer(history, to).runs(plan, step)
+    == (history.runs(plan, step) or plan.flow.is_node_of(to, step))
+  claim longer(history, to).runs_unseen(plan, received, step)
+    == (history.runs_unseen(plan, received, step)
+      or (to != from and plan.flow.is_node_of(to, step) and not received.reports.has(next)))
+
+  prove every n in 0..history.nodes.size { longer(history, to).nodes[n] == history.nodes[n] }
+  prove longer(history, to).nodes[history.nodes.size] == to
+}
+
+proof fn route_grows(
+  flow: Flow,
+  stretches: [Stretch],
+  route: Route,
+  from: Place,
+  to: Place,
+  step: Int,
+) {
+  require is_way_to(flow, stretches, route, from) and is_move(flow, stretches, from, to)
+  claim is_way_to(flow, stretches, further(route, to), to)
+  claim runs(flow, further(route, to).places, step)
+    == (runs(flow, route.places, step) or is_at(flow, to, step))
+  claim runs_unseen(flow, stretches, further(route, to).places, step)
+    == (runs_unseen(flow, stretches, route.places, step)
+      or (hides(flow, stretches, from, to) and is_at(flow, to, step)))
+
+  prove every i in 0..route.places.size { further(route, to).places[i] == route.places[i] }
+  prove further(route, to).places[route.places.size] == to
+}
+
+// What the next number is, by where it falls in its stretch.
+proof fn number_is(question: Question, at: Int, number: Int) {
+  require question.is_sound() and question.is_inside(at, number - 1)
+  require start_of(question.received, question.evidence.ends, at) <= number
+  claim if number < question.low(at) { question.received.reports.get(number) is some(:note(_)) }
+  claim if number >= question.low(at) and question.is_inside(at, number) {
+    not question.received.reports.has(number)
+  }
+}
+
+// The next number goes to no step.
+proof fn both_wait(question: Question, route: Route, history: History, place: Place) {
+  require question.is_sound() and question.are_abreast(route, history, place)
+  require question.is_inside(place.stretch, history.next_number(question.received))
+  claim question.are_abreast(route, longer(history, place.node), place)
+
+  number_is(question, place.stretch, history.next_number(question.received))
+  history_grows(question.plan, question.received, history, place.node, question.step)
+}
+
+// The next number is a missing one, and goes to a step.
+proof fn both_hide(question: Question, route: Route, history: History, from: Place, to: Place) {
+  spec next = history.next_number(question.received)
+
+  require question.is_sound() and question.are_abreast(route, history, from)
+  require next >= question.low(from.stretch) and question.is_inside(from.stretch, next)
+  require hides(question.plan.flow, question.evidence.stretches, from, to)
+
+  claim question.are_abreast(further(route, to), longer(history, to.node), to)
+
+  number_is(question, from.stretch, next)
+  history_grows(question.plan, question.received, history, to.node, question.step)
+  route_grows(question.plan.flow, question.evidence.stretches, route, from, to, question.step)
+}
+
+// The next number is the report that ends the stretch.
+proof fn both_close(question: Question, route: Route, history: History, from: Place, to: Place) {
+  require question.is_sound() and question.are_abreast(route, history, from)
+  require not question.is_inside(from.stretch, history.next_number(question.received))
+  require closes(question.plan.flow, question.evidence.stretches, from, to)
+  claim question.are_abreast(further(route, to), longer(history, to.node), to)
+
+  history_grows(question.plan, question.received, history, to.node, question.step)
+  route_grows(question.plan.flow, question.evidence.stretches, route, from, to, question.step)
+}
+
+spec fn start() -> Place { Place { node: 0, stretch: 0, used: 0 } }
+
+proof fn both_start(question: Question) {
+  require question.is_sound()
+  claim question.are_abreast(Route { places: [start()] }, History { nodes: [0] }, start())
+}
+
+// The path that goes with the history's first `size` moments.
+spec fn Question.route_of(self, history: History, size: Int) -> Route {
+  claim result.places.size > 0
+  decreases max(size, 0)
+
+  if size <= 1 or size > history.nodes.size { return Route { places: [start()] } }
+  route = @route_of(history, size - 1)
+  last = route.places[route.places.size - 1]
+  node = history.nodes[size - 1]
+  if not @is_inside(last.stretch, @received.first + size - 2) {
+    further(route, Place { node, stretch: last.stretch + 1, used: 0 })
+  } else if node != last.node {
+    further(route, Place { node, stretch: last.stretch, used: last.used + 1 })
+  } else {
+    route
+  }
+}
+
+spec fn end_of(route: Route) -> Place { route.places.last() else start() }
+
+proof fn route_keeps_up(question: Question, history: History, size: Int) {
+  require question.is_sound() and history.fits_so_far(question.plan, question.received)
+  require 1 <= size <= history.nodes.size
+
+  spec whole = question.route_of(history, size)
+  claim question.are_abreast(whole, History { nodes: history.nodes[..size] }, end_of(whole))
+
+  decreases size
+
+  if size == 1 {
+    both_start(question)
+    prove history.nodes[..size] == [0]
+  } else {
+    route_keeps_up(question, history, size - 1)
+    route = question.route_of(history, size - 1)
+    so_far = History { nodes: history.nodes[..size - 1] }
+    from = end_of(route)
+    node = history.nodes[size - 1]
+    next = question.received.first + size - 2
+    prove history.nodes[..size] == longer(so_far, node).nodes
+    prove can_number(question.plan, question.received, next, from.node, node)
+    number_is(question, from.stretch, next)
+    if not question.is_inside(from.stretch, next) {
+      both_close(question, route, so_far, from, Place { node, stretch: from.stretch + 1, used: 0 })
+    } else if node != from.node {
+      to = Place { node, stretch: from.stretch, used: from.used + 1 }
+      both_hide(question, route, so_far, from, to)
+    } else {
+      both_wait(question, route, so_far, from)
+    }
+  }
+}
+
+proof fn history_has_route(question: Question, history: History) {
+  require question.is_sound() and history.fits(question.plan, question.received)
+
+  spec route = question.route_of(history, history.nodes.size)
+  claim is_consistent(question.plan.flow, question.evidence.stretches, route.places)
+  claim question.are_alike(route, history)
+
+  route_keeps_up(question, history, history.nodes.size)
+  prove history.nodes[..history.nodes.size] == history.nodes
+  prove end_of(route).stretch == question.evidence.ends.size
+}
