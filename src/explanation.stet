@@ -2,11 +2,12 @@
 part proofs/explanation
 
 import ./consistency {
-  Place, Route, Stretch, closes, hides, is_at, is_consistent, runs, runs_unseen,
+  Place, Route, Stretch, closes, hides, is_at, is_consistent, is_explicable, may_avoid, may_run,
+  may_run_unseen, runs, runs_unseen,
 }
 import ./evidence { Evidence, start_of }
 import ./flow { Flow }
-import ./history { History, can_number }
+import ./history { History, can_avoid, can_fit, can_number, can_run, can_run_unseen }
 import ./marks { Findings, Mark, Reconstruction, agrees }
 import ./plan { Plan }
 import ./record { Record }
@@ -34,6 +35,15 @@ pub spec fn is_right(
   }
 }
 
+// Whether a mark that leaves something open has histories to show for it.
+pub spec fn is_sharp(plan: Plan, received: Record, step: Int, mark: Mark) -> Bool {
+  match mark {
+    :unknown => can_run(plan, received, step) and can_avoid(plan, received, step)
+    :implied => can_run_unseen(plan, received, step)
+    :observed | :skipped => true
+  }
+}
+
 pub fn explain(plan: Plan, received: Record) -> Explanation {
   // Whatever the rover really did, its reports aren't refused, and no mark is wrong.
   claim every history: History {
@@ -44,9 +54,18 @@ pub fn explain(plan: Plan, received: Record) -> Explanation {
     }
   }
 
+  // Reports that nothing explains are refused.
+  claim succeeds == can_fit(plan, received)
+
+  // Every step has a mark, and none is vaguer than it has to be.
+  claim if succeeds {
+    result.findings.marks.size == plan.flow.step_count()
+      and every step, mark in result.findings.marks { is_sharp(plan, received, step, mark) }
+  }
+
   gathered = evidence.gather(plan, received)
   prove every history: History {
-    if history.fits(plan, received) { consistency.is_explicable(plan.flow, gathered.stretches) }
+    if history.fits(plan, received) { is_explicable(plan.flow, gathered.stretches) }
   } by {
     history_has_route(Question { plan, received, evidence: gathered, step: 0 }, history)
   }
@@ -63,6 +82,11 @@ pub fn explain(plan: Plan, received: Record) -> Explanation {
     prove every step, mark in findings.marks { is_right(plan, received, history, step, mark) } by {
       history_has_route(Question { plan, received, evidence: gathered, step }, history)
     }
+  }
+
+  proof paths_have_histories(Question { plan, received, evidence: gathered, step: 0 })
+  prove every step, mark in findings.marks { is_sharp(plan, received, step, mark) } by {
+    paths_have_histories(Question { plan, received, evidence: gathered, step })
   }
 
   Explanation { evidence: gathered, trace, findings }

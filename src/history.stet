@@ -44,3 +44,23 @@ pub spec fn History.runs_unseen(self, plan: Plan, received: Record, step: Int) -
       and not received.reports.has(received.first + n - 1)
   }
 }
+
+pub spec fn can_fit(plan: Plan, received: Record) -> Bool {
+  any history: History { history.fits(plan, received) }
+}
+
+pub spec fn can_run(plan: Plan, received: Record, step: Int) -> Bool {
+  any history: History { history.fits(plan, received) and history.runs(plan, step) }
+}
+
+pub spec fn can_avoid(plan: Plan, received: Record, step: Int) -> Bool {
+  any history: History {
+    history.fits(plan, received) and not history.runs(plan, step)
+  }
+}
+
+pub spec fn can_run_unseen(plan: Plan, received: Record, step: Int) -> Bool {
+  any history: History {
+    history.fits(plan, received) and history.runs_unseen(plan, received, step)
+  }
+}

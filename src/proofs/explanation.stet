@@ -200,3 +200,152 @@ proof fn history_has_route(question: Question, history: History) {
   prove history.nodes[..history.nodes.size] == history.nodes
   prove end_of(route).stretch == question.evidence.ends.size
 }
+
+// The history, made to stay at `node` until the next number is `number`.
+spec fn waited(received: Record, history: History, node: Int, number: Int) -> History {
+  decreases max(number - history.next_number(received), 0)
+
+  if number <= history.next_number(received) { return history }
+  longer(waited(received, history, node, number - 1), node)
+}
+
+proof fn wait_until(question: Question, route: Route, history: History, place: Place, number: Int) {
+  require question.is_sound() and question.are_abreast(route, history, place)
+  require history.next_number(question.received) <= number
+  require question.is_inside(place.stretch, number - 1)
+
+  spec later = waited(question.received, history, place.node, number)
+  claim question.are_abreast(route, later, place) and later.next_number(question.received) == number
+
+  decreases number - history.next_number(question.received)
+
+  if number > history.next_number(question.received) {
+    wait_until(question, route, history, place, number - 1)
+    both_wait(question, route, waited(question.received, history, place.node, number - 1), place)
+  }
+}
+
+// The number that a move takes, if hidden steps take the earliest that they can.
+spec fn Question.number_of(self, from: Place, to: Place) -> Int {
+  if to.stretch == from.stretch {
+    @low(from.stretch) + from.used
+  } else {
+    @evidence.ends.get(from.stretch) else 0
+  }
+}
+
+// The history that goes with the path's first `size` places.
+spec fn Question.history_of(self, route: Route, size: Int) -> History {
+  decreases max(size, 0)
+
+  if size <= 1 or size > route.places.size { return History { nodes: [0] } }
+  from = route.places[size - 2]
+  to = route.places[size - 1]
+  longer(waited(@received, @history_of(route, size - 1), from.node, @number_of(from, to)), to.node)
+}
+
+// The history has passed over none of the missing numbers that the path may still want.
+spec fn Question.is_prompt(self, history: History, place: Place) -> Bool {
+  history.next_number(@received) <= @low(place.stretch) + place.used
+}
+
+proof fn history_follows(
+  question: Question,
+  route: Route,
+  history: History,
+  from: Place,
+  to: Place,
+) {
+  require question.is_sound() and question.are_abreast(route, history, from)
+  require question.is_prompt(history, from)
+  require is_move(question.plan.flow, question.evidence.stretches, from, to)
+
+  spec ready = waited(question.received, history, from.node, question.number_of(from, to))
+  claim question.are_abreast(further(route, to), longer(ready, to.node), to)
+  claim question.is_prompt(longer(ready, to.node), to)
+
+  wait_until(question, route, history, from, question.number_of(from, to))
+  if to.stretch == from.stretch {
+    both_hide(question, route, ready, from, to)
+  } else {
+    both_close(question, route, ready, from, to)
+  }
+}
+
+proof fn history_keeps_up(question: Question, route: Route, size: Int) {
+  require question.is_sound() and 1 <= size <= route.places.size
+  require is_consistent(question.plan.flow, question.evidence.stretches, route.places)
+
+  spec whole = question.history_of(route, size)
+  claim question.are_abreast(Route { places: route.places[..size] }, whole, route.places[size - 1])
+  claim question.is_prompt(whole, route.places[size - 1])
+
+  decreases size
+
+  if size == 1 {
+    both_start(question)
+    prove route.places[..size] == [start()]
+  } else {
+    history_keeps_up(question, route, size - 1)
+    so_far = Route { places: route.places[..size - 1] }
+    to = route.places[size - 1]
+    prove route.places[..size] == further(so_far, to).places
+    history_follows(
+      question,
+      so_far,
+      question.history_of(route, size - 1),
+      route.places[size - 2],
+      to,
+    )
+  }
+}
+
+// The path's history, which then waits out any notes at the end of the record.
+spec fn Question.whole_history_of(self, route: Route) -> History {
+  waited(@received, @history_of(route, route.places.size), end_of(route).node, @evidence.unheard)
+}
+
+proof fn route_has_history(question: Question, route: Route) {
+  require question.is_sound()
+  require is_consistent(question.plan.flow, question.evidence.stretches, route.places)
+
+  spec whole = question.whole_history_of(route)
+  claim whole.fits(question.plan, question.received) and question.are_alike(route, whole)
+
+  history_keeps_up(question, route, route.places.size)
+  prove route.places[..route.places.size] == route.places
+  history = question.history_of(route, route.places.size)
+  if history.next_number(question.received) < question.evidence.unheard {
+    wait_until(question, route, history, end_of(route), question.evidence.unheard)
+  }
+}
+
+// What some consistent path does, some history that fits does too.
+proof fn paths_have_histories(question: Question) {
+  spec flow = question.plan.flow
+  spec stretches = question.evidence.stretches
+
+  require question.is_sound()
+
+  claim if is_explicable(flow, stretches) { can_fit(question.plan, question.received) }
+  claim if may_run(flow, stretches, question.step) {
+    can_run(question.plan, question.received, question.step)
+  }
+
+  claim if may_avoid(flow, stretches, question.step) {
+    can_avoid(question.plan, question.received, question.step)
+  }
+
+  claim if may_run_unseen(flow, stretches, question.step) {
+    can_run_unseen(question.plan, question.received, question.step)
+  }
+
+  prove every route: Route {
+    if is_consistent(flow, stretches, route.places) {
+      question.whole_history_of(route).fits(question.plan, question.received)
+        and question.are_alike(route, question.whole_history_of(route))
+    }
+  } by {
+    route_has_history(question, route)
+  }
+}
