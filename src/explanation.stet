@@ -96,3 +96,22 @@ fn unexplained(gathered: Evidence, stretch: Int) -> Unexplained {
   before = gathered.stretches[..stretch].find_last_where(each => each.event is not none)
   Unexplained { number: gathered.ends[stretch], after: before.map(at => gathered.ends[at]) }
 }
+
+// Two records with the same reports get the same gaps and marks, whatever order those came in.
+pub proof fn order_is_ignored(plan: Plan, one: Record, other: Record) {
+  require one.first == other.first and one.reports == other.reports
+  claim one.gaps() == other.gaps()
+  claim can_fit(plan, one) == can_fit(plan, other)
+  claim if explain(plan, one) returns a and explain(plan, other) returns b {
+    a.findings.marks == b.findings.marks
+  }
+
+  prove one.numbers() == other.numbers()
+
+  histories_are_shared(plan, one, other)
+  if explain(plan, one) returns a and explain(plan, other) returns b {
+    prove every step, mark in a.findings.marks { mark == b.findings.marks[step] } by {
+      mark_is_fixed(plan, one, other, step, mark, b.findings.marks[step])
+    }
+  }
+}

@@ -121,8 +121,27 @@ pub fn Gap.text(self) -> Text {
 
 // Adds the reports in a file's text, and returns how many of them were repeats.
 pub fn Record.read(edit self, text: Str) -> Int {
+  spec lines = syntax.significant_lines(text)
+
+  // It holds what it held and what the lines say, wherever and however often they say it.
+  claim @first == old @first
+  claim if succeeds {
+    every report: Report {
+      @holds(report) == ((old self).holds(report) or says(lines, report))
+    }
+  }
+
+  // Each line is counted once, as a new report or as a repeat.
+  claim if succeeds { @reports.size + result == old @reports.size + lines.size }
+
   var repeats = 0
-  for line in syntax.significant_lines(text) {
+  significant = syntax.significant_lines(text)
+  for at, line in significant {
+    invariant @first == old @first and @reports.size + repeats == old @reports.size + at
+    invariant every report: Report {
+      @holds(report) == ((old self).holds(report) or says(significant[..at], report))
+    }
+
     report = parse_report(line)
     is_new = @add(report) catch refusal {
       fail line.error(match refusal {
@@ -135,6 +154,14 @@ pub fn Record.read(edit self, text: Str) -> Int {
   }
 
   repeats
+}
+
+pub spec fn Record.holds(self, report: Report) -> Bool {
+  @reports.get(report.number) == report.content
+}
+
+pub spec fn says(lines: [Line], report: Report) -> Bool {
+  any line in lines { parse_report(line) returns parsed and parsed == report }
 }
 
 fn parse_report(line: Line) -> Report {

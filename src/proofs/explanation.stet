@@ -349,3 +349,27 @@ proof fn paths_have_histories(question: Question) {
     route_has_history(question, route)
   }
 }
+
+proof fn histories_are_shared(plan: Plan, one: Record, other: Record) {
+  require one.first == other.first and one.reports == other.reports
+  claim every history: History { history.fits(plan, one) == history.fits(plan, other) }
+  claim can_fit(plan, one) == can_fit(plan, other)
+}
+
+// Only one mark is both right for every history, and no vaguer than it has to be.
+proof fn mark_is_fixed(plan: Plan, one: Record, other: Record, step: Int, a: Mark, b: Mark) {
+  require one.first == other.first and one.reports == other.reports and can_fit(plan, one)
+  require is_sharp(plan, one, step, a) and is_sharp(plan, other, step, b)
+  require every history: History {
+    if history.fits(plan, one) {
+      is_right(plan, one, history, step, a) and is_right(plan, other, history, step, b)
+    }
+  }
+
+  claim a == b
+
+  histories_are_shared(plan, one, other)
+  prove every history: History {
+    history.runs_unseen(plan, one, step) == history.runs_unseen(plan, other, step)
+  }
+}
