@@ -15,6 +15,18 @@ pub data Prospect { stretch: Int, doubts: List<Int> }
 // Has a prospect for each stretch with missing numbers. Among equals, the shorter range comes
 // first, and then the earlier one.
 pub fn rank(flow: Flow, trace: Trace, marks: [Mark], batch_size: BatchSize = 32) -> List<Prospect> {
+  // No range is left out or made up.
+  claim every at in 0..trace.stretches.size {
+    (trace.stretches[at].room > 0) == result.any(prospect => prospect.stretch == at)
+  }
+
+  claim every prospect in result { 0 <= prospect.stretch < trace.stretches.size }
+
+  // They're in rank order, and so none comes twice.
+  claim every j in 0..result.size {
+    every i in 0..j { outranks(trace, result[i], result[j]) }
+  }
+
   var prospects = List.filled_by(trace.stretches.size, stretch => Prospect { stretch, doubts: [] })
   for region in regions.split(flow, trace, marks) {
     for at, doubts in weigh(flow, trace, region, batch_size) {
@@ -25,6 +37,13 @@ pub fn rank(flow: Flow, trace: Trace, marks: [Mark], batch_size: BatchSize = 32)
   prospects.retain(prospect => trace.stretches[prospect.stretch].room > 0)
   prospects.sort_by(prospect => (-prospect.doubts.size, trace.stretches[prospect.stretch].room))
   prospects
+}
+
+pub spec fn outranks(trace: Trace, one: Prospect, other: Prospect) -> Bool {
+  if one.doubts.size != other.doubts.size { return one.doubts.size > other.doubts.size }
+  first = trace.stretches.get(one.stretch) else return false
+  second = trace.stretches.get(other.stretch) else return false
+  if first.room != second.room { first.room < second.room } else { one.stretch < other.stretch }
 }
 
 // Returns the doubts that each of the region's stretches could settle.
