@@ -184,8 +184,14 @@ test "all that's printed is the model's" with scenarios {
   set_time_limit(180s)
   with_tool(() => {
     var seen = Map<Text, Int>()
-    for seed in 0..500 {
-      world = model.invent(u64(seed), if seed < 300 { :varied } else { :repetitive })
+    for seed in 0..600 {
+      style: model.Style = match seed {
+        0..=299 => :varied
+        300..=499 => :repetitive
+        else => :roomy
+      }
+
+      world = model.invent(u64(seed), style)
       path_limit = seed % 4
       expected = model_answer.of(world, path_limit)
       write_file("made-up", world.text)

@@ -34,12 +34,13 @@ pub data Story { path: List<Issued>, taken: List<Int> }
 
 // A varied world seldom has a report that more than one step could have issued. A repetitive one
 // calls the same sequence again and again, and loses most of the reports that say which call it is.
-pub type Style = varied | repetitive
+// A roomy one has wide gaps with only notes between them, so that a step may fall in any of them.
+pub type Style = varied | repetitive | roomy
 
 pub fn invent(seed: u64, style: Style = :varied) -> World {
   var rng = random.new(seed)
   program = match style {
-    :varied => invent_program(edit rng)
+    :varied | :roomy => invent_program(edit rng)
     :repetitive => invent_repeats(edit rng)
   }
 
@@ -56,6 +57,7 @@ pub fn invent(seed: u64, style: Style = :varied) -> World {
   slots = match style {
     :varied => invent_slots(edit rng, whole)
     :repetitive => invent_ambiguous_slots(edit rng, whole)
+    :roomy => invent_wide_gaps(edit rng)
   }
 
   first = [0, 1, 2, 95, 500, 999_999_999_999_999_986][rng.below(6)]
@@ -171,6 +173,16 @@ fn invent_ambiguous_slots(edit rng: random.Rng, whole: [List<Issued>]) -> List<S
 
   slots.truncate(11)
   as_received(slots)
+}
+
+fn invent_wide_gaps(edit rng: random.Rng) -> List<Slot> {
+  var slots = List<Slot>()
+  for gap in 0..2 {
+    slots.grow_by(1 + rng.below(5), :missing)
+    slots.push(if gap == 1 and rng.below(4) > 0 { :event("finished") } else { :note })
+  }
+
+  slots
 }
 
 // The record ends with a report that arrived, and is short enough to try every numbering of it.

@@ -22,6 +22,11 @@ test "a range inside an ambiguous call doesn't say which call it was" {
   expect counts(twins, "3 f.x; 5 f.z; 6 finished") == [(0, 8), (1, 0), (3, 0)]
 }
 
+test "a timeout that could fall on either side of a note may be settled by either range" {
+  body = "a: do A; late: timeout; end; b: do B; c: do C"
+  expect counts(body, "5 note; 10 finished") == [(0, 1), (1, 1), (2, 0)]
+}
+
 test "doubts in several batches, behind exponentially many ways to fill a range" {
   var body = "b: if c; l: call f; else; r: call f; end; sequence f; x: do X"
   for n in 0..50 { body += "; b{n}: if c; t{n}: do T; end" }
@@ -35,9 +40,10 @@ test "doubts in several batches, behind exponentially many ways to fill a range"
 
 test "the ranking is the model's" {
   set_time_limit(180s)
+  style = each(model.Style.varied, :roomy)
   var partial = 0
   for seed in 0..1000 {
-    world = model.invent(u64(seed))
+    world = model.invent(u64(seed), style)
     stories = world.stories()
     if stories.is_empty() { continue }
     case = case_in(world)
