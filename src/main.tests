@@ -103,6 +103,13 @@ test "paths say where a timeout struck, and can be limited" with scenarios {
   })
 }
 
+test "five paths are listed unless told otherwise" with scenarios {
+  with_tool(() => {
+    write_file("forks", "sequence s\na: if c\nend\nb: if c\nend\nc: if c\nend\n")
+    expect run_command("forks -", input: "4 finished").stdout.contains("report: more than 5\n")
+  })
+}
+
 test "a step that could have issued either of two reports is given neither" with scenarios {
   with_tool(() => {
     write_file("thrice", "sequence s\na: call f\nb: call f\nc: call f\nsequence f\nx: do X\n")

@@ -35,6 +35,11 @@ test "a malformed report is refused with its line" {
   expect record_of("# comment\n{line}") fails InputError { line: 2, .. }
 }
 
+test "a report with a word too many or an odd name is refused" {
+  line = each("7 finished early", "7 a.b true now", "7 .b", "7 a/c.b", "7 a.b.c")
+  expect record_of(line) fails InputError { line: 1, .. }
+}
+
 type Small = Int where 1 <= it <= 12
 
 test "the gaps are the missing numbers, in any order of arrival" (numbers: List<Small>) {

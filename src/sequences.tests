@@ -28,22 +28,27 @@ test "a file holds several sequences, which may use the same labels" {
   expect sequences[0].steps[0].text == "do SAY 12:30 #2"
 }
 
-table Mistake       | body: Str                                | line: Int {
-  no_label          | "do X"                                   | 2
-  bad_label         | "a.b: do X"                              | 2
-  no_command        | "a: do"                                  | 2
-  no_condition      | "a: if; end"                             | 2
-  two_callees       | "a: call t u"                            | 2
-  same_label        | "a: do X; a: do Y"                       | 3
-  stray_else        | "else"                                   | 2
-  second_else       | "a: if c; else; else; end"               | 4
-  else_in_timeout   | "a: do X; b: timeout; else; end"         | 4
-  stray_end         | "end"                                    | 2
-  no_end            | "a: do X; b: if c; sequence t"           | 3
-  timeout_first     | "a: timeout; end"                        | 2
-  timeout_after_end | "a: if c; b: do X; end; c: timeout; end" | 5
-  second_timeout    | "a: do X; b: timeout; c: timeout"        | 4
-  bad_name          | "sequence a.b"                           | 2
+table Mistake        | body: Str                                | line: Int {
+  no_label           | "do X"                                   | 2
+  bad_label          | "a.b: do X"                              | 2
+  no_command         | "a: do"                                  | 2
+  no_condition       | "a: if; end"                             | 2
+  two_callees        | "a: call t u"                            | 2
+  same_label         | "a: do X; a: do Y"                       | 3
+  stray_else         | "else"                                   | 2
+  second_else        | "a: if c; else; else; end"               | 4
+  else_in_timeout    | "a: do X; b: timeout; else; end"         | 4
+  stray_end          | "end"                                    | 2
+  no_end             | "a: do X; b: if c; sequence t"           | 3
+  timeout_first      | "a: timeout; end"                        | 2
+  timeout_after_end  | "a: if c; b: do X; end; c: timeout; end" | 5
+  second_timeout     | "a: do X; b: timeout; c: timeout"        | 4
+  timeout_after_if   | "a: if c; b: timeout; end; end"          | 3
+  timeout_after_stop | "a: stop; b: timeout; end"               | 3
+  word_after_return  | "a: return if late"                      | 2
+  word_after_stop    | "a: stop if late"                        | 2
+  two_names          | "sequence t u"                           | 2
+  bad_name           | "sequence a.b"                           | 2
 }
 
 test "a mistake is refused with its line" {

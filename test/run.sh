@@ -31,5 +31,10 @@ expect_text err 'no path explains report 2'
 expect_exit 2 "$PROGRAM" plan missing
 expect_text err 'no such file or folder'
 
+if [ -w /dev/full ]; then
+  expect_exit 3 sh -c '"$PROGRAM" plan reports > /dev/full'
+  expect_text err 'the output is incomplete'
+fi
+
 expect_exit 0 "$PROGRAM" --help
 expect_text out usage
