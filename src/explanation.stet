@@ -6,7 +6,6 @@ import ./consistency {
   may_run_unseen, runs, runs_unseen,
 }
 import ./evidence { Evidence, start_of }
-import ./flow { Flow }
 import ./history { History, can_avoid, can_fit, can_number, can_run, can_run_unseen }
 import ./marks { Findings, Mark, Reconstruction, agrees }
 import ./plan { Plan }

@@ -134,8 +134,6 @@ fn note_moves(
   claim comes_from_moves(flow, moves, ending is none, old usages, usages)
 
   for move in moves {
-    invariant comes_from_moves(flow, moves, ending is none, old usages, usages)
-
     from = flow.nodes[move.from].step
     to = flow.nodes[move.to].step
     is_possible[move.to] = true

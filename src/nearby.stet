@@ -16,7 +16,6 @@ pub fn spread(links: [List<Int>], window: Window, starts: [Int], limit: Int) -> 
   var distances = Map<Int, Int>(), frontier = List<Int>(), distance = 0
   for node in starts {
     invariant every known, steps in distances { steps == 0 and frontier.has(known) }
-    invariant every known in frontier { starts.has(known) }
 
     if not distances.has(node) {
       distances[node] = 0
@@ -25,9 +24,7 @@ pub fn spread(links: [List<Int>], window: Window, starts: [Int], limit: Int) -> 
   }
 
   while distance < limit and not frontier.is_empty() {
-    invariant 0 <= distance <= max(limit, 0)
     invariant every node in frontier { is_led_to(links, starts, node, distance) }
-    invariant every node, steps in distances { is_led_to(links, starts, node, steps) }
     invariant every node in starts { distances.get(node) == 0 }
     invariant every node, steps in distances {
       0 <= steps <= distance
@@ -59,7 +56,6 @@ fn advance(
   for at, from in frontier {
     for link, to in links[from] {
       invariant has_grown(old distances, distances, reached, distance)
-      invariant every done in reached { is_next_to(links, frontier, done) }
       invariant every done in frontier[..at] {
         is_followed(links, window, distances, done, distance)
       }

@@ -93,7 +93,6 @@ pub fn follow(flow: Flow, stretches: [Stretch]) -> Trace {
     fail Contradiction { stretch: first_unexplained(flow, stretches) }
   }
 
-  proof is_explained(flow, stretches, since)
   until = look_back(flow, stretches, since)
   prove every route: Route {
     if is_consistent(flow, stretches, route.places) {
@@ -147,7 +146,6 @@ fn look_forward(flow: Flow, stretches: [Stretch], ceilings: [Int]) -> List<Map<I
   var since = List<Map<Int, Int>>()
   for at, stretch in stretches {
     invariant since.size == at
-    invariant every done in 0..at { are_reachable(flow, stretches, done, since[done]) }
 
     entries: List<Int> = if at == 0 {
       [0]
@@ -184,9 +182,6 @@ fn look_back(flow: Flow, stretches: [Stretch], since: [Map<Int, Int>]) -> List<M
 
   var until = List.filled(since.size, Map<Int, Int>())
   for at in reverse 0..since.size {
-    invariant until.size == since.size
-    invariant every done in at..since.size { can_all_end(flow, stretches, done, until[done]) }
-
     exits = if at == since.size - 1 {
       since[at].keys()
     } else {

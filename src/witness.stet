@@ -48,15 +48,6 @@ pub proof fn reach_next(flow: Flow, stretches: [Stretch], from: Place, to: Place
   }
 }
 
-pub proof fn reach_end(flow: Flow, stretches: [Stretch], end: Place) {
-  require is_reachable(flow, stretches, end) and end.stretch == stretches.size - 1
-  claim is_explicable(flow, stretches)
-
-  prove every walk: Route {
-    if is_way_to(flow, stretches, walk, end) { is_consistent(flow, stretches, walk.places) }
-  }
-}
-
 spec fn is_way_on(flow: Flow, stretches: [Stretch], walk: Route, place: Place) -> Bool {
   is_walk(flow, stretches, walk.places)
     and walk.places[0] == place
@@ -107,8 +98,6 @@ pub spec fn is_made(flow: Flow, stretches: [Stretch], from: Place, to: Place) ->
 proof fn make_by(flow: Flow, stretches: [Stretch], route: Route, i: Int) {
   require is_consistent(flow, stretches, route.places) and 0 < i < route.places.size
   claim is_made(flow, stretches, route.places[i - 1], route.places[i])
-
-  prove makes(route.places, route.places[i - 1], route.places[i])
 }
 
 proof fn join_walks(

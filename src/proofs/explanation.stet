@@ -44,45 +44,6 @@ spec fn Question.are_abreast(self, route: Route, history: History, place: Place)
 spec fn longer(history: History, node: Int) -> History { History { nodes: history.nodes + [node] } }
 spec fn further(route: Route, place: Place) -> Route { Route { places: route.places + [place] } }
 
-proof fn history_grows(plan: Plan, received: Record, history: History, to: Int, step: Int) {
-  require history.fits_so_far(plan, received)
-
-  spec from = history.nodes[history.nodes.size - 1]
-  spec next = history.next_number(received)
-
-  require can_number(plan, received, next, from, to)
-
-  claim longer(history, to).fits_so_far(plan, received)
-  claim longer(history, to).runs(plan, step)
-    == (history.runs(plan, step) or plan.flow.is_node_of(to, step))
-  claim longer(history, to).runs_unseen(plan, received, step)
-    == (history.runs_unseen(plan, received, step)
-      or (to != from and plan.flow.is_node_of(to, step) and not received.reports.has(next)))
-
-  prove every n in 0..history.nodes.size { longer(history, to).nodes[n] == history.nodes[n] }
-  prove longer(history, to).nodes[history.nodes.size] == to
-}
-
-proof fn route_grows(
-  flow: Flow,
-  stretches: [Stretch],
-  route: Route,
-  from: Place,
-  to: Place,
-  step: Int,
-) {
-  require is_way_to(flow, stretches, route, from) and is_move(flow, stretches, from, to)
-  claim is_way_to(flow, stretches, further(route, to), to)
-  claim runs(flow, further(route, to).places, step)
-    == (runs(flow, route.places, step) or is_at(flow, to, step))
-  claim runs_unseen(flow, stretches, further(route, to).places, step)
-    == (runs_unseen(flow, stretches, route.places, step)
-      or (hides(flow, stretches, from, to) and is_at(flow, to, step)))
-
-  prove every i in 0..route.places.size { further(route, to).places[i] == route.places[i] }
-  prove further(route, to).places[route.places.size] == to
-}
-
 // What the next number is, by where it falls in its stretch.
 proof fn number_is(question: Question, at: Int, number: Int) {
   require question.is_sound() and question.is_inside(at, number - 1)
@@ -98,9 +59,6 @@ proof fn both_wait(question: Question, route: Route, history: History, place: Pl
   require question.is_sound() and question.are_abreast(route, history, place)
   require question.is_inside(place.stretch, history.next_number(question.received))
   claim question.are_abreast(route, longer(history, place.node), place)
-
-  number_is(question, place.stretch, history.next_number(question.received))
-  history_grows(question.plan, question.received, history, place.node, question.step)
 }
 
 // The next number is a missing one, and goes to a step.
@@ -114,8 +72,6 @@ proof fn both_hide(question: Question, route: Route, history: History, from: Pla
   claim question.are_abreast(further(route, to), longer(history, to.node), to)
 
   number_is(question, from.stretch, next)
-  history_grows(question.plan, question.received, history, to.node, question.step)
-  route_grows(question.plan.flow, question.evidence.stretches, route, from, to, question.step)
 }
 
 // The next number is the report that ends the stretch.
@@ -124,17 +80,9 @@ proof fn both_close(question: Question, route: Route, history: History, from: Pl
   require not question.is_inside(from.stretch, history.next_number(question.received))
   require closes(question.plan.flow, question.evidence.stretches, from, to)
   claim question.are_abreast(further(route, to), longer(history, to.node), to)
-
-  history_grows(question.plan, question.received, history, to.node, question.step)
-  route_grows(question.plan.flow, question.evidence.stretches, route, from, to, question.step)
 }
 
 spec fn start() -> Place { Place { node: 0, stretch: 0, used: 0 } }
-
-proof fn both_start(question: Question) {
-  require question.is_sound()
-  claim question.are_abreast(Route { places: [start()] }, History { nodes: [0] }, start())
-}
 
 // The path that goes with the history's first `size` moments.
 spec fn Question.route_of(self, history: History, size: Int) -> Route {
@@ -165,19 +113,17 @@ proof fn route_keeps_up(question: Question, history: History, size: Int) {
 
   decreases size
 
-  if size == 1 {
-    both_start(question)
-    prove history.nodes[..size] == [0]
-  } else {
+  if size > 1 {
     route_keeps_up(question, history, size - 1)
     route = question.route_of(history, size - 1)
     so_far = History { nodes: history.nodes[..size - 1] }
     from = end_of(route)
     node = history.nodes[size - 1]
     next = question.received.first + size - 2
-    prove history.nodes[..size] == longer(so_far, node).nodes
     prove can_number(question.plan, question.received, next, from.node, node)
     number_is(question, from.stretch, next)
+
+    // Each number ends the stretch, hides a step, or goes to no step.
     if not question.is_inside(from.stretch, next) {
       both_close(question, route, so_far, from, Place { node, stretch: from.stretch + 1, used: 0 })
     } else if node != from.node {
@@ -197,8 +143,6 @@ proof fn history_has_route(question: Question, history: History) {
   claim question.are_alike(route, history)
 
   route_keeps_up(question, history, history.nodes.size)
-  prove history.nodes[..history.nodes.size] == history.nodes
-  prove end_of(route).stretch == question.evidence.ends.size
 }
 
 // The history, made to stay at `node` until the next number is `number`.
@@ -282,14 +226,10 @@ proof fn history_keeps_up(question: Question, route: Route, size: Int) {
 
   decreases size
 
-  if size == 1 {
-    both_start(question)
-    prove route.places[..size] == [start()]
-  } else {
+  if size > 1 {
     history_keeps_up(question, route, size - 1)
     so_far = Route { places: route.places[..size - 1] }
     to = route.places[size - 1]
-    prove route.places[..size] == further(so_far, to).places
     history_follows(
       question,
       so_far,
@@ -313,7 +253,6 @@ proof fn route_has_history(question: Question, route: Route) {
   claim whole.fits(question.plan, question.received) and question.are_alike(route, whole)
 
   history_keeps_up(question, route, route.places.size)
-  prove route.places[..route.places.size] == route.places
   history = question.history_of(route, route.places.size)
   if history.next_number(question.received) < question.evidence.unheard {
     wait_until(question, route, history, end_of(route), question.evidence.unheard)

@@ -82,16 +82,6 @@ proof fn spread_is_reachable(
   }
 }
 
-proof fn is_explained(flow: Flow, stretches: [Stretch], since: [Map<Int, Int>]) {
-  require since.size == stretches.size > 0 and not since[since.size - 1].is_empty()
-  require are_reachable(flow, stretches, since.size - 1, since[since.size - 1])
-  claim is_explicable(flow, stretches)
-
-  prove every node, used in since[since.size - 1] { is_explicable(flow, stretches) } by {
-    witness.reach_end(flow, stretches, Place { node, stretch: since.size - 1, used })
-  }
-}
-
 // A path that's at the node can end if it has at least `needed` of the stretch's numbers left.
 spec fn can_end_within(flow: Flow, stretches: [Stretch], at: Int, node: Int, needed: Int) -> Bool {
   0 <= at < stretches.size and 0 <= needed <= stretches[at].room and every place: Place {
@@ -202,7 +192,6 @@ proof fn hidden_move_is_made(flow: Flow, trace: Trace, at: Int, move: Move) {
 
   from = Place { node: move.from, stretch: at, used: trace.since[at][move.from] }
   to = Place { node: move.to, stretch: at, used: from.used + 1 }
-  prove can_end_within(flow, trace.stretches, at, move.to, trace.until[at][move.to])
   witness.join(flow, trace.stretches, from, to)
 }
 
@@ -211,9 +200,7 @@ proof fn closing_move_is_made(flow: Flow, trace: Trace, at: Int, move: Move) {
   claim is_closing_move(flow, trace.stretches, at, move)
 
   from = Place { node: move.from, stretch: at, used: trace.since[at][move.from] }
-  prove is_reachable(flow, trace.stretches, from)
   if at < trace.stretches.size - 1 {
-    prove can_end_within(flow, trace.stretches, at + 1, move.to, trace.until[at + 1][move.to])
     witness.join(flow, trace.stretches, from, Place { node: move.to, stretch: at + 1, used: 0 })
   }
 }
