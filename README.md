@@ -84,21 +84,43 @@ The marks assume that **every step issues one report**, so that a short gap can 
 branch. NOTES.md has the other assumptions.
 
 ## What's proved, and what's tested
-Proved for every input, whenever the program gives an answer:
+src/history.stet defines a consistent path from the numbers of the reports that arrived, beginning
+at `--first`. It lets any missing number be any step's report, or no step's. src/explanation.stet
+has the main claims.
+
+**Proved** for every input, whenever the program gives an answer or refuses the reports:
 - Every consistent path passes through each step that's marked implied or observed, and none passes
-  through one that's marked skipped. None has an observed step's report among the missing ones.
-  src/consistency.stet defines a consistent path, and lets any missing number be any step's report.
-- Reports are never said to fit no path if one fits them.
-- Adding a report a second time changes nothing in the record, and a different report with the same
-  number is refused.
+  through one that's marked skipped.
+- A step is marked unknown only if one consistent path passes through it and another doesn't.
+- No consistent path has an observed step's report among the missing ones, and for an implied step,
+  one does.
+- Reports are said to contradict the sequences if no path fits them, and only then.
+- The record holds just the reports that were read, each once, and every further copy is counted as
+  a repeat. A different report with the same number is refused, and so is one below `--first`.
+- Two records with the same reports get the same gaps and marks, whatever order those came in.
 - The gaps are exactly the missing numbers, from the run's first to the highest that was received.
+- Each missing range is ranked once: by how many doubts it's credited with, then the shorter, and
+  then the earlier. Which doubts it's credited with is only tested.
 
-The first two start from a graph of the steps and a list of the reports with the room between them.
-Building those from the files is only tested, and so is printing the answer.
+The proofs start from a graph of the steps, and from each line of the reports as it was parsed. They
+stop before the answer is put into words. They don't show that the program never panics, or that it
+finishes.
 
-Tested against a slow model that tries every path and numbering of up to 1,000 small made-up runs:
-the marks, including that a step is unknown only if it has to be; that reports which fit no path
-are refused; the listed paths; and the ranking.
+**Checked on every run:** that each edge of the graph leads to a later step. The proofs rely on
+that, and the program panics if it's false.
+
+**Only tested,** against a slow model that tries every path and numbering of small made-up runs,
+which begin at various numbers:
+- Reading the sequences, and expanding their calls and timeouts into the graph.
+- The REPORT column, the way that each branch went, and the listed paths.
+- The doubts that each range could settle.
+- Which report a contradiction names.
+- The printing. For 600 runs, all that the command prints is compared with the model's text.
+
+Other tests check that malformed lines are refused, the exit codes, and that shuffling the reports,
+repeating them and splitting them over files changes nothing printed but the count of repeats. The
+model's runs have at most about 20 steps, so larger ones have only examples, in src/ranking.tests
+and test/large.sh.
 
 ## Size
 A million steps with 160,000 reports take about 5 seconds and under 1 GB. The work grows much faster

@@ -1,5 +1,5 @@
-// What it means for a path to be consistent with the evidence. The proofs are stated in these
-// terms.
+// What it means for a path to be consistent with the evidence. The search is proved in these
+// terms, and proofs/explanation.stet shows that they agree with history.stet's.
 import ./flow { Flow }
 
 // A run of missing numbers, each of which may hide a step, and the received report that ends it.
