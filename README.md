@@ -119,7 +119,7 @@ which begin at various numbers:
 
 Other tests check that malformed lines are refused, the exit codes, and that shuffling the reports,
 repeating them and splitting them over files changes nothing printed but the count of repeats. The
-model's runs have at most about 20 steps, so larger ones have only examples, in src/ranking.tests
+model's runs have at most about 25 steps, so larger ones have only examples, in src/ranking.tests
 and test/large.sh.
 
 ## Size
