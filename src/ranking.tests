@@ -22,6 +22,11 @@ test "a range inside an ambiguous call doesn't say which call it was" {
   expect counts(twins, "3 f.x; 5 f.z; 6 finished") == [(0, 8), (1, 0), (3, 0)]
 }
 
+test "the reports still to come can't settle a step of a call that they can't tell apart" {
+  // Whichever call it is, all that can follow is f.y, f.z and finished.
+  expect ranked(case_of(twins, "3 f.x")).last() == (1, ["finished"])
+}
+
 test "a timeout that could fall on either side of a note may be settled by either range" {
   body = "a: do A; late: timeout; end; b: do B; c: do C"
   expect counts(body, "5 note; 10 finished") == [(0, 1), (1, 1), (2, 0)]
