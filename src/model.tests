@@ -358,17 +358,39 @@ pub fn World.number_after(self, range: (Int, Int)) -> Int? {
   if range.1 < @slots.size { @first + range.1 } else { none }
 }
 
-// Groups the stories by what the range would turn out to hold. A doubt is settled if the stories
-// in some group agree about it.
-pub fn settled_by(stories: [Story], range: (Int, Int), doubts: [Text]) -> List<Text> {
-  var groups = Map<List<Text>, List<Story>>()
-  for story in stories {
-    var held = List<Text>()
-    for at, issued in story.path {
-      if range.0 <= story.taken[at] < range.1 { held.push(issued.event) }
+// The step reports that the range holds in this story.
+fn Story.held(self, range: (Int, Int)) -> List<Text> {
+  var held = List<Text>()
+  for at, issued in @path {
+    if range.0 <= @taken[at] < range.1 { held.push(issued.event) }
+  }
+
+  held
+}
+
+// The world as it would be once the range had arrived, for each list of step reports that it might
+// hold. Notes fill the rest of a gap.
+pub fn World.recoveries(self, stories: [Story], range: (Int, Int)) -> List<World> {
+  Set.of(stories.map(story => story.held(range))).keys().map(held => {
+    var slots = @slots[..range.0] + held.map(event => Slot.event(event))
+    if @number_after(range) is not none {
+      slots.grow_to(range.1, :note)
+      slots.extend(@slots[range.1..])
     }
 
-    groups.get_or_insert(held, []).push(story)
+    World { ..self, slots }
+  })
+}
+
+// Groups the stories by what the range would turn out to hold. A doubt is settled if the stories
+// in some group agree about it. The last range has no end, so what arrives of it rules out no story
+// that goes on from there.
+pub fn World.settled_by(self, stories: [Story], range: (Int, Int), doubts: [Text]) -> List<Text> {
+  var groups = Map<List<Text>, List<Story>>()
+  for story in stories {
+    held = story.held(range)
+    fewest = if @number_after(range) is none { 0 } else { held.size }
+    for size in fewest..=held.size { groups.get_or_insert(held[..size], []).push(story) }
   }
 
   doubts.filter(step => {

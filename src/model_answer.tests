@@ -137,7 +137,7 @@ fn ranking(world: World, stories: [Story], marks: [Text]) -> Text {
   has_finished = world.slots.has(:event("finished"))
   ranked = world.ranges()
     .filter(range => not has_finished or world.number_after(range) is not none)
-    .map(range => (range, model.settled_by(stories, range, doubts)))
+    .map(range => (range, world.settled_by(stories, range, doubts)))
     .sorted_by(((range, settled)) => (-settled.size, range.1 - range.0, range.0))
 
   if ranked.is_empty() { return "No report is missing.\n" }

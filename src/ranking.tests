@@ -58,7 +58,7 @@ test "the ranking is the model's" {
 
     // A range is named by the number after it, or by none if it has no end.
     expected = world.ranges()
-      .map(range => (range, model.settled_by(stories, range, doubts)))
+      .map(range => (range, world.settled_by(stories, range, doubts)))
       .sorted_by(((range, settled)) => (-settled.size, range.1 - range.0, range.0))
       .map(((range, settled)) => (world.number_after(range), settled))
 
@@ -69,4 +69,30 @@ test "the ranking is the model's" {
   }
 
   expect partial >= 50
+}
+
+// This owes nothing to how the search or the model tells paths apart. It hands the program each
+// thing that a range might hold, and sees which of its marks, which are proved, then change.
+test "a range is credited with just the doubts whose marks change for something that it might hold" {
+  set_time_limit(180s)
+  style = each(model.Style.all)
+  for seed in 0..150 {
+    // Some worlds begin too near the largest number for all of their later reports to have one.
+    world = model.World { ..model.invent(u64(seed), style), first: 1 }
+    stories = world.stories()
+    if stories.is_empty() { continue }
+    case = case_in(world)
+    var credited = Map<Int?, List<Text>>()
+    for (stretch, doubts) in ranked(case) { credited[case.evidence.ends.get(stretch)] = doubts }
+    for range in world.ranges() {
+      later = world.recoveries(stories, range).map(recovered => case_in(recovered).marks)
+      changed = List
+        .filled_by(case.marks.size, step => step)
+        .filter(step => case.marks[step] is :unknown)
+        .filter(step => later.any(marks => marks[step] is not :unknown))
+        .map(step => case.plan.name(step))
+
+      expect (seed, range, credited[world.number_after(range)]) == (seed, range, changed)
+    }
+  }
 }
