@@ -2,7 +2,8 @@
 //
 // Divide the consistent paths into those that run a doubtful step and those that avoid it. A range
 // could settle the doubt just if one side can fill it with a list of reports that the other can't.
-// That may be so even if the step's own report can't be in the range.
+// That may be so even if the step's own report can't be in the range. The last range has no end, so
+// no list fills it: more may follow whatever has arrived, until the run has finished.
 import graph { Graph }
 import parallel
 import ./flow { Flow }
@@ -192,9 +193,12 @@ fn search(layer: Layer, batch: Batch, entries: [u64], exits: [u64]) -> u64 {
   while not level.is_empty() and settled != batch.all {
     var longer = List<List<Thread>>()
     for threads in level {
-      var accepted: u64 = 0
-      for thread in threads { accepted |= thread.lanes & exits[thread.node] }
-      settled |= one_side_only(accepted)
+      settled |= if layer.is_endless {
+        settled_onward(layer, batch, threads)
+      } else {
+        settled_in_gap(threads, exits)
+      }
+
       wanted = history.add(threads) & ~settled
       if length < layer.room and wanted != 0 {
         longer.append(after_each_report(layer, batch, threads, both_sides(wanted)))
@@ -206,6 +210,22 @@ fn search(layer: Layer, batch: Batch, entries: [u64], exits: [u64]) -> u64 {
   }
 
   settled
+}
+
+// Returns the doubts that a list settles, if it's all that its gap holds.
+fn settled_in_gap(threads: [Thread], exits: [u64]) -> u64 {
+  var accepted: u64 = 0
+  for thread in threads { accepted |= thread.lanes & exits[thread.node] }
+  one_side_only(accepted)
+}
+
+// Returns the doubts that a list in the last range settles, along with what may follow it. It's
+// judged once it leaves a single node, as it does when the run finishes, if not before. Further
+// reports then fit only one path, so they can settle every later doubt.
+fn settled_onward(layer: Layer, batch: Batch, threads: [Thread]) -> u64 {
+  [thread] = threads else return 0
+  later = batch.all & ~batch.before(layer.nodes[thread.node].step + 1)
+  one_side_only(thread.lanes) | later
 }
 
 // Returns the threads that are left after each report that could come next, in order of their

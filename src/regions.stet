@@ -12,7 +12,14 @@ pub data Region { start: Int, end: Int, doubts: List<Int> }
 pub data Exit { from: Int, to: Int?, to_step: Int }
 
 // One stretch's consistent moves, with its nodes numbered afresh so that lists can hold their data.
-pub data Layer { room: Int, nodes: List<Node>, next: Graph, previous: Graph, exits: List<Exit> }
+pub data Layer {
+  room: Int,
+  is_endless: Bool,  // it has the numbers after the last report
+  nodes: List<Node>,
+  next: Graph,
+  previous: Graph,
+  exits: List<Exit>,
+}
 
 // Returns the regions that have doubts.
 pub fn split(flow: Flow, trace: Trace, marks: [Mark]) -> List<Region> {
@@ -50,6 +57,7 @@ pub fn Region.layers(self, flow: Flow, trace: Trace) -> List<Layer> {
 
     layers.push(Layer {
       room: trace.stretches[at].room,
+      is_endless: at == trace.stretches.size - 1,
       nodes: ids.keys().map(node => flow.nodes[node]),
       previous: next.reversed(),
       next,
