@@ -23,6 +23,10 @@ test "a repeat counts once, however it's spaced" {
   expect record.reports.size == 3
 }
 
+test "a note or a comment that ends in a carriage return doesn't swallow the next report" {
+  expect gaps_in(each("1 note warm\r2 a.b\n4 a.c", "1 a.a\n# pass 2\r2 a.b\n4 a.c")) == "3"
+}
+
 test "two different reports can't share a number" {
   expect record_of(
     each("2 a.b\n2 a.c", "2 a.b true\n2 a.b false", "2 note x\n2 note y")

@@ -28,6 +28,10 @@ test "a file holds several sequences, which may use the same labels" {
   expect sequences[0].steps[0].text == "do SAY 12:30 #2"
 }
 
+test "a command that ends in a carriage return doesn't swallow the next step" {
+  expect links("a: do X\rb: do Y") == "a>1 b>2"
+}
+
 table Mistake        | body: Str                                | line: Int {
   no_label           | "do X"                                   | 2
   bad_label          | "a.b: do X"                              | 2
