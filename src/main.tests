@@ -250,6 +250,32 @@ test "shuffling, repeating and splitting the reports changes only the count of r
   })
 }
 
+// Ends each line with LF, CR LF or CR, and puts comments and blank lines among them.
+fn retype(text: Str, edit rng: random.Rng) -> Text {
+  var typed = ""
+  for line in text.lines() {
+    for piece in [["# checked", line], ["", line], [line, "#"]][rng.below(3)] {
+      typed += piece + ["\n", "\r\n", "\r"][rng.below(3)]
+    }
+  }
+
+  typed
+}
+
+test "every line of both files is read, however the lines end" (seed: u64, style: model.Style)
+    with scenarios {
+  with_tool(() => {
+    var rng = random.new(seed)
+    world = model.invent(seed, style)
+    command = "made-up - --first {world.first}"
+    write_file("made-up", world.text)
+    plain = run_command(command, input: world.reports())
+
+    write_file("made-up", retype(world.text, edit rng))
+    expect run_command(command, input: retype(world.reports(), edit rng)) == plain
+  })
+}
+
 test "two reports that share a number are refused, whichever comes first" with scenarios {
   with_tool(() => {
     write_file("one", "2 sol.sunny true")
