@@ -58,7 +58,8 @@ the reports contradict the sequences, 2 for input that can't be used, and 3 if o
 
 ## Sequences
 All are in one file, and the run begins with the first. Indentation is free. In both kinds of file,
-a line that begins with `#` is a comment. Names and labels have letters, digits, `_` and `-`.
+lines end with LF, CR LF or CR, and one that begins with `#` is a comment. Names and labels have
+letters, digits, `_` and `-`.
 
 | Line | Meaning |
 |-|-|

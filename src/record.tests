@@ -36,7 +36,7 @@ test "two different reports can't share a number" {
 test "a malformed report is refused with its line" {
   line =
     each("a.b", "-1 a.b", "0 a.b", "1000000000000000000 a.b", "7", "7 a", "7 a.", "7 a.b maybe")
-  expect record_of("# comment\n{line}") fails InputError { line: 2, .. }
+  expect record_of("# comment{each("\n", "\r\n", "\r")}{line}") fails InputError { line: 2, .. }
 }
 
 test "a report with a word too many or an odd name is refused" {
