@@ -131,6 +131,11 @@ pub fn Record.read(edit self, text: Str) -> Int {
     }
   }
 
+  // A file is refused only for a line that's malformed, too early, or at odds with another report.
+  claim if fails {
+    any line in lines { is_faulty(old self, lines, line) }
+  }
+
   // Each line is counted once, as a new report or as a repeat.
   claim if succeeds { @reports.size + result == old @reports.size + lines.size }
 
@@ -144,6 +149,14 @@ pub fn Record.read(edit self, text: Str) -> Int {
 
     report = parse_report(line)
     is_new = @add(report) catch refusal {
+      prove is_faulty(old self, significant, line) by {
+        if @reports.get(report.number) is some(held) {
+          other = Report { number: report.number, content: held }
+          prove @holds(other)
+          prove (old self).holds(other) or says(significant, other)
+        }
+      }
+
       fail line.error(match refusal {
         :too_early => "report {report.number} is before the run's first, {@first} (see --first)"
         :conflicts => "report {report.number} was already received, and said something else"
@@ -162,6 +175,18 @@ pub spec fn Record.holds(self, report: Report) -> Bool {
 
 pub spec fn says(lines: [Line], report: Report) -> Bool {
   any line in lines { parse_report(line) returns parsed and parsed == report }
+}
+
+spec fn is_faulty(before: Record, lines: [Line], line: Line) -> Bool {
+  if parse_report(line) returns report {
+    report.number < before.first or any other: Report {
+      other.number == report.number
+        and other.content != report.content
+        and (before.holds(other) or says(lines, other))
+    }
+  } else {
+    true
+  }
 }
 
 fn parse_report(line: Line) -> Report {
