@@ -62,6 +62,12 @@ pub fn explain(plan: Plan, received: Record) -> Explanation {
       and every step, mark in result.findings.marks { is_sharp(plan, received, step, mark) }
   }
 
+  // The ranges that go on to be ranked and printed are the record's own.
+  claim if succeeds {
+    result.evidence.describes(plan, received)
+      and result.trace.stretches == result.evidence.stretches
+  }
+
   gathered = evidence.gather(plan, received)
   prove every history: History {
     if history.fits(plan, received) { is_explicable(plan.flow, gathered.stretches) }

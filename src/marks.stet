@@ -53,6 +53,8 @@ pub spec fn are_sharp(flow: Flow, stretches: [Stretch], marks: [Mark]) -> Bool {
 }
 
 pub fn reconstruct(flow: Flow, stretches: [Stretch]) -> Reconstruction {
+  claim if succeeds { result.trace.stretches == stretches }
+
   // Whatever the rover really did, its reports aren't refused, and no mark is wrong.
   claim every route: Route {
     if is_consistent(flow, stretches, route.places) {
