@@ -383,14 +383,14 @@ pub fn World.recoveries(self, stories: [Story], range: (Int, Int)) -> List<World
 }
 
 // Groups the stories by what the range would turn out to hold. A doubt is settled if the stories
-// in some group agree about it. The last range has no end, so what arrives of it rules out no story
-// that goes on from there.
+// in some group agree about it. More may follow whatever arrives of the last range, so it's only
+// known in full if it holds the run's finish.
 pub fn World.settled_by(self, stories: [Story], range: (Int, Int), doubts: [Text]) -> List<Text> {
   var groups = Map<List<Text>, List<Story>>()
   for story in stories {
     held = story.held(range)
-    fewest = if @number_after(range) is none { 0 } else { held.size }
-    for size in fewest..=held.size { groups.get_or_insert(held[..size], []).push(story) }
+    if @number_after(range) is none and not held.has("finished") { continue }
+    groups.get_or_insert(held, []).push(story)
   }
 
   doubts.filter(step => {
