@@ -1,3 +1,4 @@
+import ./model
 import ./sequences
 import ./syntax { InputError }
 
@@ -37,6 +38,14 @@ test "a call can time out after any step inside it, but not in its own handler" 
   text =
     "sequence s; a: call t; late: timeout; h: do X; end; sequence t; x: call u; sequence u; y: do Y"
   expect edges(text) == "a>a/x,late a/x>a/x/y,late a/x/y>late,finished late>h h>finished"
+}
+
+// The ranking relies on this to tell that a full list of reports fits only one path from a node.
+test "the steps that can follow a node all report differently" (seed: u64, style: model.Style) {
+  built = plan_of(model.invent(seed, style).text).flow
+  for targets in built.next {
+    expect Set.of(targets.map(to => built.nodes[to].event)).size == targets.size
+  }
 }
 
 test "calls that can't be expanded are refused" {
