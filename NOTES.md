@@ -38,4 +38,5 @@ SPEC.md gives no file formats and doesn't say how the rover reports. These are t
   that the run finished has arrived.
 - Of two ranges that could settle as many doubts, the shorter comes first, and then the earlier.
 - A contradiction names the first report that no path explains along with those before it. The
-  faulty report may be an earlier one.
+  faulty report may be an earlier one. But if any report names no uploaded step, the first such is
+  named instead.

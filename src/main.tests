@@ -135,6 +135,13 @@ test "reports that contradict the sequences are refused" with scenarios {
   })
 }
 
+test "a report of no uploaded step is named ahead of an earlier contradiction" with scenarios {
+  with_tool(() => {
+    expect run_command("plan -", input: "1 sol.park\n9 other.wake")
+      == refused(1, "report 9 says `other.wake`, which no uploaded step reports")
+  })
+}
+
 test "input that can't be read is refused" with scenarios {
   with_tool(() => {
     expect run_command("plan x") == refused(2, "\"x\": no such file or folder")
