@@ -56,6 +56,8 @@ fn advance(
   for at, from in frontier {
     for link, to in links[from] {
       invariant has_grown(old distances, distances, reached, distance)
+
+      // Every link so far has been followed: those of the earlier nodes, and this one's.
       invariant every done in frontier[..at] {
         is_followed(links, window, distances, done, distance)
       }

@@ -121,7 +121,6 @@ proof fn route_keeps_up(question: Question, history: History, size: Int) {
     node = history.nodes[size - 1]
     next = question.received.first + size - 2
     prove can_number(question.plan, question.received, next, from.node, node)
-    number_is(question, from.stretch, next)
 
     // Each number ends the stretch, hides a step, or goes to no step.
     if not question.is_inside(from.stretch, next) {
