@@ -54,7 +54,8 @@ its timeouts and the branches that are in doubt.
 
 Give any number of report files, or `-` for standard input. `--first N` is the number of the run's
 first report (1 by default), and `--paths N` is how many paths to list (5). The exit code is 1 if
-the reports contradict the sequences, 2 for input that can't be used, and 3 if output was lost.
+the reports contradict the sequences, 2 for input that can't be used, and 3 if output was lost. A
+closed pipe, as with `| head`, gives 141.
 
 ## Sequences
 All are in one file, and the run begins with the first. Indentation is free. In both kinds of file,
@@ -98,6 +99,7 @@ has the main claims.
 - Reports are said to contradict the sequences if no path fits them, and only then.
 - The record holds just the reports that were read, each once, and every further copy is counted as
   a repeat. A different report with the same number is refused, and so is one below `--first`.
+  A file's text is refused only for those, or for a line that can't be parsed.
 - Two records with the same reports get the same gaps and marks, whatever order those came in.
 - The gaps are exactly the missing numbers, from the run's first to the highest that was received.
 - Each missing range is ranked once: by how many doubts it's credited with, then the shorter, and
@@ -114,17 +116,29 @@ that, and the program panics if it's false.
 which begin at various numbers:
 - Reading the sequences, and expanding their calls and timeouts into the graph.
 - The REPORT column, the way that each branch went, and the listed paths.
-- The doubts that each range could settle.
+- The doubts that each range could settle. These are also checked by supplying each thing that a
+  range might hold, and seeing which marks change.
 - Which report a contradiction names.
 - The printing. For 600 runs, all that the command prints is compared with the model's text.
 
 Other tests check that malformed lines are refused, the exit codes, and that shuffling the reports,
-repeating them and splitting them over files changes nothing printed but the count of repeats. The
-model's runs have at most about 25 steps, so larger ones have only examples, in src/ranking.tests
-and test/large.sh.
+repeating them and splitting them over files changes nothing printed but the count of repeats. Nor
+does the way that lines end. The model's runs have at most about 25 steps, so larger ones have only
+examples, in src/ranking.tests and test/large.sh.
 
 ## Size
-A million steps with 160,000 reports take about 5 seconds and under 1 GB. The work grows much faster
-where many doubts and gaps lie together, with no report that pins down one step among them. On four
-cores, 2,700 such doubts with 120 gaps take about 2 seconds, and twice as many of each take 20.
-The listing indents each call, so its size also grows with the square of how deep the calls go.
+A million steps with 200,000 reports spread through them take about 5 seconds and under 1 GB. The
+ranking's work grows much faster where many doubts lie together, with no report that pins down one
+step among them. That includes all the steps still to come, if the record ends with a gap and a
+note. These times are for a plan with no branches, on four cores:
+
+| Doubts together | Gaps among them | Time |
+|-|-|-|
+| 20,000 | 1 | 1 s |
+| 100,000 | 1 | 25 s |
+| 2,000 | 200 | 1 s |
+| 4,000 | 400 | 7 s |
+
+Memory grows with the number of steps times how deep the calls go, since the listing indents each
+call, and each timeout around a step is another way out of it. Half a million steps inside 100 timed
+calls take 2 GB, and inside 1,000 they take over 7 GB. A command's text is also copied for each call.
