@@ -141,4 +141,5 @@ note. These times are for a plan with no branches, on four cores:
 
 Memory grows with the number of steps times how deep the calls go, since the listing indents each
 call, and each timeout around a step is another way out of it. Half a million steps inside 100 timed
-calls take 2 GB, and inside 1,000 they take over 7 GB. A command's text is also copied for each call.
+calls take 2 GB, and inside 1,000 they take over 7 GB. A command's text is also copied for each
+call.

@@ -73,7 +73,7 @@ test "the ranking is the model's" {
 
 // This owes nothing to how the search or the model tells paths apart. It hands the program each
 // thing that a range might hold, and sees which of its marks, which are proved, then change.
-test "a range is credited with just the doubts whose marks change for something that it might hold" {
+test "a range is credited with just the doubts whose marks its reports could change" {
   set_time_limit(180s)
   style = each(model.Style.all)
   for seed in 0..150 {
