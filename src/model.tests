@@ -397,3 +397,19 @@ pub fn World.settled_by(self, stories: [Story], range: (Int, Int), doubts: [Text
     groups.any((_, group) => group.all(story => story.runs(step) == group[0].runs(step)))
   })
 }
+
+// The ranges that have an end.
+pub fn World.gaps(self) -> List<(Int, Int)> {
+  @ranges().filter(range => @number_after(range) is not none)
+}
+
+// Whatever the gaps turn out to hold, the stories that are left agree about the step.
+pub fn is_sure(stories: [Story], gaps: [(Int, Int)], step: Str) -> Bool {
+  var verdicts = Map<List<List<Text>>, Bool>()
+  for story in stories {
+    has_run = story.runs(step)
+    if verdicts.get_or_insert(gaps.map(gap => story.held(gap)), has_run) != has_run { return false }
+  }
+
+  true
+}

@@ -233,6 +233,16 @@ pub fn Trace.can_finish(self, at: Int, node: Int, used: Int) -> Bool {
   @until[at].get(node) is some(needed) and used + needed <= @stretches[at].room
 }
 
+// The nodes that consistent paths can be at, having used at most `most` of the stretch's numbers.
+pub fn Trace.nodes_within(self, at: Int, most: Int) -> List<Int> {
+  var nodes = List<Int>()
+  for node, used in @since[at] {
+    if used <= most and @can_finish(at, node, used) { nodes.push(node) }
+  }
+
+  nodes
+}
+
 // The moves that consistent paths make under the stretch's missing numbers.
 pub fn Trace.hidden_moves(self, flow: Flow, at: Int) -> List<Move> {
   claim every from: Place, to: Place {

@@ -1,0 +1,27 @@
+type Small = Int where 0 <= it <= 7
+
+fn blocks_of(sides: [(List<Small>, List<Small>)]) -> List<Block> {
+  sides.map(((one, other)) => Block.new(one.map(node => Int(node)), other.map(node => Int(node))))
+}
+
+fn listed(blocks: [Block]) -> Set<(Int, Int)> {
+  var all = Set<(Int, Int)>()
+  for block in blocks {
+    for one in block.running { all.extend(block.avoiding.map(other => (one, other))) }
+  }
+
+  all
+}
+
+test "merging keeps just the same pairs" (sides: List<(List<Small>, List<Small>)>) {
+  blocks = blocks_of(sides)
+  expect listed(merge(blocks)) == listed(blocks)
+  expect merge(blocks).size <= Set.of(blocks.flat_map(block => block.running)).size
+}
+
+test "the meetings are the pairs of a node with itself" (sides: List<(List<Small>, List<Small>)>) {
+  blocks = blocks_of(sides)
+  for node in 0..8 {
+    expect meetings(blocks).has(node) == listed(blocks).has((node, node))
+  }
+}
