@@ -1,7 +1,7 @@
 // Puts the record in the plan's terms, as stretches of missing numbers.
 import ./consistency { Stretch }
 import ./plan { Plan }
-import ./record { Record }
+import ./record { Gap, Record }
 
 // `ends` has the number of the report that ends each stretch but the last, which begins at
 // `unheard`.
@@ -39,6 +39,11 @@ pub fn gather(plan: Plan, received: Record) -> Evidence {
 
   stretches.push(Stretch { room: Int.max_value(), event: none })
   Evidence { stretches, ends, unheard: expected }
+}
+
+// The missing numbers of any stretch but the last.
+pub fn Evidence.gap(self, at: Int) -> Gap {
+  Gap { low: @ends[at] - @stretches[at].room, high: @ends[at] - 1 }
 }
 
 pub spec fn Evidence.describes(self, plan: Plan, received: Record) -> Bool {

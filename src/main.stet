@@ -11,16 +11,20 @@ import ./plan { Plan }
 import ./ranking
 import ./record { Record }
 import ./render
+import ./request { Room }
 import ./sequences
 import ./syntax { InputError }
+import ./wanted
 
 // Reconstructs which commands a rover executed from incomplete event reports.
 data Options {
-  sequences: cli.File,       // the uploaded sequences, beginning with the one that was started
-  reports: ReportFiles,      // the reports that arrived, in any order, or - for standard input
+  sequences: cli.File,  // the uploaded sequences, beginning with the one that was started
+  reports: ReportFiles,  // the reports that arrived, in any order, or - for standard input
   first: record.Number = 1,  // the number of the run's first report
-  paths: Size = 5,           // how many consistent paths to list
-}
+  paths: Size = 5,  // how many consistent paths to list
+  settle: Text?,  // request the reports that are sure to settle these steps, as in drive,pano/aim
+  room: Room?,  // the most reports to request
+} where room is none or settle is not none, "--room needs --settle"
 
 type ReportFiles = List<cli.FileOrDash> where it.size > 0
 
@@ -28,7 +32,9 @@ Options is cli.Cli {
   sequences as "SEQUENCES",
   reports as "REPORTS",
   first as "--first NUMBER",
-  paths as "--paths COUNT"
+  paths as "--paths COUNT",
+  settle as "--settle NAMES",
+  room as "--room COUNT"
 }
 
 // The ways that a run can fail. Each one holds the message for the user.
@@ -49,14 +55,17 @@ fn read_plan(file: cli.File) -> Plan {
   plan.build(sequences.parse(text)) catch e { fail located(file.text(), e) }
 }
 
-fn answer(uploaded: Plan, received: Record, repeats: Int, path_limit: Size) -> Text {
-  Explanation { evidence, trace, findings } = explanation.explain(uploaded, received) catch e {
+fn explain(uploaded: Plan, received: Record) -> Explanation {
+  explanation.explain(uploaded, received) catch e {
     fail Failure.contradiction(match e {
       UnknownEvent(odd) => "report {odd.number} says `{odd.event}`, which no uploaded step reports"
       Unexplained(report) => render.contradiction(received, report)
     })
   }
+}
 
+fn answer(uploaded: Plan, received: Record, repeats: Int, path_limit: Size) -> Text {
+  Explanation { evidence, trace, findings } = explain(uploaded, received)
   prospects = ranking.rank(uploaded.flow, trace, findings.marks)
   [
     render.summary(received, repeats, findings),
@@ -64,6 +73,20 @@ fn answer(uploaded: Plan, received: Record, repeats: Int, path_limit: Size) -> T
     render.path_list(uploaded, findings, paths.list(uploaded.flow, trace, path_limit)),
     render.ranges(uploaded, evidence, findings, prospects),
   ].join("\n")
+}
+
+fn settle(uploaded: Plan, received: Record, repeats: Int, names: Str, room: Room?) -> Text {
+  // A bad name is refused even if the reports contradict the sequences, so this comes first.
+  steps = wanted.steps(uploaded, names) catch e {
+    fail Failure.bad_input(match e {
+      :empty => "--settle has an empty name"
+      :unlisted(name) => "--settle names `{name}`, which fits no listed step"
+    })
+  }
+
+  found = explain(uploaded, received)
+  chosen = request.choose(uploaded.flow, found, steps, room)
+  [render.summary(received, repeats, found.findings), render.requested(uploaded, chosen)].join("\n")
 }
 
 fn run(options: Options) {
@@ -74,7 +97,12 @@ fn run(options: Options) {
     repeats += (received.read(text) catch e { fail located(file.text(), e) })
   }
 
-  output = answer(uploaded, received, repeats, options.paths)
+  output = if options.settle is some(names) {
+    settle(uploaded, received, repeats, names, options.room)
+  } else {
+    answer(uploaded, received, repeats, options.paths)
+  }
+
   io.with_stdout(printer => printer(output)) catch e {
     fail Failure.write_failed("the output is incomplete: {e.text()}")
   }

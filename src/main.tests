@@ -292,3 +292,224 @@ test "two reports that share a number are refused, whichever comes first" with s
       == refused(2, "{blamed}:1: report 2 was already received, and said something else")
   })
 }
+
+const three_drillings = """
+  sequence sol
+    rock: call arm
+    move: do DRIVE
+    soil: call arm
+    back: do DRIVE
+    vein: call arm
+    sleep: do SLEEP
+
+  sequence arm
+    ok: if contact
+      drill: do DRILL
+      slow: timeout 15m
+        retract: do RETRACT
+      end
+    end
+    stow: do STOW_ARM
+  """
+
+const two_ways = """
+  sequence sol
+    clear: if path clear
+      drive: do DRIVE
+      turn: do TURN
+    else
+      wait: do WAIT
+      listen: do LISTEN
+    end
+    park: do STOW_ARM
+  """
+
+const drive_and_drill = """
+  sequence sol
+    clear: if path clear
+      drive: do DRIVE
+      turn: do TURN
+    else
+      wait: do WAIT
+    end
+    dust: if dust low
+      drill: do DRILL
+    end
+    park: do STOW_ARM
+  """
+
+test "a request has a line for each wanted step" with scenarios {
+  with_tool(() => {
+    write_file("sol", example_plan)
+    write_file("morning", example_reports)
+    options = "--settle drive,sample,wake,stuck,photo.shot,finished"
+    expect run_command("sol morning {options}") == CommandResult {
+      stdout: """
+        Reports: 4 received, 1 repeated
+        Gaps: 2-3, 5-8, 10-11
+        Steps: 3 observed, 2 implied, 5 skipped, 6 unknown
+
+        Request: 2-3 (2 reports)
+          drive: sure
+          sample: already implied
+          wake: already observed
+          stuck: already skipped
+          hazcam/shot: already skipped
+          pano/shot: sure
+          finished: may be still to come
+
+        """,
+    }
+  })
+}
+
+test "a step is asked for in every call, and keeps its first place" with scenarios {
+  with_tool(() => {
+    write_file("sol", three_drillings)
+    write_file(
+      "morning",
+      "1 sol.rock\n5 sol.move\n6 sol.soil\n8 arm.stow\n9 sol.back\n16 sol.sleep\n17 finished",
+    )
+    options = "--settle vein/drill,arm.drill,arm.retract"
+    expect run_command("sol morning {options}") == CommandResult {
+      stdout: """
+        Reports: 7 received
+        Gaps: 2-4, 7, 10-15
+        Steps: 7 observed, 6 implied, 5 skipped, 4 unknown
+
+        Request: 2-4, 10-15 (9 reports)
+          vein/drill: sure
+          rock/drill: sure
+          soil/drill: already skipped
+          rock/retract: already skipped
+          soil/retract: already skipped
+          vein/retract: sure
+
+        """,
+    }
+  })
+}
+
+test "a step that doesn't fit leaves the room to later ones" with scenarios {
+  with_tool(() => {
+    write_file("sol", three_drillings)
+    write_file(
+      "morning",
+      "1 sol.rock\n5 sol.move\n6 sol.soil\n8 arm.stow\n9 sol.back\n16 sol.sleep\n17 finished",
+    )
+    options = "--settle vein/drill,rock/drill,sol.move --room 3"
+    expect run_command("sol morning {options}") == CommandResult {
+      stdout: """
+        Reports: 7 received
+        Gaps: 2-4, 7, 10-15
+        Steps: 7 observed, 6 implied, 5 skipped, 4 unknown
+
+        Request: 2-4 (3 reports)
+          vein/drill: no room for 10-15 (6 reports)
+          rock/drill: sure
+          move: already observed
+
+        """,
+    }
+  })
+}
+
+test "of two gaps that would do as well, the later is left out" with scenarios {
+  with_tool(() => {
+    write_file("sol", two_ways)
+    write_file("morning", "3 note wheel current is high\n6 sol.park")
+    options = "--settle turn,listen"
+    expect run_command("sol morning {options}") == CommandResult {
+      stdout: """
+        Reports: 2 received
+        Gaps: 1-2, 4-5
+        Steps: 1 observed, 1 implied, 0 skipped, 5 unknown
+
+        Request: 1-2 (2 reports)
+          turn: sure
+          listen: sure
+
+        """,
+    }
+  })
+}
+
+test "a step's need is told as the last round found it" with scenarios {
+  with_tool(() => {
+    write_file("sol", drive_and_drill)
+    write_file("morning", "2 note cold\n6 note warm\n9 sol.park")
+    options = "--settle drill,drive --room 4"
+    expect run_command("sol morning {options}") == CommandResult {
+      stdout: """
+        Reports: 3 received
+        Gaps: 1, 3-5, 7-8
+        Steps: 1 observed, 2 implied, 0 skipped, 5 unknown
+
+        Request: 3-5 (3 reports)
+          drill: no room for 7-8 (2 reports)
+          drive: sure
+
+        """,
+    }
+  })
+}
+
+test "even a billion numbers may hide no step" with scenarios {
+  with_tool(() => {
+    write_file("sol", drive_and_drill)
+    write_file("morning", "100 sol.clear true\n103 note cold\n1000000104 note warm")
+    options = "--first 100 --settle drive,wait,drill,park --room 0"
+    expect run_command("sol morning {options}") == CommandResult {
+      stdout: """
+        Reports: 3 received
+        Gaps: 101-102, 104-1000000103
+        Steps: 1 observed, 0 implied, 1 skipped, 6 unknown
+
+        Request: none
+          drive: may be still to come
+          wait: already skipped
+          drill: may be still to come
+          park: may be still to come
+
+        """,
+    }
+  })
+}
+
+test "a bad name or room is refused, even if the reports contradict the sequences" with scenarios {
+  with_tool(() => {
+    write_file("sol", three_drillings)
+    write_file("morning", each("1 sol.rock", "1 sol.rock\n2 sol.sleep", "1 other.wake"))
+    expect run_command("sol morning --settle rock/drill,rock/dril")
+      == refused(2, "--settle names `rock/dril`, which fits no listed step")
+    for names in ["", "move,", "move,,back"] {
+      expect run_command("sol morning --settle={names}") == refused(2, "--settle has an empty name")
+    }
+
+    alone = run_command("sol morning --room 5")
+    expect (alone.exit_code, alone.stdout) == (2, "")
+    expect alone.stderr.contains("--room needs --settle")
+    expect run_command("sol morning --settle move --room -1").exit_code == 2
+  })
+}
+
+test "a request is refused if the reports contradict the sequences" with scenarios {
+  with_tool(() => {
+    expect run_command("plan - --settle left", input: "2 sol.park")
+      == refused(1, "no path explains report 2 (sol.park) after the start")
+  })
+}
+
+test "a request can hold the widest gap that there can be" with scenarios {
+  with_tool(() => {
+    write_file("morning", "999999999999999999 finished")
+    gap = "0-999999999999999998 (999999999999999999 reports)"
+    command = "plan morning --first 0 --settle left"
+    for room in ["", " --room 999999999999999999"] {
+      expect run_command(command + room).stdout.ends_with("Request: {gap}\n  left: sure\n")
+    }
+
+    expect run_command("{command} --room 999999999999999998").stdout
+      .ends_with("Request: none\n  left: no room for {gap}\n")
+  })
+}

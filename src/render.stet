@@ -7,6 +7,7 @@ import ./paths { Listing }
 import ./plan { Plan }
 import ./ranking { Prospect }
 import ./record { Gap, Record }
+import ./request { Request }
 
 pub fn summary(received: Record, repeats: Int, findings: Findings) -> Text {
   gaps = received.gaps()
@@ -90,8 +91,8 @@ pub fn ranges(plan: Plan, evidence: Evidence, findings: Findings, prospects: [Pr
 }
 
 fn missing_range(evidence: Evidence, stretch: Int) -> Text {
-  end = evidence.ends.get(stretch) else return "{evidence.unheard} onward"
-  Gap { low: end - evidence.stretches[stretch].room, high: end - 1 }.text()
+  if stretch == evidence.ends.size { return "{evidence.unheard} onward" }
+  evidence.gap(stretch).text()
 }
 
 // A path is told by its timeouts, the branches that are in doubt, and the step that it reaches.
@@ -119,4 +120,25 @@ pub fn path_list(plan: Plan, findings: Findings, listing: Listing) -> Text {
   }
 
   text
+}
+
+pub fn requested(plan: Plan, chosen: Request) -> Text {
+  var text = "Request: {if chosen.gaps.is_empty() { "none" } else { sized(chosen.gaps) }}\n"
+  for verdict in chosen.verdicts {
+    outcome = match verdict.outcome {
+      :already(mark) => "already {mark.name}"
+      :sure => "sure"
+      :no_room(needed) => "no room for {sized(needed)}"
+      :still_to_come => "may be still to come"
+    }
+
+    text += "  {plan.name(verdict.step)}: {outcome}\n"
+  }
+
+  text
+}
+
+fn sized(gaps: [Gap]) -> Text {
+  size = request.size(gaps)
+  "{gaps.map(gap => gap.text()).join(", ")} ({size} {if size == 1 { "report" } else { "reports" }})"
 }
