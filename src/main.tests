@@ -513,3 +513,29 @@ test "a request can hold the widest gap that there can be" with scenarios {
       .ends_with("Request: none\n  left: no room for {gap}\n")
   })
 }
+
+test "every request that's printed is the model's" with scenarios {
+  set_time_limit(180s)
+  with_tool(() => {
+    outcomes = [": sure", "no room", "still to come", "already", "(1 report)", "Request: none"]
+    var seen = Map<Text, Int>(), rng = random.new(1)
+    for seed in 0..600 {
+      world = model.invent(u64(seed), model.Style.all[seed % 3])
+      var names = world.rows.map(row => row.step)
+      rng.shuffle(edit names)
+      names.truncate(1 + rng.below(12))
+      room: Int? = if seed % 4 == 0 { none } else { rng.below(8) }
+      expected = model_answer.request(world, names, room)
+
+      write_file("made-up", world.text)
+      var arguments = "made-up - --first {world.first} --settle {names.join(",")}"
+      if room is some(most) { arguments += " --room {most}" }
+      expect (seed, run_command(arguments, input: world.reports())) == (seed, expected)
+      for text in outcomes {
+        if expected.stdout.contains(text) { seen.increment(text) }
+      }
+    }
+
+    for text in outcomes { expect (text, min(seen.get(text) else 0, 5)) == (text, 5) }
+  })
+}

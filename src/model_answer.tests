@@ -159,3 +159,56 @@ fn columns(cells: [List<Text>]) -> Text {
     })
     .join("")
 }
+
+// What the command should print with --settle, for steps that are given by their full names.
+pub fn request(world: World, wanted: [Text], room: Int?) -> CommandResult {
+  stories = world.stories()
+  if stories.is_empty() { return of(world, 0) }
+
+  var asked = List<(Int, Int)>(), lines = ""
+  loop {
+    before = asked.size
+    lines = ""
+    for step in wanted {
+      lines += "  {step}: {take_turn(world, stories, step, room, edit asked)}\n"
+    }
+
+    if asked.size == before { break }
+  }
+
+  marks = world.rows.map(row => "{world.mark(stories, row.step)}")
+  listed = if asked.is_empty() { "none" } else { sized(world, asked) }
+  CommandResult { stdout: "{summary(world, marks)}\nRequest: {listed}\n{lines}" }
+}
+
+fn take_turn(
+  world: World,
+  stories: [Story],
+  step: Str,
+  room: Int?,
+  edit asked: List<(Int, Int)>,
+) -> Text {
+  mark = world.mark(stories, step)
+  if mark != "unknown" { return "already {mark}" }
+  var left = world.gaps()
+  if not model.is_sure(stories, left, step) { return "may be still to come" }
+  for gap in world.gaps().sorted_by(((low, end)) => (end - low, low)).reversed() {
+    others = left.filter(other => other != gap)
+    if not asked.has(gap) and model.is_sure(stories, others, step) { left = others }
+  }
+
+  needed = left.filter(gap => not asked.has(gap))
+  if room is some(most) and size(asked + needed) > most {
+    return "no room for {sized(world, needed)}"
+  }
+
+  asked.extend(needed)
+  "sure"
+}
+
+fn size(gaps: [(Int, Int)]) -> Int { gaps.sum(((low, end)) => end - low) }
+
+fn sized(world: World, gaps: [(Int, Int)]) -> Text {
+  listed = gaps.sorted().map(gap => numbers(world, gap)).join(", ")
+  if size(gaps) == 1 { "{listed} (1 report)" } else { "{listed} ({size(gaps)} reports)" }
+}
