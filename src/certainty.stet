@@ -13,11 +13,31 @@ import ./trace { Trace }
 // A stretch, the span of the nodes that consistent paths have in it, and those that they enter by.
 data Stage { stretch: Stretch, window: Window, entries: Set<Int> }
 
-// What the searches for all doubts share.
-pub type Survey { stages: List<Stage> }
+// What the searches for all doubts share. `masked` is like a flow's `previous`, but has no way back
+// from a node that its report gives away, which is one that shares no stretch with a lookalike.
+pub type Survey { stages: List<Stage>, masked: List<List<Int>> }
 
-pub fn Survey.new(trace: Trace) -> Survey {
-  Survey { stages: List.filled_by(trace.stretches.size, at => stage_of(trace, at)) }
+pub fn Survey.new(flow: Flow, trace: Trace) -> Survey {
+  var stages = List<Stage>(), masked = List.filled(flow.nodes.size, List<Int>())
+  for at, stretch in trace.stretches {
+    stages.push(stage_of(trace, at))
+    for node in lookalikes(flow, trace.nodes_within(at, stretch.room)) {
+      masked[node] = flow.previous[node]
+    }
+  }
+
+  Survey { stages, masked }
+}
+
+// Those of the nodes that report just as another of them does.
+fn lookalikes(flow: Flow, nodes: [Int]) -> List<Int> {
+  var issuers = Map<Int, Int>(), repeated = Set<Int>()
+  for node in nodes {
+    event = flow.nodes[node].event
+    if issuers.get_or_insert(event, node) != node { repeated.add(event) }
+  }
+
+  nodes.filter(node => repeated.has(flow.nodes[node].event))
 }
 
 fn stage_of(trace: Trace, at: Int) -> Stage {
@@ -30,7 +50,7 @@ fn stage_of(trace: Trace, at: Int) -> Stage {
 }
 
 // A step, with the edges that are open to a path that runs it, and to one that avoids it.
-pub type Doubt { step: Int, running: List<List<Int>>, avoiding: List<List<Int>> }
+pub type Doubt { step: Int, nodes: List<Int>, running: List<List<Int>>, avoiding: List<List<Int>> }
 
 pub fn Doubt.new(flow: Flow, step: Int) -> Doubt {
   running = List.filled_by(flow.next.size, from => {
@@ -38,33 +58,81 @@ pub fn Doubt.new(flow: Flow, step: Int) -> Doubt {
   })
 
   avoiding = flow.next.map(targets => targets.filter(to => flow.nodes[to].step != step))
-  Doubt { step, running, avoiding }
+  nodes =
+    List.filled_by(flow.nodes.size, node => node).filter(node => flow.nodes[node].step == step)
+  Doubt { step, nodes, running, avoiding }
 }
 
 // `asked` has the stretches whose missing numbers are to be sent again.
 pub fn Survey.is_sure(self, flow: Flow, doubt: Doubt, asked: Set<Int>) -> Bool {
-  var blocks = List<Block>()
+  leads = @leads(flow, doubt, asked)
   last = @stages.size - 1
-  for at, stage in @stages {
+  var blocks = List<Block>()
+  for at in 0..last {
+    if blocks.is_empty() and leads[at].is_empty() { continue }
+    stage = @stages[at]
+    filled = if asked.has(at) {
+      fill_alike(flow, doubt, stage, blocks)
+    } else {
+      with_partings(flow, doubt, leads[at], blocks).map(block => fill_freely(doubt, stage, block))
+    }
+
+    blocks = pairs.merge(
+      filled.map(block => close(flow, doubt, stage, @stages[at + 1], leads[at + 1], block))
+    )
+
     // Two paths that meet after the step can stay together to the end.
-    met = pairs.meetings(blocks)
-    if met.any(node => flow.nodes[node].step > doubt.step) { return false }
-    if at < last and asked.has(at) {
-      blocks = close(doubt, stage, @stages[at + 1], fill_alike(flow, doubt, stage, blocks))
-      continue
-    }
-
-    for node in stage.entries {
-      if flow.nodes[node].step < doubt.step and not met.has(node) {
-        blocks.push(Block { running: [node], avoiding: [node] })
-      }
-    }
-
-    blocks = blocks.map(block => fill_freely(doubt, stage, block))
-    if at < last { blocks = close(doubt, stage, @stages[at + 1], blocks) }
+    if pairs.meetings(blocks).any(node => flow.nodes[node].step > doubt.step) { return false }
   }
 
-  not blocks.any(block => block.running.any(node => flow.nodes[node].step >= doubt.step))
+  blocks.is_empty() and leads[last].all(node => flow.nodes[node].step >= doubt.step)
+}
+
+// For each stage, the entries from which a path can get to the step before a report gives away
+// where it is. Any other pair is brought together again before the step, so it needn't be followed.
+fn Survey.leads(self, flow: Flow, doubt: Doubt, asked: Set<Int>) -> List<Set<Int>> {
+  var leads = List.filled(@stages.size, Set<Int>())
+  for at in reverse 0..@stages.size {
+    stage = @stages[at]
+    var goals = doubt.nodes.filter(node => stage.window.has(node))
+    if at < @stages.size - 1 and @stages[at + 1].entries.size > 1 {
+      goals.append(before_report(flow, stage, leads[at + 1].keys()))
+    }
+
+    if goals.is_empty() { continue }
+    links = if asked.has(at) { @masked } else { flow.previous }
+    leads[at] = entries_near(links, stage, goals)
+  }
+
+  leads
+}
+
+// Where a path can be before the report that ends the stage, if it's at one of `nodes` after it.
+fn before_report(flow: Flow, stage: Stage, nodes: [Int]) -> List<Int> {
+  if stage.stretch.event is none { return nodes }
+  nodes.flat_map(node => flow.previous[node])
+}
+
+fn entries_near(links: [List<Int>], stage: Stage, goals: [Int]) -> Set<Int> {
+  near = spread(links, stage.window, goals, stage.stretch.room)
+  Set.of(near.keys().filter(node => stage.entries.has(node)))
+}
+
+// Adds the pairs that are still together, and so may part in the coming gap.
+fn with_partings(
+  flow: Flow,
+  doubt: Doubt,
+  leads: Set<Int>,
+  take blocks: List<Block>,
+) -> List<Block> {
+  met = pairs.meetings(blocks)
+  for node in leads {
+    if flow.nodes[node].step < doubt.step and not met.has(node) {
+      blocks.push(Block { running: [node], avoiding: [node] })
+    }
+  }
+
+  blocks
 }
 
 // Where the pairs can be after a gap whose reports stay missing.
@@ -119,16 +187,20 @@ fn next_by_event(
   groups
 }
 
-// Where the pairs can be once the report that ends the stage has been issued.
-fn close(doubt: Doubt, stage: Stage, next: Stage, blocks: [Block]) -> List<Block> {
-  pairs.merge(
-    blocks.map(
-      block => Block.new(
-        enter(doubt.running, stage, next, block.running),
-        enter(doubt.avoiding, stage, next, block.avoiding),
-      )
-    )
-  )
+// Where the pairs can be once the report that ends the stage has been issued. `leads` are the next
+// stage's.
+fn close(
+  flow: Flow,
+  doubt: Doubt,
+  stage: Stage,
+  next: Stage,
+  leads: Set<Int>,
+  block: Block,
+) -> Block {
+  running = enter(doubt.running, stage, next, block.running)
+    .filter(node => flow.nodes[node].step >= doubt.step or leads.has(node))
+
+  Block.new(running, enter(doubt.avoiding, stage, next, block.avoiding))
 }
 
 // After a step's report, every entry of the next stage is a node that issues that report.

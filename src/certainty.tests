@@ -6,7 +6,7 @@ import ./wanted
 fn are_sure(case: Case, name: Str, gaps: [Int]) -> Bool {
   asked = gaps.map(end => case.evidence.ends.find(end) else panic("a gap ends there"))
   doubt = Doubt.new(case.plan.flow, wanted.steps(case.plan, name)[0])
-  Survey.new(case.trace).is_sure(case.plan.flow, doubt, Set.of(asked))
+  Survey.new(case.plan.flow, case.trace).is_sure(case.plan.flow, doubt, Set.of(asked))
 }
 
 test "a gap that has to hold the branch's report settles its steps" {

@@ -22,7 +22,7 @@ pub data Request { gaps: List<Gap>, verdicts: List<Verdict> }
 pub fn size(gaps: [Gap]) -> Int { gaps.sum(gap => gap.high - gap.low + 1) }
 
 pub fn choose(flow: Flow, found: Explanation, wanted: [Int], room: Room?) -> Request {
-  survey = Survey.new(found.trace)
+  survey = Survey.new(flow, found.trace)
   var asked = Set<Int>()
   loop {
     var verdicts = List<Verdict>()
