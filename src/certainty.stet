@@ -63,26 +63,44 @@ pub fn Doubt.new(flow: Flow, step: Int) -> Doubt {
   Doubt { step, nodes, running, avoiding }
 }
 
-// `asked` has the stretches whose missing numbers are to be sent again.
-pub fn Survey.is_sure(self, flow: Flow, doubt: Doubt, asked: Set<Int>) -> Bool {
-  leads = @leads(flow, doubt, asked)
+// Ever lower floors for a search, ending with 0.
+pub fn Doubt.floors(self) -> List<Int> {
+  var floors = List<Int>(), depth = 4
+  while depth < @nodes[0] {
+    floors.push(@nodes[0] - depth)
+    depth *= 4
+  }
+
+  floors + [0]
+}
+
+// `asked` has the stretches whose missing numbers are to be sent again. A `floor` above 0 is
+// quicker, but misses the paths that part at an earlier node, so only false is then to be trusted.
+pub fn Survey.is_sure(self, flow: Flow, doubt: Doubt, asked: Set<Int>, floor: Int = 0) -> Bool {
+  leads = @leads(flow, doubt, asked, floor)
   last = @stages.size - 1
   var blocks = List<Block>()
   for at in 0..last {
     if blocks.is_empty() and leads[at].is_empty() { continue }
     stage = @stages[at]
-    filled = if asked.has(at) {
+    is_asked = asked.has(at)
+    begun = if is_asked {
       fill_alike(flow, doubt, stage, blocks)
     } else {
-      with_partings(flow, doubt, leads[at], blocks).map(block => fill_freely(doubt, stage, block))
+      with_partings(flow, doubt, leads[at], blocks)
     }
 
-    blocks = pairs.merge(
-      filled.map(block => close(flow, doubt, stage, @stages[at + 1], leads[at + 1], block))
-    )
+    var later = List<Block>()
+    for block in take begun {
+      filled = if is_asked { block } else { fill_freely(doubt, stage, block) }
+      closed = close(flow, doubt, stage, @stages[at + 1], leads[at + 1], filled)
 
-    // Two paths that meet after the step can stay together to the end.
-    if pairs.meetings(blocks).any(node => flow.nodes[node].step > doubt.step) { return false }
+      // Two paths that meet after the step can stay together to the end.
+      if closed.meetings().any(node => flow.nodes[node].step > doubt.step) { return false }
+      later.push(closed)
+    }
+
+    blocks = pairs.merge(later)
   }
 
   blocks.is_empty() and leads[last].all(node => flow.nodes[node].step >= doubt.step)
@@ -90,7 +108,7 @@ pub fn Survey.is_sure(self, flow: Flow, doubt: Doubt, asked: Set<Int>) -> Bool {
 
 // For each stage, the entries from which a path can get to the step before a report gives away
 // where it is. Any other pair is brought together again before the step, so it needn't be followed.
-fn Survey.leads(self, flow: Flow, doubt: Doubt, asked: Set<Int>) -> List<Set<Int>> {
+fn Survey.leads(self, flow: Flow, doubt: Doubt, asked: Set<Int>, floor: Int) -> List<Set<Int>> {
   var leads = List.filled(@stages.size, Set<Int>())
   for at in reverse 0..@stages.size {
     stage = @stages[at]
@@ -101,7 +119,7 @@ fn Survey.leads(self, flow: Flow, doubt: Doubt, asked: Set<Int>) -> List<Set<Int
 
     if goals.is_empty() { continue }
     links = if asked.has(at) { @masked } else { flow.previous }
-    leads[at] = entries_near(links, stage, goals)
+    leads[at] = entries_near(links, stage, goals, floor)
   }
 
   leads
@@ -113,9 +131,9 @@ fn before_report(flow: Flow, stage: Stage, nodes: [Int]) -> List<Int> {
   nodes.flat_map(node => flow.previous[node])
 }
 
-fn entries_near(links: [List<Int>], stage: Stage, goals: [Int]) -> Set<Int> {
+fn entries_near(links: [List<Int>], stage: Stage, goals: [Int], floor: Int) -> Set<Int> {
   near = spread(links, stage.window, goals, stage.stretch.room)
-  Set.of(near.keys().filter(node => stage.entries.has(node)))
+  Set.of(near.keys().filter(node => node >= floor and stage.entries.has(node)))
 }
 
 // Adds the pairs that are still together, and so may part in the coming gap.
@@ -125,7 +143,7 @@ fn with_partings(
   leads: Set<Int>,
   take blocks: List<Block>,
 ) -> List<Block> {
-  met = pairs.meetings(blocks)
+  met = Set.of(blocks.flat_map(block => block.meetings()))
   for node in leads {
     if flow.nodes[node].step < doubt.step and not met.has(node) {
       blocks.push(Block { running: [node], avoiding: [node] })

@@ -34,14 +34,8 @@ pub fn merge(blocks: [Block]) -> List<Block> {
 }
 
 // The nodes that are paired with themselves.
-pub fn meetings(blocks: [Block]) -> Set<Int> {
-  var met = Set<Int>()
-  for block in blocks {
-    for node in block.running {
-      at = block.avoiding.partition_point(other => other < node)
-      if block.avoiding.get(at) == node { met.add(node) }
-    }
-  }
+pub fn Block.meetings(self) -> List<Int> { @running.filter(node => is_among(@avoiding, node)) }
 
-  met
+fn is_among(sorted: [Int], node: Int) -> Bool {
+  sorted.get(sorted.partition_point(other => other < node)) == node
 }

@@ -22,6 +22,6 @@ test "merging keeps just the same pairs" (sides: List<(List<Small>, List<Small>)
 test "the meetings are the pairs of a node with itself" (sides: List<(List<Small>, List<Small>)>) {
   blocks = blocks_of(sides)
   for node in 0..8 {
-    expect meetings(blocks).has(node) == listed(blocks).has((node, node))
+    expect blocks.any(block => block.meetings().has(node)) == listed(blocks).has((node, node))
   }
 }

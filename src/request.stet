@@ -71,17 +71,37 @@ fn whittle(
   asked: Set<Int>,
 ) -> Set<Int>? {
   gaps = List.filled_by(evidence.ends.size, at => at).filter(at => evidence.stretches[at].room > 0)
-  var kept = Set.of(gaps)
-  if not survey.is_sure(flow, doubt, kept) { return none }
-
-  // More gaps never settle less. So if a batch can be left out at once, each of its gaps would have
-  // been left out in its turn, and most gaps need no search of their own.
+  if not survey.is_sure(flow, doubt, Set.of(gaps)) { return none }
   spare = gaps.filter(at => not asked.has(at)).sorted_by(at => (-evidence.stretches[at].room, -at))
+
+  // A shallow search may leave out too much, but never keeps a gap without cause. So if a deeper
+  // one finds that what was kept is enough, it would have chosen the same, and needn't choose
+  // again.
+  var kept = asked
+  for floor in doubt.floors() {
+    if not survey.is_sure(flow, doubt, kept, floor) {
+      kept = leave_out(flow, survey, doubt, floor, Set.of(gaps), spare)
+    }
+  }
+
+  kept
+}
+
+// More gaps never settle less. So if a batch can be left out at once, each of its gaps would have
+// been left out in its turn, and most gaps need no search of their own.
+fn leave_out(
+  flow: Flow,
+  survey: Survey,
+  doubt: Doubt,
+  floor: Int,
+  take kept: Set<Int>,
+  spare: [Int],
+) -> Set<Int> {
   var tried = 0, stride = spare.size
   while tried < spare.size {
     batch = spare[tried..].first_items(stride)
     fewer = kept.difference(Set.of(batch))
-    if survey.is_sure(flow, doubt, fewer) {
+    if survey.is_sure(flow, doubt, fewer, floor) {
       kept = fewer
       tried += batch.size
       stride = 2 * batch.size

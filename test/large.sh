@@ -21,6 +21,8 @@ awk 'BEGIN {
 "$PROGRAM" plan reports reports > out
 expect_line 'Reports: 200001 received, 200001 repeated'
 expect_line 'Steps: 200001 observed, 300000 implied, 200000 skipped, 300000 unknown'
+"$PROGRAM" plan reports --settle t199998,t1,e0 > out
+expect_line 'Request: 2-4, 699995-699997 (6 reports)'
 
 # With gaps that could each hide the whole plan, every branch is in doubt.
 awk '{ print $1 "0000000", $2 }' reports > sparse
@@ -50,3 +52,29 @@ expect_line 'Steps: 0 observed, 0 implied, 0 skipped, 1001 unknown'
 
 # Six numbers could hold six false branches, each of which settles its own four steps.
 grep -q '^1-6  *24  ' out || { echo "the first range was misjudged: $(grep '^1-6 ' out)"; exit 1; }
+
+# Ten doubts in a sol of 3,000 steps, in which a sixth of the reports arrive. None of those says
+# which call it came from, or whether it drilled.
+awk 'BEGIN {
+  print "sequence sol"
+  for (i = 0; i < 500; i++) printf "c%d: call arm\n", i
+  print "sequence arm\naim: do A\nok: if c\ndrill: do D\nelse\nwait: do W\nend\nstow: do S"
+}' > plan
+names=$(awk 'BEGIN { for (i = 0; i < 10; i++) printf "%sc%d/drill", i ? "," : "", 48 * i }')
+awk 'BEGIN {
+  for (n = 5; n <= 2500; n += 5) if (n % 30) printf "%d arm.stow\n", n
+  print "2501 finished"
+}' > reports
+timeout 20 "$PROGRAM" plan reports --settle "$names" --room 13 > out
+expect_line 'Request: 1-4, 236-244 (13 reports)'
+expect_line '  c96/drill: no room for 476-484 (9 reports)'
+
+# The hard case for a request: all but the last report are notes, and the 100 spare numbers let a
+# drilling fall in any of 21 gaps.
+awk 'BEGIN { for (i = 1; i <= 520; i++) printf "%d note\n", 6 * i; print "3121 finished" }' > notes
+timeout 20 "$PROGRAM" plan notes --settle "$names" > out
+[ "$(grep -c ': sure$' out)" = 10 ] || { echo "some aren't sure: $(tail -n 10 out)"; exit 1; }
+
+# A gap of a billion numbers, which holds the whole sol.
+echo '1000000001 finished' | timeout 20 "$PROGRAM" plan - --settle "$names" > out
+expect_line 'Request: 1-1000000000 (1000000000 reports)'
