@@ -454,6 +454,21 @@ test "a step's need is told as the last round found it" with scenarios {
   })
 }
 
+test "a step that didn't fit is added in a later round, if it then needs less" with scenarios {
+  with_tool(() => {
+    sol = "sequence s; b: if c; l: call f; lz: do L; else; r: call f; rz: do R; end"
+    called = "sequence f; x: do X; q: if c; t: do T; end; z: do Z"
+    write_file("sol", "{sol}; y: if c; yt: do Y; end; {called}".replace(";", "\n"))
+    write_file("morning", "4 note\n8 f.x\n11 f.z\n16 finished")
+
+    // Either the first two gaps or the last one say which call it was.
+    expect run_command("sol morning --settle l/t --room 6").stdout
+      .ends_with("Request: none\n  l/t: no room for 1-3, 5-7, 9-10 (8 reports)\n")
+    expect run_command("sol morning --settle l/t,yt --room 6").stdout
+      .ends_with("Request: 9-10, 12-15 (6 reports)\n  l/t: sure\n  yt: sure\n")
+  })
+}
+
 test "even a billion numbers may hide no step" with scenarios {
   with_tool(() => {
     write_file("sol", drive_and_drill)

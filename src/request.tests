@@ -1,0 +1,42 @@
+import ./explanation
+import ./helpers { case_in }
+import ./model { World }
+import ./plan
+import ./record { Record }
+import ./sequences
+
+fn request_in(world: World, room: Room?) -> Request {
+  built = plan.build(sequences.parse(world.text))
+  var received = Record.new(world.first)
+  _ = received.read(world.reports())
+  every_step = List.filled_by(world.rows.size, at => at + 1)
+  choose(built.flow, explanation.explain(built, received), every_step, room)
+}
+
+// This owes nothing to how the search or the model decides what's sure. It hands the program each
+// thing that the requested gaps might hold, and reads its marks.
+test "once the requested reports arrive, no step that was called sure is unknown" {
+  set_time_limit(180s)
+  style = each(model.Style.all)
+  var checked = 0
+  for seed in 0..200 {
+    world = model.invent(u64(seed), style)
+    if world.stories().is_empty() { continue }
+    chosen = request_in(world, if seed % 2 == 0 { none } else { seed % 7 })
+    var futures: List<World> = [world]
+    for gap in chosen.gaps {
+      range = (gap.low - world.first, gap.high + 1 - world.first)
+      futures = futures.flat_map(future => future.recoveries(future.stories(), range))
+    }
+
+    for future in futures {
+      later = case_in(future).marks
+      for verdict in chosen.verdicts.filter(each_one => each_one.outcome is :sure) {
+        expect (seed, verdict.step, later[verdict.step]) != (seed, verdict.step, Mark.unknown)
+        checked += 1
+      }
+    }
+  }
+
+  expect checked >= 300
+}
