@@ -85,7 +85,7 @@ fn settle(uploaded: Plan, received: Record, repeats: Int, names: Str, room: Room
   }
 
   found = explain(uploaded, received)
-  chosen = request.choose(uploaded.flow, found, steps, room)
+  chosen = request.choose(uploaded, received, found, steps, room)
   [render.summary(received, repeats, found.findings), render.requested(uploaded, chosen)].join("\n")
 }
 

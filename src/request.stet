@@ -4,7 +4,8 @@ import ./evidence { Evidence }
 import ./explanation { Explanation }
 import ./flow { Flow }
 import ./marks { Mark }
-import ./record { Gap }
+import ./plan { Plan }
+import ./record { Gap, Record }
 
 // The most reports that a pass can carry.
 pub type Room = Int where it >= 0
@@ -21,15 +22,51 @@ pub data Request { gaps: List<Gap>, verdicts: List<Verdict> }
 
 pub fn size(gaps: [Gap]) -> Int { gaps.sum(gap => gap.high - gap.low + 1) }
 
-pub fn choose(flow: Flow, found: Explanation, wanted: [Int], room: Room?) -> Request {
-  survey = Survey.new(flow, found.trace)
+pub spec fn fits(gaps: [Gap], room: Room?) -> Bool {
+  if room is some(most) { gaps.sum(gap => gap.high - gap.low + 1) <= most } else { true }
+}
+
+// Every number in it is missing, and it can't be made longer at either end.
+pub spec fn is_whole_gap(received: Record, gap: Gap) -> Bool {
+  received.first <= gap.low <= gap.high
+    and (every number in gap.low..=gap.high { not received.reports.has(number) })
+    and (gap.low == received.first or received.reports.has(gap.low - 1))
+    and received.reports.has(gap.high + 1)
+}
+
+spec fn has_gap(evidence: Evidence, at: Int) -> Bool {
+  0 <= at < evidence.ends.size and evidence.stretches.get(at) is some(stretch) and stretch.room > 0
+}
+
+spec fn are_gaps(evidence: Evidence, stretches: Set<Int>) -> Bool {
+  every at in stretches { has_gap(evidence, at) }
+}
+
+pub fn choose(
+  plan: Plan,
+  received: Record,
+  found: Explanation,
+  wanted: [Int],
+  room: Room?,
+) -> Request {
+  proved require found.evidence.describes(plan, received)
+
+  // A request has only missing numbers, and never more than the room.
+  claim every gap in result.gaps { is_whole_gap(received, gap) }
+  claim fits(result.gaps, room)
+
+  survey = Survey.new(plan.flow, found.trace)
   var asked = Set<Int>()
   loop {
+    invariant are_gaps(found.evidence, asked) and fits(gaps_of(found.evidence, asked), room)
+
     var verdicts = List<Verdict>()
     before = asked.size
     for step in wanted {
+      invariant are_gaps(found.evidence, asked) and fits(gaps_of(found.evidence, asked), room)
+
       outcome: Outcome = match found.findings.marks[step] {
-        :unknown => ask_for(flow, found.evidence, survey, step, room, edit asked)
+        :unknown => ask_for(plan.flow, found.evidence, survey, step, room, edit asked)
         mark => :already(mark)
       }
 
@@ -51,6 +88,13 @@ fn ask_for(
   room: Room?,
   edit asked: Set<Int>,
 ) -> Outcome {
+  claim if are_gaps(evidence, old asked) { are_gaps(evidence, asked) }
+  claim if result is :sure {
+    fits(gaps_of(evidence, asked), room)
+  } else {
+    identical(asked, old asked)
+  }
+
   doubt = Doubt.new(flow, step)
   enough = whittle(flow, evidence, survey, doubt, asked) else return :still_to_come
   if room is some(most) and size(gaps_of(evidence, enough)) > most {
@@ -70,7 +114,11 @@ fn whittle(
   doubt: Doubt,
   asked: Set<Int>,
 ) -> Set<Int>? {
-  gaps = List.filled_by(evidence.ends.size, at => at).filter(at => evidence.stretches[at].room > 0)
+  claim if result is some(enough) and are_gaps(evidence, asked) {
+    are_gaps(evidence, enough) and every at in asked { enough.has(at) }
+  }
+
+  gaps = stretches_with_gaps(evidence)
   if not survey.is_sure(flow, doubt, Set.of(gaps)) { return none }
   spare = gaps.filter(at => not asked.has(at)).sorted_by(at => (-evidence.stretches[at].room, -at))
 
@@ -79,6 +127,11 @@ fn whittle(
   // again.
   var kept = asked
   for floor in doubt.floors() {
+    invariant are_gaps(evidence, Set.of(gaps))
+    invariant if are_gaps(evidence, asked) {
+      every at in asked { kept.has(at) and gaps.has(at) and not spare.has(at) }
+    }
+
     if not survey.is_sure(flow, doubt, kept, floor) {
       kept = leave_out(flow, survey, doubt, floor, Set.of(gaps), spare)
     }
@@ -97,6 +150,9 @@ fn leave_out(
   take kept: Set<Int>,
   spare: [Int],
 ) -> Set<Int> {
+  claim every at in result { (old kept).has(at) }
+  claim every at in old kept { result.has(at) or spare.has(at) }
+
   var tried = 0, stride = spare.size
   while tried < spare.size {
     batch = spare[tried..].first_items(stride)
@@ -113,6 +169,17 @@ fn leave_out(
   }
 
   kept
+}
+
+fn stretches_with_gaps(evidence: Evidence) -> List<Int> {
+  claim every at: Int { result.has(at) == has_gap(evidence, at) }
+
+  var stretches = List<Int>()
+  for at in 0..evidence.ends.size {
+    if evidence.stretches[at].room > 0 { stretches.push(at) }
+  }
+
+  stretches
 }
 
 // The stretches' missing numbers, in rising order.

@@ -10,7 +10,7 @@ fn request_in(world: World, room: Room?) -> Request {
   var received = Record.new(world.first)
   _ = received.read(world.reports())
   every_step = List.filled_by(world.rows.size, at => at + 1)
-  choose(built.flow, explanation.explain(built, received), every_step, room)
+  choose(built, received, explanation.explain(built, received), every_step, room)
 }
 
 // This owes nothing to how the search or the model decides what's sure. It hands the program each
