@@ -4,10 +4,13 @@
 // fill those gaps with the same reports. So this follows every such pair of paths through the
 // record. The steps that can follow a node all report differently, so two paths that are together
 // can only part in a gap that isn't asked for.
+part proofs/certainty
+
 import ./consistency { Stretch }
 import ./flow { Flow }
 import ./nearby { Window, spread }
-import ./pairs { Block }
+import ./pairs { Block, Pair, has_pair }
+import ./rivals { Leg, is_inside, is_link, report_alike }
 import ./trace { Trace }
 
 // A stretch, the span of the nodes that consistent paths have in it, and those that they enter by.
@@ -155,34 +158,112 @@ fn with_partings(
 
 // Where the pairs can be after a gap whose reports stay missing.
 fn fill_freely(doubt: Doubt, stage: Stage, block: Block) -> Block {
-  Block.new(
-    spread(doubt.running, stage.window, block.running, stage.stretch.room).keys(),
-    spread(doubt.avoiding, stage.window, block.avoiding, stage.stretch.room).keys(),
-  )
+  claim every leg: Leg {
+    if doubt.crosses(stage, leg) and block.has(leg.start()) { result.has(leg.end()) }
+  }
+
+  running = spread(doubt.running, stage.window, block.running, stage.stretch.room)
+  avoiding = spread(doubt.avoiding, stage.window, block.avoiding, stage.stretch.room)
+  prove every leg: Leg {
+    if doubt.crosses(stage, leg) and block.has(leg.start()) {
+      running.has(leg.end().one) and avoiding.has(leg.end().other)
+    }
+  } by {
+    rivals.spreads_keep_up(
+      leg, doubt.running, doubt.avoiding, stage.window, running, avoiding, stage.stretch.room,
+    )
+  }
+
+  Block.new(running.keys(), avoiding.keys())
 }
 
 // Where the pairs can be after a gap that both paths fill with the same reports. The shortest lists
 // of reports come first, so a block that's met again has no more room left than it had before.
 fn fill_alike(flow: Flow, doubt: Doubt, stage: Stage, blocks: [Block]) -> List<Block> {
+  claim every leg: Leg {
+    if doubt.crosses(stage, leg) and leg.is_alike(flow) and has_pair(blocks, leg.start()) {
+      has_pair(result, leg.end())
+    }
+  }
+
   var reached = Set.of(blocks), frontier = copy blocks, used = 0
   while used < stage.stretch.room and not frontier.is_empty() {
-    var fresh = List<Block>()
-    for block in frontier.flat_map(each => after_each_report(flow, doubt, stage.window, each)) {
-      if reached.add(block) { fresh.push(block) }
+    invariant 0 <= used <= stage.stretch.room
+    invariant is_explored(flow, doubt, stage.window, reached, frontier)
+    invariant every leg: Leg {
+      if doubt.crosses(stage, leg) and leg.is_alike(flow) and has_pair(blocks, leg.start()) {
+        holds(reached, leg.start()) and holds(reached, leg.pairs[used])
+      }
     }
 
-    frontier = fresh
+    frontier = advance(flow, doubt, stage.window, edit reached, frontier)
     used += 1
+  }
+
+  prove every leg: Leg {
+    if frontier.is_empty()
+        and doubt.crosses(stage, leg)
+        and leg.is_alike(flow)
+        and holds(reached, leg.start()) {
+      holds(reached, leg.end())
+    }
+  } by {
+    stays_held(flow, doubt, stage, reached, leg, stage.stretch.room)
   }
 
   reached.keys()
 }
 
+// Adds the blocks that are one report on from the frontier, and returns those that are new.
+fn advance(
+  flow: Flow,
+  doubt: Doubt,
+  window: Window,
+  edit reached: Set<Block>,
+  frontier: [Block],
+) -> List<Block> {
+  proved require is_explored(flow, doubt, window, reached, frontier)
+  claim is_explored(flow, doubt, window, reached, result)
+  claim every block in old reached { reached.has(block) }
+  claim every from: Pair, to: Pair {
+    if holds(old reached, from) and doubt.moves_alike(flow, window, from, to) { holds(reached, to) }
+  }
+
+  var fresh = List<Block>()
+  moved = frontier.flat_map(block => after_each_report(flow, doubt, window, block))
+  prove every from: Pair, to: Pair {
+    if has_pair(frontier, from) and doubt.moves_alike(flow, window, from, to) {
+      has_pair(moved, to)
+    }
+  }
+
+  for at, block in moved {
+    invariant every known in old reached { reached.has(known) }
+    invariant every known in moved[..at] { reached.has(known) }
+    invariant every known in reached { (old reached).has(known) or fresh.has(known) }
+
+    if reached.add(block) { fresh.push(block) }
+  }
+
+  fresh
+}
+
 // Returns a block for each report that both paths could issue next.
 fn after_each_report(flow: Flow, doubt: Doubt, window: Window, block: Block) -> List<Block> {
+  claim every from: Pair, to: Pair {
+    if block.has(from) and doubt.moves_alike(flow, window, from, to) { has_pair(result, to) }
+  }
+
   others = next_by_event(flow, doubt.avoiding, window, block.avoiding)
+  ones = next_by_event(flow, doubt.running, window, block.running)
   var moved = List<Block>()
-  for event, running in next_by_event(flow, doubt.running, window, block.running) {
+  for event, running in ones {
+    invariant every from: Pair, to: Pair {
+      if block.has(from) and doubt.moves_alike(flow, window, from, to) {
+        _rest.has(flow.nodes[to.one].event) or has_pair(moved, to)
+      }
+    }
+
     if others.get(event) is some(avoiding) { moved.push(Block.new(running, avoiding)) }
   }
 
@@ -195,6 +276,14 @@ fn next_by_event(
   window: Window,
   nodes: [Int],
 ) -> Map<Int, List<Int>> {
+  claim every from in nodes {
+    every to in 0..flow.nodes.size {
+      if is_link(links, from, to) and window.has(to) {
+        result.get(flow.nodes[to].event) is some(group) and group.has(to)
+      }
+    }
+  }
+
   var groups = Map<Int, List<Int>>()
   for from in nodes {
     for to in links[from] {
