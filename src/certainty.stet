@@ -8,9 +8,9 @@ part proofs/certainty
 
 import ./consistency { Stretch }
 import ./flow { Flow }
-import ./nearby { Window, spread }
+import ./nearby { Window, is_spread, is_within, spread }
 import ./pairs { Block, Pair, has_pair }
-import ./rivals { Leg, is_inside, is_link, report_alike }
+import ./rivals { Leg, Rivals, is_inside, is_link, report_alike, spreads_keep_up, step_of }
 import ./trace { Trace }
 
 // A stretch, the span of the nodes that consistent paths have in it, and those that they enter by.
@@ -55,7 +55,19 @@ fn stage_of(trace: Trace, at: Int) -> Stage {
 // A step, with the edges that are open to a path that runs it, and to one that avoids it.
 pub type Doubt { step: Int, nodes: List<Int>, running: List<List<Int>>, avoiding: List<List<Int>> }
 
+pub spec fn Doubt.is_about(self, flow: Flow, step: Int) -> Bool {
+  @step == step
+    and (every node in 0..flow.nodes.size { @nodes.has(node) or step_of(flow, node) != step })
+    and every from: Int, to: Int {
+      is_link(@running, from, to)
+          == (flow.has_edge(from, to) and not (step_of(flow, from) < step < step_of(flow, to)))
+        and is_link(@avoiding, from, to) == (flow.has_edge(from, to) and step_of(flow, to) != step)
+    }
+}
+
 pub fn Doubt.new(flow: Flow, step: Int) -> Doubt {
+  claim result.is_about(flow, step)
+
   running = List.filled_by(flow.next.size, from => {
     flow.next[from].filter(to => not (flow.nodes[from].step < step < flow.nodes[to].step))
   })
@@ -80,44 +92,121 @@ pub fn Doubt.floors(self) -> List<Int> {
 // `asked` has the stretches whose missing numbers are to be sent again. A `floor` above 0 is
 // quicker, but misses the paths that part at an earlier node, so only false is then to be trusted.
 pub fn Survey.is_sure(self, flow: Flow, doubt: Doubt, asked: Set<Int>, floor: Int = 0) -> Bool {
+  claim if result and floor == 0 {
+    every rivals: Rivals { not @are_rivals(flow, doubt, asked, rivals) }
+  }
+
   leads = @leads(flow, doubt, asked, floor)
   last = @stages.size - 1
   var blocks = List<Block>()
   for at in 0..last {
+    invariant every rivals: Rivals {
+      if floor == 0 and @are_rivals(flow, doubt, asked, rivals) {
+        has_pair(blocks, rivals.legs[at].start())
+          or can_wait(flow, doubt, leads[at], rivals.legs[at].start())
+      }
+    }
+
+    prove every rivals: Rivals {
+      if floor == 0
+          and @are_rivals(flow, doubt, asked, rivals)
+          and is_idle(flow, doubt, asked.has(at), leads[at], rivals.legs[at].start()) {
+        can_wait(flow, doubt, leads[at + 1], rivals.legs[at + 1].start())
+      }
+    } by {
+      idle_pair_waits(self, flow, doubt, asked, leads, rivals, at)
+    }
+
     if blocks.is_empty() and leads[at].is_empty() { continue }
-    stage = @stages[at]
-    is_asked = asked.has(at)
-    begun = if is_asked {
-      fill_alike(flow, doubt, stage, blocks)
-    } else {
-      with_partings(flow, doubt, leads[at], blocks)
-    }
-
-    var later = List<Block>()
-    for block in take begun {
-      filled = if is_asked { block } else { fill_freely(doubt, stage, block) }
-      closed = close(flow, doubt, stage, @stages[at + 1], leads[at + 1], filled)
-
-      // Two paths that meet after the step can stay together to the end.
-      if closed.meetings().any(node => flow.nodes[node].step > doubt.step) { return false }
-      later.push(closed)
-    }
-
-    blocks = pairs.merge(later)
+    blocks = @cross(flow, doubt, at, asked.has(at), leads, blocks) else return false
   }
 
+  prove every rivals: Rivals {
+    if floor == 0 and @are_rivals(flow, doubt, asked, rivals) {
+      not is_idle(flow, doubt, false, leads[last], rivals.legs[last].start())
+    }
+  } by {
+    if is_idle(flow, doubt, false, leads[last], rivals.legs[last].start()) {
+      stays_short(
+        self,
+        flow,
+        doubt,
+        last,
+        false,
+        leads[last],
+        rivals.legs[last],
+        rivals.legs[last].pairs.size - 1,
+      )
+    }
+  }
+
+  // The numbers after the last report are never asked for, so any pair that's left can part there.
   blocks.is_empty() and leads[last].all(node => flow.nodes[node].step >= doubt.step)
+}
+
+// Takes the pairs through a stage. Returns none if two paths meet after the step, since they can
+// then stay together to the end.
+fn Survey.cross(
+  self,
+  flow: Flow,
+  doubt: Doubt,
+  at: Int,
+  is_asked: Bool,
+  leads: [Set<Int>],
+  take blocks: List<Block>,
+) -> List<Block>? {
+  proved require 0 <= at < @stages.size - 1 and leads.size == @stages.size
+  claim every leg: Leg, to: Pair {
+    if result is some(crossed)
+        and doubt.crosses(@stages[at], leg)
+        and (leg.is_alike(flow) or not is_asked)
+        and doubt.closes(@stages[at], @stages[at + 1], leg.end(), to)
+        and (has_pair(old blocks, leg.start())
+          or (not is_asked and may_part(flow, doubt, leads[at], leg.start()))) {
+      has_pair(crossed, to) or is_far(flow, doubt, leads[at + 1], to)
+    }
+  }
+
+  stage = @stages[at]
+  begun = if is_asked {
+    fill_alike(flow, doubt, stage, blocks)
+  } else {
+    with_partings(flow, doubt, leads[at], blocks)
+  }
+
+  var later = List<Block>()
+  for i, block in begun {
+    invariant every leg: Leg, to: Pair {
+      if doubt.crosses(stage, leg)
+          and doubt.closes(stage, @stages[at + 1], leg.end(), to)
+          and has_pair(begun[..i], if is_asked { leg.end() } else { leg.start() }) {
+        has_pair(later, to) or is_far(flow, doubt, leads[at + 1], to)
+      }
+    }
+
+    filled = if is_asked { block } else { fill_freely(doubt, stage, block) }
+    closed = close(flow, doubt, stage, @stages[at + 1], leads[at + 1], filled)
+    if closed.meetings().any(node => flow.nodes[node].step > doubt.step) { return none }
+    later.push(closed)
+  }
+
+  pairs.merge(later)
 }
 
 // For each stage, the entries from which a path can get to the step before a report gives away
 // where it is. Any other pair is brought together again before the step, so it needn't be followed.
 fn Survey.leads(self, flow: Flow, doubt: Doubt, asked: Set<Int>, floor: Int) -> List<Set<Int>> {
+  claim result.size == @stages.size
+  claim if floor == 0 { @are_leads(flow, doubt, asked, result, 0) }
+
   var leads = List.filled(@stages.size, Set<Int>())
   for at in reverse 0..@stages.size {
+    invariant if floor == 0 { @are_leads(flow, doubt, asked, leads, at) }
+
     stage = @stages[at]
     var goals = doubt.nodes.filter(node => stage.window.has(node))
     if at < @stages.size - 1 and @stages[at + 1].entries.size > 1 {
-      goals.append(before_report(flow, stage, leads[at + 1].keys()))
+      goals.append(before_report(flow, stage, leads[at + 1]))
     }
 
     if goals.is_empty() { continue }
@@ -129,13 +218,31 @@ fn Survey.leads(self, flow: Flow, doubt: Doubt, asked: Set<Int>, floor: Int) -> 
 }
 
 // Where a path can be before the report that ends the stage, if it's at one of `nodes` after it.
-fn before_report(flow: Flow, stage: Stage, nodes: [Int]) -> List<Int> {
-  if stage.stretch.event is none { return nodes }
-  nodes.flat_map(node => flow.previous[node])
+fn before_report(flow: Flow, stage: Stage, nodes: Set<Int>) -> List<Int> {
+  claim every from: Int {
+    if comes_before(flow, stage, from, nodes) { result.has(from) }
+  }
+
+  if stage.stretch.event is none { return nodes.keys() }
+  nodes.keys().flat_map(node => flow.previous[node])
 }
 
 fn entries_near(links: [List<Int>], stage: Stage, goals: [Int], floor: Int) -> Set<Int> {
+  claim if floor == 0 {
+    every goal in goals { has_ways_to(links, stage, goal, result) }
+  }
+
   near = spread(links, stage.window, goals, stage.stretch.room)
+  prove every leg: Leg {
+    every i in 0..leg.pairs.size {
+      if is_retraced(links, stage, leg, i) and goals.has(leg.pairs[i].one) {
+        near.has(leg.start().one)
+      }
+    }
+  } by {
+    spread_retraces(links, stage, near, leg, i)
+  }
+
   Set.of(near.keys().filter(node => node >= floor and stage.entries.has(node)))
 }
 
@@ -146,8 +253,20 @@ fn with_partings(
   leads: Set<Int>,
   take blocks: List<Block>,
 ) -> List<Block> {
+  claim every pair: Pair {
+    if has_pair(old blocks, pair) or may_part(flow, doubt, leads, pair) { has_pair(result, pair) }
+  }
+
   met = Set.of(blocks.flat_map(block => block.meetings()))
   for node in leads {
+    invariant every pair: Pair {
+      if has_pair(old blocks, pair)
+          or (may_part(flow, doubt, leads, pair) and not _rest.has(pair.one)) {
+        has_pair(blocks, pair)
+      }
+    }
+
+    prove if met.has(node) { has_pair(old blocks, Pair { one: node, other: node }) }
     if flow.nodes[node].step < doubt.step and not met.has(node) {
       blocks.push(Block { running: [node], avoiding: [node] })
     }
@@ -169,7 +288,7 @@ fn fill_freely(doubt: Doubt, stage: Stage, block: Block) -> Block {
       running.has(leg.end().one) and avoiding.has(leg.end().other)
     }
   } by {
-    rivals.spreads_keep_up(
+    spreads_keep_up(
       leg, doubt.running, doubt.avoiding, stage.window, running, avoiding, stage.stretch.room,
     )
   }
@@ -304,6 +423,12 @@ fn close(
   leads: Set<Int>,
   block: Block,
 ) -> Block {
+  claim every from: Pair, to: Pair {
+    if block.has(from) and doubt.closes(stage, next, from, to) {
+      result.has(to) or is_far(flow, doubt, leads, to)
+    }
+  }
+
   running = enter(doubt.running, stage, next, block.running)
     .filter(node => flow.nodes[node].step >= doubt.step or leads.has(node))
 
@@ -312,6 +437,12 @@ fn close(
 
 // After a step's report, every entry of the next stage is a node that issues that report.
 fn enter(links: [List<Int>], stage: Stage, next: Stage, nodes: [Int]) -> List<Int> {
+  claim every from in nodes {
+    every to in next.entries {
+      if is_closing(links, stage, from, to) { result.has(to) }
+    }
+  }
+
   if stage.stretch.event is none { return nodes.filter(node => next.entries.has(node)) }
   nodes.flat_map(from => links[from].filter(to => next.entries.has(to)))
 }

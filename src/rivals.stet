@@ -6,6 +6,13 @@ import ./pairs { Pair }
 // Where they are as a stretch's missing numbers begin, and then as each is given out.
 pub spec data Leg { pairs: List<Pair> }
 
+// A leg for each stretch.
+pub spec data Rivals { legs: List<Leg> }
+
+pub spec fn step_of(flow: Flow, node: Int) -> Int {
+  if 0 <= node < flow.nodes.size { flow.nodes[node].step } else { -1 }
+}
+
 pub spec fn Leg.start(self) -> Pair { @pairs.first() else Pair { one: 0, other: 0 } }
 pub spec fn Leg.end(self) -> Pair { @pairs.last() else Pair { one: 0, other: 0 } }
 
