@@ -4,12 +4,17 @@
 // fill those gaps with the same reports. So this follows every such pair of paths through the
 // record. The steps that can follow a node all report differently, so two paths that are together
 // can only part in a gap that isn't asked for.
-part proofs/certainty
+part proofs/certainty, proofs/certainty_histories
 
 import ./consistency { Stretch }
+import ./evidence { Evidence, are_notes, start_of }
+import ./explanation { Explanation, history_is_traced, history_lasts }
 import ./flow { Flow }
+import ./history { History, can_avoid, can_number, can_run }
 import ./nearby { Window, is_spread, is_within, spread }
 import ./pairs { Block, Pair, has_pair }
+import ./plan { Plan }
+import ./record { Record }
 import ./rivals { Leg, Rivals, is_inside, is_link, report_alike, spreads_keep_up, step_of }
 import ./trace { Trace }
 
@@ -20,22 +25,59 @@ data Stage { stretch: Stretch, window: Window, entries: Set<Int> }
 // from a node that its report gives away, which is one that shares no stretch with a lookalike.
 pub type Survey { stages: List<Stage>, masked: List<List<Int>> }
 
+pub spec fn Survey.covers(self, flow: Flow, trace: Trace) -> Bool {
+  reports_tell_ways(flow) and @stages.size == trace.stretches.size and every at, stage in @stages {
+    stage.covers(trace, at) and masks_stretch(@masked, flow, trace, at)
+  }
+}
+
 pub fn Survey.new(flow: Flow, trace: Trace) -> Survey {
+  claim result.covers(flow, trace)
+
+  for targets in flow.next {
+    if not lookalikes(flow, targets).is_empty() {
+      panic("the steps after a node all report differently")
+    }
+  }
+
+  prove reports_tell_ways(flow)
   var stages = List<Stage>(), masked = List.filled(flow.nodes.size, List<Int>())
   for at, stretch in trace.stretches {
+    invariant stages.size == at and masked.size == flow.nodes.size
+    invariant every done, stage in stages { stage.covers(trace, done) }
+    invariant every done in 0..at { masks_stretch(masked, flow, trace, done) }
+
     stages.push(stage_of(trace, at))
-    for node in lookalikes(flow, trace.nodes_within(at, stretch.room)) {
-      masked[node] = flow.previous[node]
-    }
+    mask(edit masked, flow, lookalikes(flow, trace.nodes_within(at, stretch.room)))
   }
 
   Survey { stages, masked }
 }
 
+fn mask(edit masked: [List<Int>], flow: Flow, nodes: [Int]) {
+  proved require masked.size == flow.nodes.size
+  claim every node, sources in masked {
+    sources == if nodes.has(node) { flow.previous[node] } else { (old masked)[node] }
+  }
+
+  for node in nodes { masked[node] = flow.previous[node] }
+}
+
 // Those of the nodes that report just as another of them does.
 fn lookalikes(flow: Flow, nodes: [Int]) -> List<Int> {
+  claim every one in nodes {
+    every other in nodes {
+      if one != other and report_alike(flow, one, other) { result.has(one) }
+    }
+  }
+
   var issuers = Map<Int, Int>(), repeated = Set<Int>()
-  for node in nodes {
+  for at, node in nodes {
+    invariant every done in nodes[..at] {
+      0 <= done < flow.nodes.size
+        and (issuers.get(flow.nodes[done].event) == done or repeated.has(flow.nodes[done].event))
+    }
+
     event = flow.nodes[node].event
     if issuers.get_or_insert(event, node) != node { repeated.add(event) }
   }
@@ -44,6 +86,8 @@ fn lookalikes(flow: Flow, nodes: [Int]) -> List<Int> {
 }
 
 fn stage_of(trace: Trace, at: Int) -> Stage {
+  claim result.covers(trace, at)
+
   stretch = trace.stretches[at]
   nodes = trace.nodes_within(at, stretch.room)
   (some(low), some(high)) =
@@ -89,12 +133,31 @@ pub fn Doubt.floors(self) -> List<Int> {
   floors + [0]
 }
 
+pub spec fn Survey.has_rivals(self, flow: Flow, doubt: Doubt, asked: Set<Int>) -> Bool {
+  opaque
+  any rivals: Rivals { @are_rivals(flow, doubt, asked, rivals) }
+}
+
+// Whatever the asked stretches turn out to hold, the histories that still fit agree about the step.
+pub spec fn settles(
+  plan: Plan,
+  received: Record,
+  evidence: Evidence,
+  asked: Set<Int>,
+  step: Int,
+) -> Bool {
+  opaque
+  every later: Record {
+    if later.extends(received) and every at in asked { evidence.is_filled(later, at) } {
+      not (can_run(plan, later, step) and can_avoid(plan, later, step))
+    }
+  }
+}
+
 // `asked` has the stretches whose missing numbers are to be sent again. A `floor` above 0 is
 // quicker, but misses the paths that part at an earlier node, so only false is then to be trusted.
 pub fn Survey.is_sure(self, flow: Flow, doubt: Doubt, asked: Set<Int>, floor: Int = 0) -> Bool {
-  claim if result and floor == 0 {
-    every rivals: Rivals { not @are_rivals(flow, doubt, asked, rivals) }
-  }
+  claim if result and floor == 0 { not @has_rivals(flow, doubt, asked) }
 
   leads = @leads(flow, doubt, asked, floor)
   last = @stages.size - 1

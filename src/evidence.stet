@@ -46,6 +46,20 @@ pub fn Evidence.gap(self, at: Int) -> Gap {
   Gap { low: @ends[at] - @stretches[at].room, high: @ends[at] - 1 }
 }
 
+// Where the stretch's missing numbers begin.
+pub spec fn Evidence.low(self, at: Int) -> Int {
+  if 0 <= at < @ends.size and at < @stretches.size {
+    @ends[at] - @stretches[at].room
+  } else {
+    @unheard
+  }
+}
+
+// The later record has all of the stretch's missing numbers, as it never can for the last.
+pub spec fn Evidence.is_filled(self, later: Record, at: Int) -> Bool {
+  0 <= at < @ends.size and every number in @low(at)..@ends[at] { later.reports.has(number) }
+}
+
 pub spec fn Evidence.describes(self, plan: Plan, received: Record) -> Bool {
   @stretches.size == @ends.size + 1
     and are_stretches(plan, received, @stretches[..@ends.size], @ends, @unheard)

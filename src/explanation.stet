@@ -15,6 +15,17 @@ import ./witness { is_move, is_way_to }
 
 pub data Explanation { evidence: Evidence, trace: Trace, findings: Findings }
 
+// The stretches are the record's own, and the trace loses no path through them.
+pub spec fn Explanation.covers(self, plan: Plan, received: Record) -> Bool {
+  @evidence.describes(plan, received)
+    and @trace.stretches == @evidence.stretches
+    and every route: Route {
+      if is_consistent(plan.flow, @evidence.stretches, route.places) {
+        every place in route.places { @trace.allows(place) }
+      }
+    }
+}
+
 // No path explains the report `number`. `after` is the step report before it, if there is one.
 pub data Unexplained { number: Int, after: Int? }
 
@@ -62,11 +73,8 @@ pub fn explain(plan: Plan, received: Record) -> Explanation {
       and every step, mark in result.findings.marks { is_sharp(plan, received, step, mark) }
   }
 
-  // The ranges that go on to be ranked and printed are the record's own.
-  claim if succeeds {
-    result.evidence.describes(plan, received)
-      and result.trace.stretches == result.evidence.stretches
-  }
+  // The ranges that go on to be ranked or requested are the record's own.
+  claim if succeeds { result.covers(plan, received) }
 
   gathered = evidence.gather(plan, received)
   prove every history: History {

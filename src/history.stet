@@ -22,6 +22,11 @@ pub spec fn History.fits_so_far(self, plan: Plan, received: Record) -> Bool {
 
 pub spec fn History.next_number(self, received: Record) -> Int { received.first + @nodes.size - 1 }
 
+// The node that the rover had last run before the number was given out.
+pub spec fn History.before(self, received: Record, number: Int) -> Int {
+  @nodes.get(min(number - received.first, @nodes.size - 1)) else 0
+}
+
 // A missing number may have gone to any step that could come next, or to none.
 pub spec fn can_number(plan: Plan, received: Record, number: Int, from: Int, to: Int) -> Bool {
   match received.reports.get(number) {

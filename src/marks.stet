@@ -70,6 +70,13 @@ pub fn reconstruct(flow: Flow, stretches: [Stretch]) -> Reconstruction {
       and are_sharp(flow, stretches, result.findings.marks)
   }
 
+  // The trace loses no consistent path.
+  claim every route: Route {
+    if succeeds and is_consistent(flow, stretches, route.places) {
+      every place in route.places { result.trace.allows(place) }
+    }
+  }
+
   traced = trace.follow(flow, stretches)
   Reconstruction { findings: find(flow, traced), trace: traced }
 }

@@ -173,6 +173,12 @@ pub spec fn Record.holds(self, report: Report) -> Bool {
   @reports.get(report.number) == report.content
 }
 
+// It's the earlier record, perhaps with more reports.
+pub spec fn Record.extends(self, earlier: Record) -> Bool {
+  @first == earlier.first
+    and every number, content in earlier.reports { @reports.get(number) == content }
+}
+
 pub spec fn says(lines: [Line], report: Report) -> Bool {
   any line in lines { parse_report(line) returns parsed and parsed == report }
 }

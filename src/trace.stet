@@ -233,8 +233,17 @@ pub fn Trace.can_finish(self, at: Int, node: Int, used: Int) -> Bool {
   @until[at].get(node) is some(needed) and used + needed <= @stretches[at].room
 }
 
+pub spec fn Trace.has_node(self, at: Int, node: Int, most: Int) -> Bool {
+  0 <= at < @stretches.size
+    and @since[at].get(node) is some(used)
+    and used <= most
+    and is_within(@until[at], node, @stretches[at].room - used)
+}
+
 // The nodes that consistent paths can be at, having used at most `most` of the stretch's numbers.
 pub fn Trace.nodes_within(self, at: Int, most: Int) -> List<Int> {
+  claim every node: Int { result.has(node) == @has_node(at, node, most) }
+
   var nodes = List<Int>()
   for node, used in @since[at] {
     if used <= most and @can_finish(at, node, used) { nodes.push(node) }

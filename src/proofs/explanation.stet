@@ -7,14 +7,7 @@ spec data Question { plan: Plan, received: Record, evidence: Evidence, step: Int
 
 spec fn Question.is_sound(self) -> Bool { @evidence.describes(@plan, @received) }
 
-// Where the stretch's missing numbers begin.
-spec fn Question.low(self, at: Int) -> Int {
-  if 0 <= at < @evidence.ends.size and at < @evidence.stretches.size {
-    @evidence.ends[at] - @evidence.stretches[at].room
-  } else {
-    @evidence.unheard
-  }
-}
+spec fn Question.low(self, at: Int) -> Int { @evidence.low(at) }
 
 // Whether the number comes before the report that ends the stretch.
 spec fn Question.is_inside(self, at: Int, number: Int) -> Bool {
@@ -309,5 +302,73 @@ proof fn mark_is_fixed(plan: Plan, one: Record, other: Record, step: Int, a: Mar
   histories_are_shared(plan, one, other)
   prove every history: History {
     history.runs_unseen(plan, one, step) == history.runs_unseen(plan, other, step)
+  }
+}
+
+proof fn route_grows(question: Question, history: History, size: Int, later: Int) {
+  require 1 <= size <= later <= history.nodes.size
+  claim question.route_of(history, later).places.has(end_of(question.route_of(history, size)))
+  decreases later
+
+  if later > size { route_grows(question, history, size, later - 1) }
+}
+
+proof fn stretches_are_in_order(question: Question, at: Int, later: Int) {
+  require question.is_sound() and 0 <= at < later <= question.evidence.ends.size
+  claim question.evidence.ends[at] < start_of(question.received, question.evidence.ends, later)
+  decreases later
+
+  if later > at + 1 { stretches_are_in_order(question, at, later - 1) }
+}
+
+// Wherever a history is among a stretch's missing numbers, the trace has that node.
+pub proof fn history_is_traced(
+  plan: Plan,
+  received: Record,
+  found: Explanation,
+  history: History,
+  at: Int,
+  number: Int,
+) {
+  require found.covers(plan, received) and history.fits(plan, received)
+  require 0 <= at <= found.evidence.ends.size and found.evidence.low(at) <= number
+  require at == found.evidence.ends.size or number <= found.evidence.ends[at]
+
+  spec node = history.before(received, number)
+  claim found.trace.has_node(at, node, found.evidence.stretches[at].room)
+  claim if number == found.evidence.low(at) { found.trace.has_node(at, node, 0) }
+  claim 0 <= node < plan.flow.nodes.size
+
+  question = Question { plan, received, evidence: found.evidence, step: 0 }
+  history_lasts(plan, received, found.evidence, history, at)
+  size = min(number - received.first + 1, history.nodes.size)
+  route_keeps_up(question, history, size)
+  route_grows(question, history, size, history.nodes.size)
+  history_has_route(question, history)
+
+  place = end_of(question.route_of(history, size))
+  if place.stretch < at { stretches_are_in_order(question, place.stretch, at) }
+  if at < place.stretch { stretches_are_in_order(question, at, place.stretch) }
+  prove place.stretch == at and place.node == node
+  prove place.used <= found.evidence.stretches[at].room
+  prove found.trace.allows(place)
+}
+
+pub proof fn history_lasts(
+  plan: Plan,
+  received: Record,
+  gathered: Evidence,
+  history: History,
+  at: Int,
+) {
+  require gathered.describes(plan, received) and history.fits(plan, received)
+  require 0 <= at <= gathered.ends.size
+  claim received.first
+    <= start_of(received, gathered.ends, at)
+    <= gathered.low(at)
+    <= history.next_number(received)
+
+  prove if gathered.low(at) > start_of(received, gathered.ends, at) {
+    received.reports.has(gathered.low(at) - 1)
   }
 }
