@@ -124,6 +124,8 @@ pub fn Doubt.new(flow: Flow, step: Int) -> Doubt {
 
 // Ever lower floors for a search, ending with 0.
 pub fn Doubt.floors(self) -> List<Int> {
+  claim result.last() == 0
+
   var floors = List<Int>(), depth = 4
   while depth < @nodes[0] {
     floors.push(@nodes[0] - depth)

@@ -1,8 +1,11 @@
 // Chooses the gaps to have sent again, so that they're sure to settle the wanted steps.
-import ./certainty { Doubt, Survey }
+part proofs/request
+
+import ./certainty { Doubt, Survey, settles }
 import ./evidence { Evidence }
 import ./explanation { Explanation }
 import ./flow { Flow }
+import ./history { can_avoid, can_run }
 import ./marks { Mark }
 import ./plan { Plan }
 import ./record { Gap, Record }
@@ -34,12 +37,34 @@ pub spec fn is_whole_gap(received: Record, gap: Gap) -> Bool {
     and received.reports.has(gap.high + 1)
 }
 
-spec fn has_gap(evidence: Evidence, at: Int) -> Bool {
-  0 <= at < evidence.ends.size and evidence.stretches.get(at) is some(stretch) and stretch.room > 0
+// The later record has all that was received, and a report for every number in the gaps.
+pub spec fn supplies(later: Record, received: Record, gaps: [Gap]) -> Bool {
+  later.extends(received) and every gap in gaps {
+    every number in gap.low..=gap.high { later.reports.has(number) }
+  }
 }
 
-spec fn are_gaps(evidence: Evidence, stretches: Set<Int>) -> Bool {
-  every at in stretches { has_gap(evidence, at) }
+// Whatever the gaps turn out to hold, the histories that still fit agree about the step.
+pub spec fn are_sure_to_settle(plan: Plan, received: Record, gaps: [Gap], step: Int) -> Bool {
+  every later: Record {
+    if supplies(later, received, gaps) {
+      not (can_run(plan, later, step) and can_avoid(plan, later, step))
+    }
+  }
+}
+
+// So the program no longer marks the step as unknown.
+pub proof fn settled_step_is_known(
+  plan: Plan,
+  received: Record,
+  gaps: [Gap],
+  step: Int,
+  later: Record,
+) {
+  require are_sure_to_settle(plan, received, gaps, step) and supplies(later, received, gaps)
+  claim if explanation.explain(plan, later) returns found {
+    found.findings.marks.get(step) is not some(:unknown)
+  }
 }
 
 pub fn choose(
@@ -49,7 +74,14 @@ pub fn choose(
   wanted: [Int],
   room: Room?,
 ) -> Request {
-  proved require found.evidence.describes(plan, received)
+  proved require found.covers(plan, received)
+
+  // Once the requested reports arrive, no step that was called sure is still in doubt.
+  claim every verdict in result.verdicts {
+    if verdict.outcome is :sure {
+      are_sure_to_settle(plan, received, result.gaps, verdict.step)
+    }
+  }
 
   // A request has only missing numbers, and never more than the room.
   claim every gap in result.gaps { is_whole_gap(received, gap) }
@@ -64,43 +96,60 @@ pub fn choose(
     before = asked.size
     for step in wanted {
       invariant are_gaps(found.evidence, asked) and fits(gaps_of(found.evidence, asked), room)
+      invariant are_kept(plan, received, found.evidence, asked, verdicts)
 
+      spec earlier = asked
       outcome: Outcome = match found.findings.marks[step] {
-        :unknown => ask_for(plan.flow, found.evidence, survey, step, room, edit asked)
+        :unknown => ask_for(plan, received, found, survey, step, room, edit asked)
         mark => :already(mark)
       }
 
+      proof more_gaps_keep_verdicts(plan, received, found.evidence, earlier, asked, verdicts)
       verdicts.push(Verdict { step, outcome })
     }
 
     if asked.size == before {
-      return Request { gaps: gaps_of(found.evidence, asked), verdicts }
+      gaps = gaps_of(found.evidence, asked)
+      prove every verdict in verdicts {
+        if verdict.outcome is :sure { are_sure_to_settle(plan, received, gaps, verdict.step) }
+      } by {
+        listed_gaps_settle(plan, received, found.evidence, asked, gaps, verdict.step)
+      }
+
+      proof listed_gaps_are_whole(plan, received, found.evidence)
+      return Request { gaps, verdicts }
     }
   }
 }
 
 // Adds what the step needs to the stretches that are asked for, if all of it fits.
 fn ask_for(
-  flow: Flow,
-  evidence: Evidence,
+  plan: Plan,
+  received: Record,
+  found: Explanation,
   survey: Survey,
   step: Int,
   room: Room?,
   edit asked: Set<Int>,
 ) -> Outcome {
-  claim if are_gaps(evidence, old asked) { are_gaps(evidence, asked) }
+  proved require found.covers(plan, received) and survey.covers(plan.flow, found.trace)
+  proved require are_gaps(found.evidence, asked)
+
+  claim are_gaps(found.evidence, asked) and every at in old asked { asked.has(at) }
   claim if result is :sure {
-    fits(gaps_of(evidence, asked), room)
+    fits(gaps_of(found.evidence, asked), room)
+      and settles(plan, received, found.evidence, asked, step)
   } else {
     identical(asked, old asked)
   }
 
-  doubt = Doubt.new(flow, step)
-  enough = whittle(flow, evidence, survey, doubt, asked) else return :still_to_come
-  if room is some(most) and size(gaps_of(evidence, enough)) > most {
-    return :no_room(gaps_of(evidence, enough.difference(asked)))
+  doubt = Doubt.new(plan.flow, step)
+  enough = whittle(plan.flow, found.evidence, survey, doubt, asked) else return :still_to_come
+  if room is some(most) and size(gaps_of(found.evidence, enough)) > most {
+    return :no_room(gaps_of(found.evidence, enough.difference(asked)))
   }
 
+  proof certainty.sure_gaps_settle(plan, received, found, survey, doubt, enough, step)
   asked = enough
   :sure
 }
@@ -118,6 +167,8 @@ fn whittle(
     are_gaps(evidence, enough) and every at in asked { enough.has(at) }
   }
 
+  claim if result is some(enough) { not survey.has_rivals(flow, doubt, enough) }
+
   gaps = stretches_with_gaps(evidence)
   if not survey.is_sure(flow, doubt, Set.of(gaps)) { return none }
   spare = gaps.filter(at => not asked.has(at)).sorted_by(at => (-evidence.stretches[at].room, -at))
@@ -126,7 +177,9 @@ fn whittle(
   // one finds that what was kept is enough, it would have chosen the same, and needn't choose
   // again.
   var kept = asked
-  for floor in doubt.floors() {
+  floors = doubt.floors()
+  for i, floor in floors {
+    invariant if i > 0 and floors[i - 1] == 0 { not survey.has_rivals(flow, doubt, kept) }
     invariant are_gaps(evidence, Set.of(gaps))
     invariant if are_gaps(evidence, asked) {
       every at in asked { kept.has(at) and gaps.has(at) and not spare.has(at) }
@@ -152,6 +205,9 @@ fn leave_out(
 ) -> Set<Int> {
   claim every at in result { (old kept).has(at) }
   claim every at in old kept { result.has(at) or spare.has(at) }
+  claim if floor == 0 and not survey.has_rivals(flow, doubt, old kept) {
+    not survey.has_rivals(flow, doubt, result)
+  }
 
   var tried = 0, stride = spare.size
   while tried < spare.size {
@@ -184,5 +240,10 @@ fn stretches_with_gaps(evidence: Evidence) -> List<Int> {
 
 // The stretches' missing numbers, in rising order.
 fn gaps_of(evidence: Evidence, stretches: Set<Int>) -> List<Gap> {
+  claim are_listed(evidence, stretches, result)
+  claim every gap in result {
+    any at in stretches { is_gap_of(evidence, at, gap) }
+  }
+
   stretches.keys().sorted().map(at => evidence.gap(at))
 }

@@ -1,0 +1,63 @@
+// Why a step that was called sure stays so as the request grows, and once it's listed as gaps.
+part of request
+
+spec fn has_gap(evidence: Evidence, at: Int) -> Bool {
+  0 <= at < evidence.ends.size and evidence.stretches.get(at) is some(stretch) and stretch.room > 0
+}
+
+spec fn are_gaps(evidence: Evidence, stretches: Set<Int>) -> Bool {
+  every at in stretches { has_gap(evidence, at) }
+}
+
+spec fn is_gap_of(evidence: Evidence, at: Int, gap: Gap) -> Bool {
+  gap.low == evidence.low(at) and evidence.ends.get(at) is some(end) and gap.high == end - 1
+}
+
+spec fn are_listed(evidence: Evidence, stretches: Set<Int>, gaps: [Gap]) -> Bool {
+  every at in stretches {
+    any gap in gaps { is_gap_of(evidence, at, gap) }
+  }
+}
+
+proof fn listed_gaps_are_whole(plan: Plan, received: Record, evidence: Evidence) {
+  require evidence.describes(plan, received)
+  claim every at: Int, gap: Gap {
+    if has_gap(evidence, at) and is_gap_of(evidence, at, gap) { is_whole_gap(received, gap) }
+  }
+}
+
+spec fn are_kept(
+  plan: Plan,
+  received: Record,
+  evidence: Evidence,
+  asked: Set<Int>,
+  verdicts: [Verdict],
+) -> Bool {
+  every verdict in verdicts {
+    if verdict.outcome is :sure { settles(plan, received, evidence, asked, verdict.step) }
+  }
+}
+
+proof fn more_gaps_keep_verdicts(
+  plan: Plan,
+  received: Record,
+  evidence: Evidence,
+  fewer: Set<Int>,
+  more: Set<Int>,
+  verdicts: [Verdict],
+) {
+  require are_kept(plan, received, evidence, fewer, verdicts) and every at in fewer { more.has(at) }
+  claim are_kept(plan, received, evidence, more, verdicts)
+}
+
+proof fn listed_gaps_settle(
+  plan: Plan,
+  received: Record,
+  evidence: Evidence,
+  asked: Set<Int>,
+  gaps: [Gap],
+  step: Int,
+) {
+  require settles(plan, received, evidence, asked, step) and are_listed(evidence, asked, gaps)
+  claim are_sure_to_settle(plan, received, gaps, step)
+}
