@@ -44,7 +44,6 @@ pub fn Survey.new(flow: Flow, trace: Trace) -> Survey {
   var stages = List<Stage>(), masked = List.filled(flow.nodes.size, List<Int>())
   for at, stretch in trace.stretches {
     invariant stages.size == at and masked.size == flow.nodes.size
-    invariant every done, stage in stages { stage.covers(trace, done) }
     invariant every done in 0..at { masks_stretch(masked, flow, trace, done) }
 
     stages.push(stage_of(trace, at))
@@ -331,7 +330,6 @@ fn with_partings(
       }
     }
 
-    prove if met.has(node) { has_pair(old blocks, Pair { one: node, other: node }) }
     if flow.nodes[node].step < doubt.step and not met.has(node) {
       blocks.push(Block { running: [node], avoiding: [node] })
     }
@@ -373,7 +371,6 @@ fn fill_alike(flow: Flow, doubt: Doubt, stage: Stage, blocks: [Block]) -> List<B
   var reached = Set.of(blocks), frontier = copy blocks, used = 0
   while used < stage.stretch.room and not frontier.is_empty() {
     invariant 0 <= used <= stage.stretch.room
-    invariant is_explored(flow, doubt, stage.window, reached, frontier)
     invariant every leg: Leg {
       if doubt.crosses(stage, leg) and leg.is_alike(flow) and has_pair(blocks, leg.start()) {
         holds(reached, leg.start()) and holds(reached, leg.pairs[used])

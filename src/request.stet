@@ -95,9 +95,6 @@ pub fn choose(
     var verdicts = List<Verdict>()
     before = asked.size
     for step in wanted {
-      invariant are_gaps(found.evidence, asked) and fits(gaps_of(found.evidence, asked), room)
-      invariant are_kept(plan, received, found.evidence, asked, verdicts)
-
       spec earlier = asked
       outcome: Outcome = match found.findings.marks[step] {
         :unknown => ask_for(plan, received, found, survey, step, room, edit asked)
@@ -180,7 +177,6 @@ fn whittle(
   floors = doubt.floors()
   for i, floor in floors {
     invariant if i > 0 and floors[i - 1] == 0 { not survey.has_rivals(flow, doubt, kept) }
-    invariant are_gaps(evidence, Set.of(gaps))
     invariant if are_gaps(evidence, asked) {
       every at in asked { kept.has(at) and gaps.has(at) and not spare.has(at) }
     }

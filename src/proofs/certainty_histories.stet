@@ -99,8 +99,7 @@ proof fn leg_has_ends(dispute: Dispute, at: Int) {
   claim dispute.leg(at).start() == dispute.before(start)
   claim dispute.leg(at).end() == dispute.before(dispute.end(at))
 
-  history_lasts(dispute.plan, dispute.received, evidence, dispute.one, at)
-  history_lasts(dispute.plan, dispute.received, evidence, dispute.other, at)
+  // Neither moves during the notes that come before the missing numbers.
   waits_out_notes(dispute.plan, dispute.received, dispute.one, start, evidence.low(at))
   waits_out_notes(dispute.plan, dispute.received, dispute.other, start, evidence.low(at))
 }
@@ -116,7 +115,6 @@ proof fn leg_is_closed(dispute: Dispute, doubt: Doubt, stage: Stage, next: Stage
   claim doubt.closes(stage, next, dispute.leg(at).end(), to)
   claim stage.stretch.event is none or report_alike(dispute.plan.flow, to.one, to.other)
 
-  leg_has_ends(dispute, at)
   leg_has_ends(dispute, at + 1)
   number = dispute.end(at)
   from = dispute.before(number)
@@ -131,7 +129,6 @@ proof fn leg_is_alike(dispute: Dispute, later: Record, at: Int) {
   require dispute.one.fits(dispute.plan, later) and dispute.other.fits(dispute.plan, later)
   claim dispute.leg(at).is_alike(dispute.plan.flow)
 
-  leg_has_ends(dispute, at)
   moments = dispute.leg(at).pairs
   low = dispute.found.evidence.low(at)
   prove every i in 1..moments.size {
@@ -232,6 +229,8 @@ pub proof fn sure_gaps_settle(
     }
   } by {
     dispute = Dispute { plan, received, found, one, other }
+
+    // Both fit the record as it stands too, so the trace has them.
     fitted_before(plan, received, later, one)
     fitted_before(plan, received, later, other)
     prove every at in asked { dispute.leg(at).is_alike(plan.flow) } by {

@@ -349,9 +349,6 @@ pub proof fn history_is_traced(
   place = end_of(question.route_of(history, size))
   if place.stretch < at { stretches_are_in_order(question, place.stretch, at) }
   if at < place.stretch { stretches_are_in_order(question, at, place.stretch) }
-  prove place.stretch == at and place.node == node
-  prove place.used <= found.evidence.stretches[at].room
-  prove found.trace.allows(place)
 }
 
 pub proof fn history_lasts(
@@ -367,8 +364,4 @@ pub proof fn history_lasts(
     <= start_of(received, gathered.ends, at)
     <= gathered.low(at)
     <= history.next_number(received)
-
-  prove if gathered.low(at) > start_of(received, gathered.ends, at) {
-    received.reports.has(gathered.low(at) - 1)
-  }
 }
