@@ -126,7 +126,7 @@ pub fn Doubt.floors(self) -> List<Int> {
   claim result.last() == 0
 
   var floors = List<Int>(), depth = 4
-  while depth < @nodes[0] {
+  while 2 * depth < @nodes[0] {
     floors.push(@nodes[0] - depth)
     depth *= 4
   }
@@ -182,7 +182,10 @@ pub fn Survey.is_sure(self, flow: Flow, doubt: Doubt, asked: Set<Int>, floor: In
     }
 
     if blocks.is_empty() and leads[at].is_empty() { continue }
-    blocks = @cross(flow, doubt, at, asked.has(at), leads, blocks) else return false
+
+    // Paths can't part where no number is missing, any more than in a gap that's asked for.
+    is_known = asked.has(at) or @stages[at].stretch.room == 0
+    blocks = @cross(flow, doubt, at, is_known, leads, blocks) else return false
   }
 
   prove every rivals: Rivals {
@@ -225,9 +228,10 @@ fn Survey.cross(
         and doubt.crosses(@stages[at], leg)
         and (leg.is_alike(flow) or not is_asked)
         and doubt.closes(@stages[at], @stages[at + 1], leg.end(), to)
+        and step_of(flow, to.other) != doubt.step
         and (has_pair(old blocks, leg.start())
           or (not is_asked and may_part(flow, doubt, leads[at], leg.start()))) {
-      has_pair(crossed, to) or is_far(flow, doubt, leads[at + 1], to)
+      has_pair(crossed, to) or can_wait(flow, doubt, leads[at + 1], to)
     }
   }
 
@@ -243,14 +247,18 @@ fn Survey.cross(
     invariant every leg: Leg, to: Pair {
       if doubt.crosses(stage, leg)
           and doubt.closes(stage, @stages[at + 1], leg.end(), to)
+          and step_of(flow, to.other) != doubt.step
           and has_pair(begun[..i], if is_asked { leg.end() } else { leg.start() }) {
-        has_pair(later, to) or is_far(flow, doubt, leads[at + 1], to)
+        has_pair(later, to) or can_wait(flow, doubt, leads[at + 1], to)
       }
     }
 
     filled = if is_asked { block } else { fill_freely(doubt, stage, block) }
     closed = close(flow, doubt, stage, @stages[at + 1], leads[at + 1], filled)
     if closed.meetings().any(node => flow.nodes[node].step > doubt.step) { return none }
+
+    // Paths that are together are taken up again where they may part.
+    if closed.running.size == 1 and closed.running == closed.avoiding { continue }
     later.push(closed)
   }
 

@@ -182,15 +182,15 @@ fn whittle(
     }
 
     if not survey.is_sure(flow, doubt, kept, floor) {
-      kept = leave_out(flow, survey, doubt, floor, Set.of(gaps), spare)
+      kept = leave_out(flow, survey, doubt, floor, Set.of(gaps), spare, kept)
     }
   }
 
   kept
 }
 
-// More gaps never settle less. So if a batch can be left out at once, each of its gaps would have
-// been left out in its turn, and most gaps need no search of their own.
+// Tries leaving out each of `spare` in turn. `guess` has the gaps that are likely to be needed, and
+// only changes how long this takes.
 fn leave_out(
   flow: Flow,
   survey: Survey,
@@ -198,29 +198,69 @@ fn leave_out(
   floor: Int,
   take kept: Set<Int>,
   spare: [Int],
+  guess: Set<Int>,
 ) -> Set<Int> {
+  proved require every at in spare { kept.has(at) }
   claim every at in result { (old kept).has(at) }
   claim every at in old kept { result.has(at) or spare.has(at) }
   claim if floor == 0 and not survey.has_rivals(flow, doubt, old kept) {
     not survey.has_rivals(flow, doubt, result)
   }
 
-  var tried = 0, stride = spare.size
-  while tried < spare.size {
-    batch = spare[tried..].first_items(stride)
-    fewer = kept.difference(Set.of(batch))
-    if survey.is_sure(flow, doubt, fewer, floor) {
-      kept = fewer
-      tried += batch.size
-      stride = 2 * batch.size
-    } else if batch.size > 1 {
-      stride = batch.size / 2
+  shallower = doubt.floors().filter(other => other > floor)
+
+  // These of the kept gaps are known to be enough. More never settle less, so any other gap can be
+  // left out without a search.
+  var enough = kept
+  for turn, gap in spare {
+    invariant every at: Int {
+      if kept.has(at) or enough.has(at) { (old kept).has(at) }
+    }
+
+    invariant every at in old kept { spare.has(at) or (kept.has(at) and enough.has(at)) }
+    invariant if floor == 0 and not survey.has_rivals(flow, doubt, old kept) {
+      not survey.has_rivals(flow, doubt, enough)
+    }
+
+    _ = kept.swap_remove(gap)
+    if not enough.has(gap) { continue }
+    if shallower.all(other => survey.is_sure(flow, doubt, kept, other))
+        and survey.is_sure(flow, doubt, kept, floor) {
+      unlikely = spare[turn + 1..].filter(at => not guess.has(at))
+      enough = look_ahead(flow, survey, doubt, floor, kept, unlikely)
     } else {
-      tried += 1
+      kept.add(gap)
     }
   }
 
-  kept
+  // Every gap has had its turn, so these are all that were kept.
+  enough
+}
+
+// Leaves out ever more of the first of `unlikely`, for as long as what remains is enough.
+fn look_ahead(
+  flow: Flow,
+  survey: Survey,
+  doubt: Doubt,
+  floor: Int,
+  kept: Set<Int>,
+  unlikely: [Int],
+) -> Set<Int> {
+  claim every at in result { kept.has(at) }
+  claim every at in kept { result.has(at) or unlikely.has(at) }
+  claim if floor == 0 and not survey.has_rivals(flow, doubt, kept) {
+    not survey.has_rivals(flow, doubt, result)
+  }
+
+  var enough = kept, count = 1
+  while count < unlikely.size {
+    count *= 4
+    fewer = kept.difference(Set.of(unlikely.first_items(count)))
+    if not survey.is_sure(flow, doubt, fewer, floor) { break }
+    enough = fewer
+  }
+
+  enough
 }
 
 fn stretches_with_gaps(evidence: Evidence) -> List<Int> {
