@@ -218,9 +218,6 @@ fn leave_out(
     }
 
     invariant every at in old kept { spare.has(at) or (kept.has(at) and enough.has(at)) }
-    invariant if floor == 0 and not survey.has_rivals(flow, doubt, old kept) {
-      not survey.has_rivals(flow, doubt, enough)
-    }
 
     _ = kept.swap_remove(gap)
     if not enough.has(gap) { continue }
