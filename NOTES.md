@@ -1,7 +1,10 @@
 # Notes
 
 ## Open questions
-None.
+- **Does a morning's record ever say almost nothing about where the rover was?** Assumed not. Ten
+  doubts in 3,000 steps should take seconds at most, but a request can take a minute or more if the
+  only reports are notes, or come from inside nested timed calls (README.md, Size). The alternative
+  is a quicker rule for leaving gaps out, which would give some larger requests.
 
 ## Rules that must always hold
 1. A step is marked implied or observed only if every consistent path passes through it.
@@ -46,4 +49,4 @@ None.
   named instead.
 - The names in `--settle` are taken as written, so one with a space fits no step. Nor does a step of
   a sequence that's never called.
-- With `--settle`, `--paths` changes nothing.
+- With `--settle`, `--paths` changes nothing. If an option is given twice, the last one counts.

@@ -2,7 +2,8 @@
 
 `rover` reconstructs which commands a rover executed from the sequences that were uploaded and the
 numbered reports that have arrived. It marks each step, lists the paths that fit the evidence, and
-ranks the missing report ranges by how many doubts they could settle.
+ranks the missing report ranges by how many doubts they could settle. It can also choose the reports
+to have sent again, so that they're sure to settle the steps that you name.
 
     stet build -o tmp/rover
     tmp/rover example/sol412.seq example/morning.log
@@ -57,6 +58,42 @@ first report (1 by default), and `--paths N` is how many paths to list (5). The 
 the reports contradict the sequences, 2 for input that can't be used, and 3 if output was lost. A
 closed pipe, as with `| head`, gives 141.
 
+## Asking for reports
+    tmp/rover example/sol412.seq example/morning.log --settle drive,photo.shot,finished --room 5
+
+```text
+Reports: 4 received, 1 repeated
+Gaps: 2-3, 5-8, 10-11
+Steps: 3 observed, 2 implied, 5 skipped, 6 unknown
+
+Request: 2-3 (2 reports)
+  drive: sure
+  hazcam/shot: already skipped
+  pano/shot: sure
+  finished: may be still to come
+```
+
+`--settle NAMES` takes steps, separated by commas, most important first. A name is a full name such
+as `pano/aim`, or `SEQUENCE.LABEL` for that step in every call, or `finished` for the run's end. A
+step that's named twice keeps its first place. `--room N` is the most reports that the pass can
+carry, with no limit by default. An empty name, one that fits no listed step, and `--room` without
+`--settle` exit with 2, even if the reports contradict the sequences.
+
+Some gaps are *sure to settle* a step if, whatever they turn out to hold, it's no longer unknown
+once their reports are added. A request is made of whole gaps, and never has "N onward".
+
+| A step's line | Meaning |
+|-|-|
+| sure | The request is sure to settle it. |
+| already MARK | It isn't in doubt. |
+| no room for GAPS | It needs those gaps beyond the request, and they don't fit. |
+| may be still to come | Even all the gaps together aren't sure to settle it. |
+
+Each unknown step takes its turn. It begins with all the gaps, and leaves out each that it can do
+without and that isn't in the request: the longest first, and of equals the later. What's left is
+added if the request then still fits the room. The turns go round until a round adds nothing. **This
+won't always find the smallest request,** so a step can have no room when another choice would fit.
+
 ## Sequences
 All are in one file, and the run begins with the first. Indentation is free. In both kinds of file,
 lines end with LF, CR LF or CR, and one that begins with `#` is a comment. Names and labels have
@@ -88,7 +125,7 @@ branch. NOTES.md has the other assumptions.
 ## What's proved, and what's tested
 src/history.stet defines a consistent path from the numbers of the reports that arrived, beginning
 at `--first`. It lets any missing number be any step's report, or no step's. src/explanation.stet
-has the main claims.
+has the main claims, and src/request.stet those about a request.
 
 **Proved** for every input, whenever the program gives an answer or refuses the reports:
 - Every consistent path passes through each step that's marked implied or observed, and none passes
@@ -104,13 +141,17 @@ has the main claims.
 - The gaps are exactly the missing numbers, from the run's first to the highest that was received.
 - Each missing range is ranked once: by how many doubts it's credited with, then the shorter, and
   then the earlier. Which doubts it's credited with is only tested.
+- Once the requested reports are added, whatever they say, no step that was called sure is marked
+  unknown. That a step is called sure whenever it should be is only tested.
+- A request is made of whole gaps, so it has only missing numbers, and never more than the room.
 
 The proofs start from a graph of the steps, and from each line of the reports as it was parsed. They
 stop before the answer is put into words. They don't show that the program never panics, or that it
 finishes.
 
-**Checked on every run:** that each edge of the graph leads to a later step. The proofs rely on
-that, and the program panics if it's false.
+**Checked on every run:** that each edge of the graph leads to a later step, and with `--settle`,
+that the steps that can come next from any point all report differently. The proofs rely on those,
+and the program panics if one is false.
 
 **Only tested,** against a slow model that tries every path and numbering of small made-up runs,
 which begin at various numbers:
@@ -119,12 +160,14 @@ which begin at various numbers:
 - The doubts that each range could settle. These are also checked by supplying each thing that a
   range might hold, and seeing which marks change.
 - Which report a contradiction names.
-- The printing. For 600 runs, all that the command prints is compared with the model's text.
+- Which gaps a request chooses, and which line each wanted step gets.
+- The printing. For 600 runs, and 600 with `--settle`, all that the command prints is compared with
+  the model's text.
 
-Other tests check that malformed lines are refused, the exit codes, and that shuffling the reports,
-repeating them and splitting them over files changes nothing printed but the count of repeats. Nor
-does the way that lines end. The model's runs have at most about 25 steps, so larger ones have only
-examples, in src/ranking.tests and test/large.sh.
+Other tests check that malformed lines are refused, which steps a name stands for, the exit codes,
+and that shuffling the reports, repeating them and splitting them over files changes nothing printed
+but the count of repeats. Nor does the way that lines end. The model's runs have at most about 25
+steps, so larger ones have only examples, in src/ranking.tests and test/large.sh.
 
 ## Size
 A million steps with 200,000 reports spread through them take about 5 seconds and under 1 GB. The
@@ -143,3 +186,16 @@ Memory grows with the number of steps times how deep the calls go, since the lis
 call, and each timeout around a step is another way out of it. Half a million steps inside 100 timed
 calls take 2 GB, and inside 1,000 they take over 7 GB. A command's text is also copied for each
 call.
+
+A request skips the ranking, and a gap of a billion numbers costs no more than one of a million. Its
+time depends on how little the reports say about where the rover was. These times are for ten wanted
+steps in made-up sols of about 3,000 steps, in a dozen shapes. The longest are with a room that's
+too small, since each step is then worked out afresh.
+
+| The reports that arrived | Most shapes | The worst shapes |
+|-|-|-|
+| A sixth, at random | 0.01 s | 0.05 s |
+| A sixth, all from the innermost sequence | under 1 s | 40 s, for timed calls inside timed calls |
+| Only notes, and `finished` | under 6 s | 100 s, if both ways of a branch call 1,500 steps |
+
+Ten doubts in the million steps above take 7 seconds.
