@@ -1,10 +1,15 @@
 # Notes
 
 ## Open questions
-- **Does a morning's record ever say almost nothing about where the rover was?** Assumed not. Ten
-  doubts in 3,000 steps should take seconds at most, but a request can take a minute or more if the
-  only reports are notes, or come from inside nested timed calls (README.md, Size). The alternative
-  is a quicker rule for leaving gaps out, which would give some larger requests.
+- **May a step be called sure on the strength of erased reports?** Assumed not, since that breaks
+  rule 8. The ticket for `--oldest` has a gap that begins below N take part whole, though it's only
+  requested from N on. With a branch in the gap 1-3 and `--oldest 3`, that would ask for report 3
+  and call the branch's steps sure, but 3 may be a note. So the ticket's request is given whenever
+  the numbers in it really are sure to settle each step that it calls sure. Otherwise it's chosen
+  again, with that gap judged only from N on, and a step then needs other gaps or is `too late`.
+- **Should that gap always be judged only from N on?** Assumed not, since the ticket says otherwise.
+  It would be simpler, though. As it is, `no room for` can name the rest of that gap for a step that
+  more room would show to be `too late`, or to need other gaps.
 
 ## Rules that must always hold
 1. A step is marked implied or observed only if every consistent path passes through it.
@@ -18,6 +23,7 @@
 8. Once the requested reports arrive, whatever the rover did, no step that was called sure is still
    unknown.
 9. A request has only missing numbers, and never more than the room.
+10. A request never has a number below `--oldest`.
 
 ## Other rules
 - Every step issues exactly one report, with the next number, as it starts. Reports about other
@@ -49,4 +55,6 @@
   named instead.
 - The names in `--settle` are taken as written, so one with a space fits no step. Nor does a step of
   a sequence that's never called.
+- `--oldest` only says what can be sent again. Reports below it that have arrived still count, and
+  the summary lists every gap in full.
 - With `--settle`, `--paths` changes nothing. If an option is given twice, the last one counts.
