@@ -3,7 +3,7 @@
 // They aren't just if two consistent paths, of which one runs the step and the other avoids it, can
 // fill those gaps with the same reports. So this follows every such pair of paths through the
 // record. The steps that can follow a node all report differently, so two paths that are together
-// can only part in a gap that isn't asked for.
+// can only part in a gap that isn't asked for, or among the numbers that the rover has erased.
 part proofs/certainty, proofs/certainty_histories
 
 import ./consistency { Stretch }
@@ -19,7 +19,11 @@ import ./rivals { Leg, Rivals, is_inside, is_link, report_alike, spreads_keep_up
 import ./trace { Trace }
 
 // A stretch, the span of the nodes that consistent paths have in it, and those that they enter by.
-data Stage { stretch: Stretch, window: Window, entries: Set<Int> }
+// The first `erased` of its missing numbers stay missing even if it's asked for.
+data Stage { stretch: Stretch, window: Window, entries: Set<Int>, erased: Int = 0 }
+
+// The stage as if it had only `room` missing numbers.
+fn Stage.part(self, room: Int) -> Stage { Stage { ..self, stretch: Stretch { ..@stretch, room } } }
 
 // What the searches for all doubts share. `masked` is like a flow's `previous`, but has no way back
 // from a node that its report gives away, which is one that shares no stretch with a lookalike.
@@ -51,6 +55,21 @@ pub fn Survey.new(flow: Flow, trace: Trace) -> Survey {
   }
 
   Survey { stages, masked }
+}
+
+// A survey in which no number below `oldest` can be sent again.
+pub fn Survey.erasing(take self, evidence: Evidence, oldest: Int) -> Survey {
+  for at in 0..evidence.ends.size {
+    edit stage = @stages[at]
+    stage.erased = (oldest - evidence.gap(at).low).clamp(0, stage.stretch.room)
+  }
+
+  self
+}
+
+// Whether all of the stretch's missing numbers will arrive.
+fn Survey.fills(self, asked: Set<Int>, at: Int) -> Bool {
+  asked.has(at) and @stages[at].erased == 0
 }
 
 fn mask(edit masked: [List<Int>], flow: Flow, nodes: [Int]) {
@@ -236,10 +255,12 @@ fn Survey.cross(
   }
 
   stage = @stages[at]
-  begun = if is_asked {
+  begun = if not is_asked {
+    with_partings(flow, doubt, leads[at], blocks)
+  } else if stage.erased == 0 {
     fill_alike(flow, doubt, stage, blocks)
   } else {
-    with_partings(flow, doubt, leads[at], blocks)
+    fill_partly(flow, doubt, stage, with_partings(flow, doubt, leads[at], blocks))
   }
 
   var later = List<Block>()
@@ -282,7 +303,7 @@ fn Survey.leads(self, flow: Flow, doubt: Doubt, asked: Set<Int>, floor: Int) -> 
     }
 
     if goals.is_empty() { continue }
-    links = if asked.has(at) { @masked } else { flow.previous }
+    links = if @fills(asked, at) { @masked } else { flow.previous }
     leads[at] = entries_near(links, stage, goals, floor)
   }
 
@@ -401,6 +422,14 @@ fn fill_alike(flow: Flow, doubt: Doubt, stage: Stage, blocks: [Block]) -> List<B
   }
 
   reached.keys()
+}
+
+// Where the pairs can be after a gap whose erased reports stay missing, and whose others are the
+// same on both paths.
+fn fill_partly(flow: Flow, doubt: Doubt, stage: Stage, blocks: [Block]) -> List<Block> {
+  erased = stage.part(stage.erased)
+  parted = pairs.merge(blocks.map(block => fill_freely(doubt, erased, block)))
+  fill_alike(flow, doubt, stage.part(stage.stretch.room - stage.erased), parted)
 }
 
 // Adds the blocks that are one report on from the frontier, and returns those that are new.

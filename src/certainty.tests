@@ -3,10 +3,11 @@ import ./model
 import ./wanted
 
 // Each gap is named by the number after it.
-fn are_sure(case: Case, name: Str, gaps: [Int]) -> Bool {
+fn are_sure(case: Case, name: Str, gaps: [Int], oldest: Int = 0) -> Bool {
   asked = gaps.map(end => case.evidence.ends.find(end) else panic("a gap ends there"))
   doubt = Doubt.new(case.plan.flow, wanted.steps(case.plan, name)[0])
-  Survey.new(case.plan.flow, case.trace).is_sure(case.plan.flow, doubt, Set.of(asked))
+  survey = Survey.new(case.plan.flow, case.trace).erasing(case.evidence, oldest)
+  survey.is_sure(case.plan.flow, doubt, Set.of(asked))
 }
 
 test "a gap that has to hold the branch's report settles its steps" {
@@ -53,4 +54,47 @@ test "every choice of gaps is judged as the model judges it" {
   }
 
   expect min(sure, unsure) >= 300
+}
+
+test "the rest of a gap settles a step only if the erased numbers can't hide the way it went" {
+  // Either way fits in 2-4, so 5 may be a note. But 3-5 have to hold one of the branch's steps.
+  case = case_of(fork, "1 s.a; 6 s.z")
+  expect are_sure(case, "t", [6], oldest: each(0..=3))
+  expect not are_sure(case, "t", [6], oldest: each(5..=7))
+}
+
+test "every choice of gaps is judged as the model judges it, wherever the erasing stops" {
+  set_time_limit(180s)
+  style = each(model.Style.all)
+  var sure = 0, spoiled = 0
+  for seed in 0..150 {
+    world = model.invent(u64(seed), style)
+    stories = world.stories()
+    if stories.is_empty() { continue }
+    case = case_in(world)
+    doubts = world.rows.filter(row => world.mark(stories, row.step) == "unknown")
+    for cut in 1..world.slots.size {
+      (low, end) = world.gaps().first_where(gap => gap.0 < cut < gap.1) else continue
+      var choices: List<List<(Int, Int)>> = [[(cut, end)]]
+      for gap in world.gaps().filter(later => later.0 > cut) {
+        choices.append(choices.map(others => others + [gap]))
+      }
+
+      for row in doubts {
+        for gaps in choices {
+          expected = model.is_sure(stories, gaps, row.step)
+          ends = gaps.map(gap => world.first + gap.1)
+          actual = are_sure(case, row.step, ends, world.first + cut)
+          expect (seed, row.step, gaps, actual) == (seed, row.step, gaps, expected)
+          if expected {
+            sure += 1
+          } else if model.is_sure(stories, [(low, end)] + gaps[1..], row.step) {
+            spoiled += 1
+          }
+        }
+      }
+    }
+  }
+
+  expect min(sure, spoiled) >= 100
 }
