@@ -46,6 +46,12 @@ pub fn Evidence.gap(self, at: Int) -> Gap {
   Gap { low: @ends[at] - @stretches[at].room, high: @ends[at] - 1 }
 }
 
+// Those of them from `oldest` on.
+pub fn Evidence.gap_from(self, at: Int, oldest: Int) -> Gap {
+  whole = @gap(at)
+  Gap { ..whole, low: max(whole.low, oldest) }
+}
+
 // Where the stretch's missing numbers begin.
 pub spec fn Evidence.low(self, at: Int) -> Int {
   if 0 <= at < @ends.size and at < @stretches.size {

@@ -11,7 +11,7 @@ import ./plan { Plan }
 import ./ranking
 import ./record { Record }
 import ./render
-import ./request { Room }
+import ./request { Pass, Room }
 import ./sequences
 import ./syntax { InputError }
 import ./wanted
@@ -24,7 +24,10 @@ data Options {
   paths: Size = 5,  // how many consistent paths to list
   settle: Text?,  // request the reports that are sure to settle these steps, as in drive,pano/aim
   room: Room?,  // the most reports to request
-} where room is none or settle is not none, "--room needs --settle"
+  oldest: record.Number?,  // the oldest report that the rover can still send
+}
+  where room is none or settle is not none, "--room needs --settle",
+    oldest is none or settle is not none, "--oldest needs --settle"
 
 type ReportFiles = List<cli.FileOrDash> where it.size > 0
 
@@ -34,7 +37,8 @@ Options is cli.Cli {
   first as "--first NUMBER",
   paths as "--paths COUNT",
   settle as "--settle NAMES",
-  room as "--room COUNT"
+  room as "--room COUNT",
+  oldest as "--oldest NUMBER"
 }
 
 // The ways that a run can fail. Each one holds the message for the user.
@@ -75,7 +79,7 @@ fn answer(uploaded: Plan, received: Record, repeats: Int, path_limit: Size) -> T
   ].join("\n")
 }
 
-fn settle(uploaded: Plan, received: Record, repeats: Int, names: Str, room: Room?) -> Text {
+fn settle(uploaded: Plan, received: Record, repeats: Int, names: Str, pass: Pass) -> Text {
   // A bad name is refused even if the reports contradict the sequences, so this comes first.
   steps = wanted.steps(uploaded, names) catch e {
     fail Failure.bad_input(match e {
@@ -85,7 +89,7 @@ fn settle(uploaded: Plan, received: Record, repeats: Int, names: Str, room: Room
   }
 
   found = explain(uploaded, received)
-  chosen = request.choose(uploaded, received, found, steps, room)
+  chosen = request.choose(uploaded, received, found, steps, pass)
   [render.summary(received, repeats, found.findings), render.requested(uploaded, chosen)].join("\n")
 }
 
@@ -98,7 +102,8 @@ fn run(options: Options) {
   }
 
   output = if options.settle is some(names) {
-    settle(uploaded, received, repeats, names, options.room)
+    pass = Pass { room: options.room, oldest: options.oldest else options.first }
+    settle(uploaded, received, repeats, names, pass)
   } else {
     answer(uploaded, received, repeats, options.paths)
   }

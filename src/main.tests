@@ -554,3 +554,179 @@ test "every request that's printed is the model's" with scenarios {
     for text in outcomes { expect (text, min(seen.get(text) else 0, 5)) == (text, 5) }
   })
 }
+
+const drillings_morning =
+  "1 sol.rock\n5 sol.move\n6 sol.soil\n8 arm.stow\n9 sol.back\n16 sol.sleep\n17 finished"
+
+const drillings_summary = """
+  Reports: 7 received
+  Gaps: 2-4, 7, 10-15
+  Steps: 7 observed, 6 implied, 5 skipped, 4 unknown
+  """
+
+const example_summary = """
+  Reports: 4 received, 1 repeated
+  Gaps: 2-3, 5-8, 10-11
+  Steps: 3 observed, 2 implied, 5 skipped, 6 unknown
+  """
+
+fn answered(summary: Str, request: Str, lines: [Str]) -> CommandResult {
+  CommandResult {
+    stdout: "{summary}\n\nRequest: {request}\n" + lines.map(line => "  {line}\n").join(""),
+  }
+}
+
+test "a request does without the gaps that are erased" with scenarios {
+  with_tool(() => {
+    write_file("sol", example_plan)
+    write_file("morning", example_reports)
+    expect run_command("sol morning --settle drive,photo.shot,finished --oldest 5")
+      == answered(example_summary, "5-8 (4 reports)", [
+        "drive: sure",
+        "hazcam/shot: already skipped",
+        "pano/shot: sure",
+        "finished: may be still to come",
+      ])
+
+    expect run_command("sol morning --settle drive,sample,wake,finished --room 10 --oldest 50")
+      == answered(example_summary, "none", [
+        "drive: too late",
+        "sample: already implied",
+        "wake: already observed",
+        "finished: may be still to come",
+      ])
+  })
+}
+
+test "a step that only an erased gap could settle is too late" with scenarios {
+  with_tool(() => {
+    write_file("sol", three_drillings)
+    write_file("morning", drillings_morning)
+    expect run_command("sol morning --settle arm.drill,rock,move --oldest 5")
+      == answered(drillings_summary, "10-15 (6 reports)", [
+        "rock/drill: too late",
+        "soil/drill: already skipped",
+        "vein/drill: sure",
+        "rock: already observed",
+        "move: already observed",
+      ])
+  })
+}
+
+test "a gap that's partly erased is written and counted from the oldest report on" with scenarios {
+  with_tool(() => {
+    write_file("sol", three_drillings)
+    write_file("morning", drillings_morning)
+    expect run_command(
+      "sol morning --settle rock/drill,vein/drill,vein/retract --room 5 --oldest 11"
+    )
+      == answered(drillings_summary, "11-15 (5 reports)", [
+        "rock/drill: too late",
+        "vein/drill: sure",
+        "vein/retract: sure",
+      ])
+
+    expect run_command("sol morning --settle vein/drill,rock/drill --room 4 --oldest 11")
+      == answered(drillings_summary, "none", [
+        "vein/drill: no room for 11-15 (5 reports)",
+        "rock/drill: too late",
+      ])
+  })
+}
+
+const relay = """
+  sequence sol
+    wake: do WAKE_UP
+    warm: do HEATER_ON
+    relay: if orbiter in view
+      turn: do POINT_ANTENNA
+      hail: do HAIL
+      send: do TRANSMIT
+      quiet: do RADIO_OFF
+    else
+      save: do COMPRESS
+      cool: do HEATER_OFF
+      nap: do SLEEP 2h
+      rise: do WAKE_UP
+    end
+    park: do STOW_ARM
+  """
+
+test "erased numbers don't make a gap the longest" with scenarios {
+  with_tool(() => {
+    write_file("sol", relay)
+    write_file("morning", "100 sol.wake\n106 note battery is low\n111 sol.park\n112 finished")
+    summary = """
+      Reports: 4 received
+      Gaps: 101-105, 107-110
+      Steps: 3 observed, 2 implied, 0 skipped, 8 unknown
+      """
+
+    expect run_command("sol morning --first 100 --settle send --oldest 102")
+      == answered(summary, "102-105 (4 reports)", ["send: sure"])
+  })
+}
+
+test "a step isn't called sure on the strength of erased reports" with scenarios {
+  with_tool(() => {
+    write_file("sol", two_ways)
+
+    // The branch takes three numbers, so 4 may be a note, but one of 3 and 4 is its step's.
+    write_file("morning", "5 sol.park")
+    expect run_command("sol morning --settle turn --oldest 3").stdout
+      .ends_with("Request: 3-4 (2 reports)\n  turn: sure\n")
+    expect run_command("sol morning --settle turn --oldest 4").stdout
+      .ends_with("Request: none\n  turn: too late\n")
+
+    // Judged whole, 1-3 would do by itself. But 3 may be a note, so 5-6 is needed too.
+    write_file("morning", "4 note cold\n7 sol.park")
+    expect run_command("sol morning --settle turn --oldest 3").stdout
+      .ends_with("Request: 3, 5-6 (3 reports)\n  turn: sure\n")
+  })
+}
+
+test "a gap that's partly erased is judged whole, so long as no step is wrongly called sure"
+    with scenarios {
+  with_tool(() => {
+    write_file("sol", two_ways)
+    write_file("morning", "5 sol.park")
+    expect run_command("sol morning --settle turn --oldest 4 --room 0").stdout
+      .ends_with("Request: none\n  turn: no room for 4 (1 report)\n")
+  })
+}
+
+test "the oldest report may be any number that the first may be" with scenarios {
+  with_tool(() => {
+    write_file("morning", "999999999999999999 finished")
+    command = "plan morning --first 7 --settle left"
+    for oldest in [0, 6, 7] {
+      expect run_command("{command} --oldest {oldest}") == run_command(command)
+    }
+
+    // Two steps come before left, so its report is 9 at the earliest.
+    expect run_command("{command} --oldest 9").stdout
+      .ends_with("Request: 9-999999999999999998 (999999999999999990 reports)\n  left: sure\n")
+    for oldest in [10, 999_999_999_999_999_998, 999_999_999_999_999_999] {
+      expect run_command("{command} --oldest {oldest}").stdout.ends_with("none\n  left: too late\n")
+    }
+
+    for oldest in ["-1", "1000000000000000000", "x"] {
+      expect run_command("{command} --oldest {oldest}").exit_code == 2
+    }
+  })
+}
+
+test "--oldest needs --settle, and excuses no contradiction" with scenarios {
+  with_tool(() => {
+    write_file("sol", example_plan)
+    write_file("morning", example_reports)
+    alone = run_command("sol morning --oldest {each(0, 5)}")
+    expect (alone.exit_code, alone.stdout) == (2, "")
+    expect alone.stderr.contains("--oldest needs --settle")
+
+    write_file("sol", three_drillings)
+    write_file("morning", "1 sol.rock\n2 sol.move\n9 sol.back\n16 sol.sleep")
+    expect run_command("sol morning --settle vein/drill --oldest 10")
+      == refused(1, "no path explains report 2 (sol.move) after report 1 (sol.rock)")
+  })
+}

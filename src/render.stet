@@ -129,6 +129,7 @@ pub fn requested(plan: Plan, chosen: Request) -> Text {
       :already(mark) => "already {mark.name}"
       :sure => "sure"
       :no_room(needed) => "no room for {sized(needed)}"
+      :too_late => "too late"
       :still_to_come => "may be still to come"
     }
 

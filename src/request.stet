@@ -8,15 +8,19 @@ import ./flow { Flow }
 import ./history { can_avoid, can_run }
 import ./marks { Mark }
 import ./plan { Plan }
-import ./record { Gap, Record }
+import ./record { Gap, Number, Record }
 
 // The most reports that a pass can carry.
 pub type Room = Int where it >= 0
+
+// The reports below `oldest` are erased, and can't be sent again.
+pub data Pass { room: Room?, oldest: Number }
 
 pub type Outcome =
   | already(Mark)
   | sure
   | no_room(List<Gap>)  // what the step needs, beyond the request
+  | too_late
   | still_to_come
 
 pub data Verdict { step: Int, outcome: Outcome }
@@ -29,11 +33,11 @@ pub spec fn fits(gaps: [Gap], room: Room?) -> Bool {
   if room is some(most) { gaps.sum(gap => gap.high - gap.low + 1) <= most } else { true }
 }
 
-// Every number in it is missing, and it can't be made longer at either end.
-pub spec fn is_whole_gap(received: Record, gap: Gap) -> Bool {
+// Every number in it is missing, and it can't be made longer at either end, except below `oldest`.
+pub spec fn is_whole_gap(received: Record, gap: Gap, oldest: Int) -> Bool {
   received.first <= gap.low <= gap.high
     and (every number in gap.low..=gap.high { not received.reports.has(number) })
-    and (gap.low == received.first or received.reports.has(gap.low - 1))
+    and (gap.low == received.first or gap.low == oldest or received.reports.has(gap.low - 1))
     and received.reports.has(gap.high + 1)
 }
 
@@ -72,7 +76,7 @@ pub fn choose(
   received: Record,
   found: Explanation,
   wanted: [Int],
-  room: Room?,
+  pass: Pass,
 ) -> Request {
   proved require found.covers(plan, received)
 
@@ -83,21 +87,60 @@ pub fn choose(
     }
   }
 
-  // A request has only missing numbers, and never more than the room.
-  claim every gap in result.gaps { is_whole_gap(received, gap) }
-  claim fits(result.gaps, room)
+  // A request has only missing numbers, none that's erased, and never more than the room.
+  claim every gap in result.gaps { is_whole_gap(received, gap, pass.oldest) }
+  claim every gap in result.gaps { gap.low >= pass.oldest }
+  claim fits(result.gaps, pass.room)
 
   survey = Survey.new(plan.flow, found.trace)
+  var draft = take_turns(plan, received, found, survey, wanted, pass)
+
+  // A gap that's partly erased was judged whole, but only the rest of it will arrive. If that
+  // leaves a sure step in doubt, the request is chosen again, by what can really be sent.
+  if draft.asked.any(at => found.evidence.gap(at).low < pass.oldest) {
+    exact = survey.erasing(found.evidence, pass.oldest)
+    if not draft.holds(plan.flow, exact) {
+      draft = take_turns(plan, received, found, exact, wanted, pass)
+    }
+  }
+
+  gaps = gaps_of(found.evidence, draft.asked, pass.oldest)
+  verdicts = tell_too_late(plan.flow, found.evidence, survey, pass.oldest, draft.verdicts)
+  prove every verdict in verdicts {
+    if verdict.outcome is :sure { are_sure_to_settle(plan, received, gaps, verdict.step) }
+  } by {
+    listed_gaps_settle(plan, received, found.evidence, draft.asked, pass.oldest, gaps, verdict.step)
+  }
+
+  proof listed_gaps_are_whole(plan, received, found.evidence, pass.oldest)
+  Request { gaps, verdicts }
+}
+
+// The stretches that are asked for, and what the last round found.
+data Draft { asked: Set<Int>, verdicts: List<Verdict> }
+
+// Goes round the wanted steps until a round adds nothing.
+fn take_turns(
+  plan: Plan,
+  received: Record,
+  found: Explanation,
+  survey: Survey,
+  wanted: [Int],
+  pass: Pass,
+) -> Draft {
+  proved require found.covers(plan, received) and survey.covers(plan.flow, found.trace)
+
   var asked = Set<Int>()
   loop {
-    invariant are_gaps(found.evidence, asked) and fits(gaps_of(found.evidence, asked), room)
+    invariant are_gaps(found.evidence, asked, pass.oldest)
+    invariant fits(gaps_of(found.evidence, asked, pass.oldest), pass.room)
 
     var verdicts = List<Verdict>()
     before = asked.size
     for step in wanted {
       spec earlier = asked
       outcome: Outcome = match found.findings.marks[step] {
-        :unknown => ask_for(plan, received, found, survey, step, room, edit asked)
+        :unknown => ask_for(plan, received, found, survey, step, pass, edit asked)
         mark => :already(mark)
       }
 
@@ -105,18 +148,36 @@ pub fn choose(
       verdicts.push(Verdict { step, outcome })
     }
 
-    if asked.size == before {
-      gaps = gaps_of(found.evidence, asked)
-      prove every verdict in verdicts {
-        if verdict.outcome is :sure { are_sure_to_settle(plan, received, gaps, verdict.step) }
-      } by {
-        listed_gaps_settle(plan, received, found.evidence, asked, gaps, verdict.step)
-      }
-
-      proof listed_gaps_are_whole(plan, received, found.evidence)
-      return Request { gaps, verdicts }
-    }
+    if asked.size == before { return Draft { asked, verdicts } }
   }
+}
+
+// Whether the survey agrees about each step that's called sure.
+fn Draft.holds(self, flow: Flow, survey: Survey) -> Bool {
+  for verdict in @verdicts {
+    if verdict.outcome is not :sure { continue }
+    if not survey.is_sure(flow, Doubt.new(flow, verdict.step), @asked) { return false }
+  }
+
+  true
+}
+
+// A step that no request can settle is too late, if all the gaps would have been sure to settle it.
+fn tell_too_late(
+  flow: Flow,
+  evidence: Evidence,
+  survey: Survey,
+  oldest: Int,
+  verdicts: [Verdict],
+) -> List<Verdict> {
+  all_gaps = Set.of(stretches_with_gaps(evidence, 0))
+  has_erased = all_gaps.any(at => evidence.gap(at).low < oldest)
+  verdicts.map(verdict => {
+    is_too_late = has_erased
+      and verdict.outcome is :still_to_come
+      and survey.is_sure(flow, Doubt.new(flow, verdict.step), all_gaps)
+    if is_too_late { Verdict { ..verdict, outcome: :too_late } } else { verdict }
+  })
 }
 
 // Adds what the step needs to the stretches that are asked for, if all of it fits.
@@ -126,24 +187,26 @@ fn ask_for(
   found: Explanation,
   survey: Survey,
   step: Int,
-  room: Room?,
+  pass: Pass,
   edit asked: Set<Int>,
 ) -> Outcome {
   proved require found.covers(plan, received) and survey.covers(plan.flow, found.trace)
-  proved require are_gaps(found.evidence, asked)
+  proved require are_gaps(found.evidence, asked, pass.oldest)
 
-  claim are_gaps(found.evidence, asked) and every at in old asked { asked.has(at) }
+  claim are_gaps(found.evidence, asked, pass.oldest) and every at in old asked { asked.has(at) }
   claim if result is :sure {
-    fits(gaps_of(found.evidence, asked), room)
+    fits(gaps_of(found.evidence, asked, pass.oldest), pass.room)
       and settles(plan, received, found.evidence, asked, step)
   } else {
     identical(asked, old asked)
   }
 
   doubt = Doubt.new(plan.flow, step)
-  enough = whittle(plan.flow, found.evidence, survey, doubt, asked) else return :still_to_come
-  if room is some(most) and size(gaps_of(found.evidence, enough)) > most {
-    return :no_room(gaps_of(found.evidence, enough.difference(asked)))
+  enough =
+    whittle(plan.flow, found.evidence, survey, doubt, pass.oldest, asked) else return :still_to_come
+
+  if pass.room is some(most) and size(gaps_of(found.evidence, enough, pass.oldest)) > most {
+    return :no_room(gaps_of(found.evidence, enough.difference(asked), pass.oldest))
   }
 
   proof certainty.sure_gaps_settle(plan, received, found, survey, doubt, enough, step)
@@ -151,24 +214,28 @@ fn ask_for(
   :sure
 }
 
-// Begins with all the gaps, and leaves out each that isn't asked for and that the doubt can do
-// without: the longest first, and of equals the later. Returns none if even all aren't enough.
+// Begins with all the gaps that aren't erased, and leaves out each that isn't asked for and that
+// the doubt can do without: the longest first, and of equals the later. Returns none if even all
+// aren't enough.
 fn whittle(
   flow: Flow,
   evidence: Evidence,
   survey: Survey,
   doubt: Doubt,
+  oldest: Int,
   asked: Set<Int>,
 ) -> Set<Int>? {
-  claim if result is some(enough) and are_gaps(evidence, asked) {
-    are_gaps(evidence, enough) and every at in asked { enough.has(at) }
+  claim if result is some(enough) and are_gaps(evidence, asked, oldest) {
+    are_gaps(evidence, enough, oldest) and every at in asked { enough.has(at) }
   }
 
   claim if result is some(enough) { not survey.has_rivals(flow, doubt, enough) }
 
-  gaps = stretches_with_gaps(evidence)
+  gaps = stretches_with_gaps(evidence, oldest)
   if not survey.is_sure(flow, doubt, Set.of(gaps)) { return none }
-  spare = gaps.filter(at => not asked.has(at)).sorted_by(at => (-evidence.stretches[at].room, -at))
+  spare = gaps
+    .filter(at => not asked.has(at))
+    .sorted_by(at => (-size([evidence.gap_from(at, oldest)]), -at))
 
   // A shallow search may leave out too much, but never keeps a gap without cause. So if a deeper
   // one finds that what was kept is enough, it would have chosen the same, and needn't choose
@@ -177,7 +244,7 @@ fn whittle(
   floors = doubt.floors()
   for i, floor in floors {
     invariant if i > 0 and floors[i - 1] == 0 { not survey.has_rivals(flow, doubt, kept) }
-    invariant if are_gaps(evidence, asked) {
+    invariant if are_gaps(evidence, asked, oldest) {
       every at in asked { kept.has(at) and gaps.has(at) and not spare.has(at) }
     }
 
@@ -260,23 +327,24 @@ fn look_ahead(
   enough
 }
 
-fn stretches_with_gaps(evidence: Evidence) -> List<Int> {
-  claim every at: Int { result.has(at) == has_gap(evidence, at) }
+// Those that have a missing number from `oldest` on.
+fn stretches_with_gaps(evidence: Evidence, oldest: Int) -> List<Int> {
+  claim every at: Int { result.has(at) == has_gap(evidence, at, oldest) }
 
   var stretches = List<Int>()
   for at in 0..evidence.ends.size {
-    if evidence.stretches[at].room > 0 { stretches.push(at) }
+    if evidence.stretches[at].room > 0 and evidence.ends[at] > oldest { stretches.push(at) }
   }
 
   stretches
 }
 
-// The stretches' missing numbers, in rising order.
-fn gaps_of(evidence: Evidence, stretches: Set<Int>) -> List<Gap> {
-  claim are_listed(evidence, stretches, result)
+// The stretches' missing numbers from `oldest` on, in rising order.
+fn gaps_of(evidence: Evidence, stretches: Set<Int>, oldest: Int) -> List<Gap> {
+  claim are_listed(evidence, stretches, oldest, result)
   claim every gap in result {
-    any at in stretches { is_gap_of(evidence, at, gap) }
+    any at in stretches { is_gap_of(evidence, at, oldest, gap) }
   }
 
-  stretches.keys().sorted().map(at => evidence.gap(at))
+  stretches.keys().sorted().map(at => evidence.gap_from(at, oldest))
 }

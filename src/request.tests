@@ -5,12 +5,12 @@ import ./plan
 import ./record { Record }
 import ./sequences
 
-fn request_in(world: World, room: Room?) -> Request {
+fn request_in(world: World, pass: Pass) -> Request {
   built = plan.build(sequences.parse(world.text))
   var received = Record.new(world.first)
   _ = received.read(world.reports())
   every_step = List.filled_by(world.rows.size, at => at + 1)
-  choose(built, received, explanation.explain(built, received), every_step, room)
+  choose(built, received, explanation.explain(built, received), every_step, pass)
 }
 
 // This owes nothing to how the search or the model decides what's sure. It hands the program each
@@ -22,7 +22,8 @@ test "once the requested reports arrive, no step that was called sure is unknown
   for seed in 0..200 {
     world = model.invent(u64(seed), style)
     if world.stories().is_empty() { continue }
-    chosen = request_in(world, if seed % 2 == 0 { none } else { seed % 7 })
+    chosen =
+      request_in(world, Pass { room: if seed % 2 == 0 { none } else { seed % 7 }, oldest: 0 })
     var futures: List<World> = [world]
     for gap in chosen.gaps {
       range = (gap.low - world.first, gap.high + 1 - world.first)

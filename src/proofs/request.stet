@@ -1,28 +1,35 @@
 // Why a step that was called sure stays so as the request grows, and once it's listed as gaps.
 part of request
 
-spec fn has_gap(evidence: Evidence, at: Int) -> Bool {
-  0 <= at < evidence.ends.size and evidence.stretches.get(at) is some(stretch) and stretch.room > 0
+spec fn has_gap(evidence: Evidence, at: Int, oldest: Int) -> Bool {
+  0 <= at < evidence.ends.size
+    and evidence.ends[at] > oldest
+    and evidence.stretches.get(at) is some(stretch)
+    and stretch.room > 0
 }
 
-spec fn are_gaps(evidence: Evidence, stretches: Set<Int>) -> Bool {
-  every at in stretches { has_gap(evidence, at) }
+spec fn are_gaps(evidence: Evidence, stretches: Set<Int>, oldest: Int) -> Bool {
+  every at in stretches { has_gap(evidence, at, oldest) }
 }
 
-spec fn is_gap_of(evidence: Evidence, at: Int, gap: Gap) -> Bool {
-  gap.low == evidence.low(at) and evidence.ends.get(at) is some(end) and gap.high == end - 1
+spec fn is_gap_of(evidence: Evidence, at: Int, oldest: Int, gap: Gap) -> Bool {
+  gap.low == max(evidence.low(at), oldest)
+    and evidence.ends.get(at) is some(end)
+    and gap.high == end - 1
 }
 
-spec fn are_listed(evidence: Evidence, stretches: Set<Int>, gaps: [Gap]) -> Bool {
+spec fn are_listed(evidence: Evidence, stretches: Set<Int>, oldest: Int, gaps: [Gap]) -> Bool {
   every at in stretches {
-    any gap in gaps { is_gap_of(evidence, at, gap) }
+    any gap in gaps { is_gap_of(evidence, at, oldest, gap) }
   }
 }
 
-proof fn listed_gaps_are_whole(plan: Plan, received: Record, evidence: Evidence) {
+proof fn listed_gaps_are_whole(plan: Plan, received: Record, evidence: Evidence, oldest: Int) {
   require evidence.describes(plan, received)
   claim every at: Int, gap: Gap {
-    if has_gap(evidence, at) and is_gap_of(evidence, at, gap) { is_whole_gap(received, gap) }
+    if has_gap(evidence, at, oldest) and is_gap_of(evidence, at, oldest, gap) {
+      is_whole_gap(received, gap, oldest)
+    }
   }
 }
 
@@ -55,9 +62,11 @@ proof fn listed_gaps_settle(
   received: Record,
   evidence: Evidence,
   asked: Set<Int>,
+  oldest: Int,
   gaps: [Gap],
   step: Int,
 ) {
-  require settles(plan, received, evidence, asked, step) and are_listed(evidence, asked, gaps)
+  require settles(plan, received, evidence, asked, step)
+    and are_listed(evidence, asked, oldest, gaps)
   claim are_sure_to_settle(plan, received, gaps, step)
 }
