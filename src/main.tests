@@ -730,3 +730,38 @@ test "--oldest needs --settle, and excuses no contradiction" with scenarios {
       == refused(1, "no path explains report 2 (sol.move) after report 1 (sol.rock)")
   })
 }
+
+test "every request that's printed with --oldest is the model's" with scenarios {
+  set_time_limit(180s)
+  with_tool(() => {
+    var seen = Map<Text, Int>(), rng = random.new(2)
+    for seed in 0..900 {
+      world = model.invent(u64(seed), model.Style.all[seed % 3])
+      var names = world.rows.map(row => row.step)
+      rng.shuffle(edit names)
+      names.truncate(1 + rng.below(12))
+      room: Int? = if seed % 2 == 0 { none } else { rng.below(8) }
+
+      // Any slot may be the oldest, but the early ones leave the most to choose from.
+      cut = rng.below(if seed % 4 == 0 { min(world.slots.size + 2, 14) } else { 5 })
+      expected = model_answer.request(world, names, room, cut)
+
+      write_file("made-up", world.text)
+      oldest = world.first + cut
+      var arguments = "made-up - --first {world.first} --settle {names.join(",")} --oldest {oldest}"
+      if room is some(most) { arguments += " --room {most}" }
+      expect (seed, run_command(arguments, input: world.reports())) == (seed, expected)
+
+      if expected.exit_code != 0 or not world.gaps().any(gap => gap.0 < cut < gap.1) { continue }
+      if model_answer.is_misled(world, names, room, cut) { seen.increment("misled") }
+      if expected.stdout.contains("Request: {oldest}") { seen.increment("requested") }
+      if expected.stdout.contains("no room for {oldest}") { seen.increment("no room") }
+      if expected.stdout.contains("too late") { seen.increment("too late") }
+    }
+
+    // Each of these has to turn up with a gap that's partly erased.
+    for case in ["misled", "requested", "no room", "too late"] {
+      expect (case, min(seen.get(case) else 0, 10)) == (case, 10)
+    }
+  })
+}

@@ -160,25 +160,62 @@ fn columns(cells: [List<Text>]) -> Text {
     .join("")
 }
 
-// What the command should print with --settle, for steps that are given by their full names.
-pub fn request(world: World, wanted: [Text], room: Int?) -> CommandResult {
+// What the command should print with --settle, for steps that are given by their full names. The
+// slots before `cut` are erased.
+pub fn request(world: World, wanted: [Text], room: Int?, cut: Int = 0) -> CommandResult {
   stories = world.stories()
   if stories.is_empty() { return of(world, 0) }
 
-  var asked = List<(Int, Int)>(), lines = ""
-  loop {
-    before = asked.size
-    lines = ""
-    for step in wanted {
-      lines += "  {step}: {take_turn(world, stories, step, room, edit asked)}\n"
-    }
-
-    if asked.size == before { break }
-  }
+  // A gap that's partly erased takes part whole, unless that would call a step sure that isn't.
+  is_whole = not is_misled(world, wanted, room, cut)
+  (asked, outcomes) = go_round(world, wanted, room, cut, unerased(world, cut, is_whole))
+  var lines = ""
+  for at, step in wanted { lines += "  {step}: {outcomes[at]}\n" }
 
   marks = world.rows.map(row => "{world.mark(stories, row.step)}")
-  listed = if asked.is_empty() { "none" } else { sized(world, asked) }
+  listed = if asked.is_empty() { "none" } else { sized(world, sent(asked, cut)) }
   CommandResult { stdout: "{summary(world, marks)}\nRequest: {listed}\n{lines}" }
+}
+
+// Whether judging every gap whole calls a step sure that the numbers sent may leave in doubt.
+pub fn is_misled(world: World, wanted: [Text], room: Int?, cut: Int) -> Bool {
+  stories = world.stories()
+  (asked, outcomes) = go_round(world, wanted, room, cut, unerased(world, cut, true))
+  for at, step in wanted {
+    if outcomes[at] == "sure" and not model.is_sure(stories, sent(asked, cut), step) { return true }
+  }
+
+  false
+}
+
+fn unerased(world: World, cut: Int, is_whole: Bool) -> List<(Int, Int)> {
+  gaps = world.gaps().filter(((_, end)) => end > cut)
+  if is_whole { gaps } else { sent(gaps, cut) }
+}
+
+fn sent(gaps: [(Int, Int)], cut: Int) -> List<(Int, Int)> {
+  gaps.map(((low, end)) => (max(low, cut), end))
+}
+
+// Returns those of the gaps that are asked for, and what the last round found for each step.
+fn go_round(
+  world: World,
+  wanted: [Text],
+  room: Int?,
+  cut: Int,
+  gaps: [(Int, Int)],
+) -> (List<(Int, Int)>, List<Text>) {
+  stories = world.stories()
+  var asked = List<(Int, Int)>()
+  loop {
+    before = asked.size
+    var outcomes = List<Text>()
+    for step in wanted {
+      outcomes.push(take_turn(world, stories, step, room, cut, gaps, edit asked))
+    }
+
+    if asked.size == before { return (asked, outcomes) }
+  }
 }
 
 fn take_turn(
@@ -186,20 +223,23 @@ fn take_turn(
   stories: [Story],
   step: Str,
   room: Int?,
+  cut: Int,
+  gaps: [(Int, Int)],
   edit asked: List<(Int, Int)>,
 ) -> Text {
   mark = world.mark(stories, step)
   if mark != "unknown" { return "already {mark}" }
-  var left = world.gaps()
-  if not model.is_sure(stories, left, step) { return "may be still to come" }
-  for gap in world.gaps().sorted_by(((low, end)) => (end - low, low)).reversed() {
+  if not model.is_sure(stories, world.gaps(), step) { return "may be still to come" }
+  if not model.is_sure(stories, gaps, step) { return "too late" }
+  var left = copy gaps
+  for gap in gaps.sorted_by(((low, end)) => (end - max(low, cut), low)).reversed() {
     others = left.filter(other => other != gap)
     if not asked.has(gap) and model.is_sure(stories, others, step) { left = others }
   }
 
   needed = left.filter(gap => not asked.has(gap))
-  if room is some(most) and size(asked + needed) > most {
-    return "no room for {sized(world, needed)}"
+  if room is some(most) and size(sent(asked + needed, cut)) > most {
+    return "no room for {sized(world, sent(needed, cut))}"
   }
 
   asked.extend(needed)
