@@ -21,9 +21,12 @@ import ./trace { Trace }
 // A stretch, the span of the nodes that consistent paths have in it, and those that they enter by.
 // The first `erased` of its missing numbers stay missing even if it's asked for.
 data Stage { stretch: Stretch, window: Window, entries: Set<Int>, erased: Int = 0 }
+  where 0 <= erased <= stretch.room
 
-// The stage as if it had only `room` missing numbers.
-fn Stage.part(self, room: Int) -> Stage { Stage { ..self, stretch: Stretch { ..@stretch, room } } }
+// The stage as if it had only `room` missing numbers, and none erased.
+fn Stage.part(self, room: Int) -> Stage {
+  Stage { ..self, stretch: Stretch { ..@stretch, room }, erased: 0 }
+}
 
 // What the searches for all doubts share. `masked` is like a flow's `previous`, but has no way back
 // from a node that its report gives away, which is one that shares no stretch with a lookalike.
@@ -59,7 +62,16 @@ pub fn Survey.new(flow: Flow, trace: Trace) -> Survey {
 
 // A survey in which no number below `oldest` can be sent again.
 pub fn Survey.erasing(take self, evidence: Evidence, oldest: Int) -> Survey {
+  proved require @is_cut_as(evidence)
+  claim result.differs_only_in_erasing(old self)
+  claim every at, end in evidence.ends { evidence.low(at) + result.erased(at) >= min(oldest, end) }
+
   for at in 0..evidence.ends.size {
+    invariant @differs_only_in_erasing(old self)
+    invariant every done in 0..at {
+      evidence.low(done) + @erased(done) >= min(oldest, evidence.ends[done])
+    }
+
     edit stage = @stages[at]
     stage.erased = (oldest - evidence.gap(at).low).clamp(0, stage.stretch.room)
   }
@@ -67,9 +79,8 @@ pub fn Survey.erasing(take self, evidence: Evidence, oldest: Int) -> Survey {
   self
 }
 
-// Whether all of the stretch's missing numbers will arrive.
-fn Survey.fills(self, asked: Set<Int>, at: Int) -> Bool {
-  asked.has(at) and @stages[at].erased == 0
+pub spec fn Survey.erased(self, at: Int) -> Int {
+  if 0 <= at < @stages.size { @stages[at].erased } else { 0 }
 }
 
 fn mask(edit masked: [List<Int>], flow: Flow, nodes: [Int]) {
@@ -159,16 +170,19 @@ pub spec fn Survey.has_rivals(self, flow: Flow, doubt: Doubt, asked: Set<Int>) -
 }
 
 // Whatever the asked stretches turn out to hold, the histories that still fit agree about the step.
+// The numbers that the survey takes to be erased needn't arrive.
 pub spec fn settles(
   plan: Plan,
   received: Record,
   evidence: Evidence,
+  survey: Survey,
   asked: Set<Int>,
   step: Int,
 ) -> Bool {
   opaque
   every later: Record {
-    if later.extends(received) and every at in asked { evidence.is_filled(later, at) } {
+    if later.extends(received)
+        and every at in asked { evidence.is_filled(later, at, survey.erased(at)) } {
       not (can_run(plan, later, step) and can_avoid(plan, later, step))
     }
   }
@@ -193,7 +207,7 @@ pub fn Survey.is_sure(self, flow: Flow, doubt: Doubt, asked: Set<Int>, floor: In
     prove every rivals: Rivals {
       if floor == 0
           and @are_rivals(flow, doubt, asked, rivals)
-          and is_idle(flow, doubt, asked.has(at), leads[at], rivals.legs[at].start()) {
+          and is_idle(flow, doubt, @fills(asked, at), leads[at], rivals.legs[at].start()) {
         can_wait(flow, doubt, leads[at + 1], rivals.legs[at + 1].start())
       }
     } by {
@@ -245,11 +259,12 @@ fn Survey.cross(
   claim every leg: Leg, to: Pair {
     if result is some(crossed)
         and doubt.crosses(@stages[at], leg)
-        and (leg.is_alike(flow) or not is_asked)
+        and (leg.is_alike(flow, @stages[at].erased) or not is_asked)
         and doubt.closes(@stages[at], @stages[at + 1], leg.end(), to)
         and step_of(flow, to.other) != doubt.step
         and (has_pair(old blocks, leg.start())
-          or (not is_asked and may_part(flow, doubt, leads[at], leg.start()))) {
+          or ((not is_asked or @stages[at].erased > 0)
+            and may_part(flow, doubt, leads[at], leg.start()))) {
       has_pair(crossed, to) or can_wait(flow, doubt, leads[at + 1], to)
     }
   }
@@ -303,7 +318,7 @@ fn Survey.leads(self, flow: Flow, doubt: Doubt, asked: Set<Int>, floor: Int) -> 
     }
 
     if goals.is_empty() { continue }
-    links = if @fills(asked, at) { @masked } else { flow.previous }
+    links = if asked.has(at) and stage.erased == 0 { @masked } else { flow.previous }
     leads[at] = entries_near(links, stage, goals, floor)
   }
 
@@ -392,7 +407,7 @@ fn fill_freely(doubt: Doubt, stage: Stage, block: Block) -> Block {
 // of reports come first, so a block that's met again has no more room left than it had before.
 fn fill_alike(flow: Flow, doubt: Doubt, stage: Stage, blocks: [Block]) -> List<Block> {
   claim every leg: Leg {
-    if doubt.crosses(stage, leg) and leg.is_alike(flow) and has_pair(blocks, leg.start()) {
+    if doubt.crosses(stage, leg) and leg.is_alike(flow, 0) and has_pair(blocks, leg.start()) {
       has_pair(result, leg.end())
     }
   }
@@ -401,7 +416,7 @@ fn fill_alike(flow: Flow, doubt: Doubt, stage: Stage, blocks: [Block]) -> List<B
   while used < stage.stretch.room and not frontier.is_empty() {
     invariant 0 <= used <= stage.stretch.room
     invariant every leg: Leg {
-      if doubt.crosses(stage, leg) and leg.is_alike(flow) and has_pair(blocks, leg.start()) {
+      if doubt.crosses(stage, leg) and leg.is_alike(flow, 0) and has_pair(blocks, leg.start()) {
         holds(reached, leg.start()) and holds(reached, leg.pairs[used])
       }
     }
@@ -413,7 +428,7 @@ fn fill_alike(flow: Flow, doubt: Doubt, stage: Stage, blocks: [Block]) -> List<B
   prove every leg: Leg {
     if frontier.is_empty()
         and doubt.crosses(stage, leg)
-        and leg.is_alike(flow)
+        and leg.is_alike(flow, 0)
         and holds(reached, leg.start()) {
       holds(reached, leg.end())
     }
@@ -427,9 +442,34 @@ fn fill_alike(flow: Flow, doubt: Doubt, stage: Stage, blocks: [Block]) -> List<B
 // Where the pairs can be after a gap whose erased reports stay missing, and whose others are the
 // same on both paths.
 fn fill_partly(flow: Flow, doubt: Doubt, stage: Stage, blocks: [Block]) -> List<Block> {
-  erased = stage.part(stage.erased)
-  parted = pairs.merge(blocks.map(block => fill_freely(doubt, erased, block)))
-  fill_alike(flow, doubt, stage.part(stage.stretch.room - stage.erased), parted)
+  claim every leg: Leg {
+    if doubt.crosses(stage, leg)
+        and leg.is_alike(flow, stage.erased)
+        and has_pair(blocks, leg.start()) {
+      has_pair(result, leg.end())
+    }
+  }
+
+  head = stage.part(stage.erased)
+  tail = stage.part(stage.stretch.room - stage.erased)
+  parted = blocks.map(block => fill_freely(doubt, head, block))
+  filled = fill_alike(flow, doubt, tail, pairs.merge(parted))
+  prove every leg: Leg {
+    if doubt.crosses(stage, leg)
+        and leg.is_alike(flow, stage.erased)
+        and has_pair(blocks, leg.start()) {
+      has_pair(filled, leg.end())
+    }
+  } by {
+    before = Leg { pairs: leg.pairs[..stage.erased + 1] }
+    after = Leg { pairs: leg.pairs[stage.erased..] }
+    prove doubt.crosses(head, before) and before.start() == leg.start()
+    prove has_pair(parted, before.end())
+    prove doubt.crosses(tail, after) and after.is_alike(flow, 0) and after.start() == before.end()
+    prove has_pair(filled, after.end())
+  }
+
+  filled
 }
 
 // Adds the blocks that are one report on from the frontier, and returns those that are new.

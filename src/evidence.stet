@@ -61,9 +61,11 @@ pub spec fn Evidence.low(self, at: Int) -> Int {
   }
 }
 
-// The later record has all of the stretch's missing numbers, as it never can for the last.
-pub spec fn Evidence.is_filled(self, later: Record, at: Int) -> Bool {
-  0 <= at < @ends.size and every number in @low(at)..@ends[at] { later.reports.has(number) }
+// The later record has all of the stretch's missing numbers but the first `erased`, as it never can
+// for the last.
+pub spec fn Evidence.is_filled(self, later: Record, at: Int, erased: Int) -> Bool {
+  0 <= at < @ends.size
+    and every number in @low(at) + erased..@ends[at] { later.reports.has(number) }
 }
 
 pub spec fn Evidence.describes(self, plan: Plan, received: Record) -> Bool {

@@ -94,25 +94,29 @@ pub fn choose(
 
   survey = Survey.new(plan.flow, found.trace)
   var draft = take_turns(plan, received, found, survey, wanted, pass)
+  spec var judge = survey
 
   // A gap that's partly erased was judged whole, but only the rest of it will arrive. If that
   // leaves a sure step in doubt, the request is chosen again, by what can really be sent.
   if draft.asked.any(at => found.evidence.gap(at).low < pass.oldest) {
     exact = survey.erasing(found.evidence, pass.oldest)
-    if not draft.holds(plan.flow, exact) {
+    spec judge = exact
+    if not draft.holds(plan, received, found, exact) {
       draft = take_turns(plan, received, found, exact, wanted, pass)
     }
   }
 
   gaps = gaps_of(found.evidence, draft.asked, pass.oldest)
-  verdicts = tell_too_late(plan.flow, found.evidence, survey, pass.oldest, draft.verdicts)
-  prove every verdict in verdicts {
+  prove every verdict in draft.verdicts {
     if verdict.outcome is :sure { are_sure_to_settle(plan, received, gaps, verdict.step) }
   } by {
-    listed_gaps_settle(plan, received, found.evidence, draft.asked, pass.oldest, gaps, verdict.step)
+    listed_gaps_settle(
+      plan, received, found.evidence, judge, draft.asked, pass.oldest, gaps, verdict.step,
+    )
   }
 
   proof listed_gaps_are_whole(plan, received, found.evidence, pass.oldest)
+  verdicts = tell_too_late(plan.flow, found.evidence, survey, pass.oldest, draft.verdicts)
   Request { gaps, verdicts }
 }
 
@@ -130,6 +134,10 @@ fn take_turns(
 ) -> Draft {
   proved require found.covers(plan, received) and survey.covers(plan.flow, found.trace)
 
+  claim are_gaps(found.evidence, result.asked, pass.oldest)
+  claim fits(gaps_of(found.evidence, result.asked, pass.oldest), pass.room)
+  claim are_kept(plan, received, found.evidence, survey, result.asked, result.verdicts)
+
   var asked = Set<Int>()
   loop {
     invariant are_gaps(found.evidence, asked, pass.oldest)
@@ -144,7 +152,9 @@ fn take_turns(
         mark => :already(mark)
       }
 
-      proof more_gaps_keep_verdicts(plan, received, found.evidence, earlier, asked, verdicts)
+      proof more_gaps_keep_verdicts(
+        plan, received, found.evidence, survey, earlier, asked, verdicts,
+      )
       verdicts.push(Verdict { step, outcome })
     }
 
@@ -153,10 +163,19 @@ fn take_turns(
 }
 
 // Whether the survey agrees about each step that's called sure.
-fn Draft.holds(self, flow: Flow, survey: Survey) -> Bool {
-  for verdict in @verdicts {
+fn Draft.holds(self, plan: Plan, received: Record, found: Explanation, survey: Survey) -> Bool {
+  proved require found.covers(plan, received) and survey.covers(plan.flow, found.trace)
+  claim if result {
+    are_kept(plan, received, found.evidence, survey, @asked, @verdicts)
+  }
+
+  for at, verdict in @verdicts {
+    invariant are_kept(plan, received, found.evidence, survey, @asked, @verdicts[..at])
+
     if verdict.outcome is not :sure { continue }
-    if not survey.is_sure(flow, Doubt.new(flow, verdict.step), @asked) { return false }
+    doubt = Doubt.new(plan.flow, verdict.step)
+    if not survey.is_sure(plan.flow, doubt, @asked) { return false }
+    proof certainty.sure_gaps_settle(plan, received, found, survey, doubt, @asked, verdict.step)
   }
 
   true
@@ -170,12 +189,14 @@ fn tell_too_late(
   oldest: Int,
   verdicts: [Verdict],
 ) -> List<Verdict> {
-  all_gaps = Set.of(stretches_with_gaps(evidence, 0))
-  has_erased = all_gaps.any(at => evidence.gap(at).low < oldest)
+  claim every verdict in result { verdict.outcome is :too_late or verdicts.has(verdict) }
+
+  gaps = stretches_with_gaps(evidence, 0)
+  is_any_erased = gaps.any(at => evidence.gap(at).low < oldest)
   verdicts.map(verdict => {
-    is_too_late = has_erased
+    is_too_late = is_any_erased
       and verdict.outcome is :still_to_come
-      and survey.is_sure(flow, Doubt.new(flow, verdict.step), all_gaps)
+      and survey.is_sure(flow, Doubt.new(flow, verdict.step), Set.of(gaps))
     if is_too_late { Verdict { ..verdict, outcome: :too_late } } else { verdict }
   })
 }
@@ -196,7 +217,7 @@ fn ask_for(
   claim are_gaps(found.evidence, asked, pass.oldest) and every at in old asked { asked.has(at) }
   claim if result is :sure {
     fits(gaps_of(found.evidence, asked, pass.oldest), pass.room)
-      and settles(plan, received, found.evidence, asked, step)
+      and settles(plan, received, found.evidence, survey, asked, step)
   } else {
     identical(asked, old asked)
   }

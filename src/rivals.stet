@@ -35,9 +35,9 @@ pub spec fn is_inside(window: Window, pair: Pair) -> Bool {
   window.low <= pair.one <= window.high and window.low <= pair.other <= window.high
 }
 
-// Each number goes to no step on either path, or to steps that report alike.
-pub spec fn Leg.is_alike(self, flow: Flow) -> Bool {
-  every i in 1..@pairs.size {
+// Each number but the first `erased` goes to no step on either path, or to steps that report alike.
+pub spec fn Leg.is_alike(self, flow: Flow, erased: Int) -> Bool {
+  every i in max(erased, 0) + 1..@pairs.size {
     @pairs[i] == @pairs[i - 1]
       or (@pairs[i].one != @pairs[i - 1].one
         and @pairs[i].other != @pairs[i - 1].other

@@ -35,7 +35,7 @@ spec fn is_explored(
 }
 
 proof fn stays_held(flow: Flow, doubt: Doubt, stage: Stage, reached: Set<Block>, leg: Leg, i: Int) {
-  require doubt.crosses(stage, leg) and leg.is_alike(flow) and 0 <= i < leg.pairs.size
+  require doubt.crosses(stage, leg) and leg.is_alike(flow, 0) and 0 <= i < leg.pairs.size
   require is_explored(flow, doubt, stage.window, reached, []) and holds(reached, leg.start())
   claim holds(reached, leg.pairs[i])
   decreases i
@@ -58,6 +58,9 @@ spec fn Doubt.closes(self, stage: Stage, next: Stage, from: Pair, to: Pair) -> B
     and next.admits(to)
 }
 
+// All of the stretch's missing numbers will arrive.
+spec fn Survey.fills(self, asked: Set<Int>, at: Int) -> Bool { asked.has(at) and @erased(at) == 0 }
+
 spec fn Survey.has_leg(self, flow: Flow, doubt: Doubt, at: Int, is_asked: Bool, leg: Leg) -> Bool {
   stage = @stages.get(at) else return false
   leg.follows(doubt.running, doubt.avoiding, stage.window)
@@ -70,7 +73,7 @@ spec fn Survey.has_leg(self, flow: Flow, doubt: Doubt, at: Int, is_asked: Bool, 
     and if at == @stages.size - 1 {
       stage.stretch.room == Int.max_value() and not is_asked
     } else {
-      leg.pairs.size == stage.stretch.room + 1 and (leg.is_alike(flow) or not is_asked)
+      leg.pairs.size == stage.stretch.room + 1 and (leg.is_alike(flow, 0) or not is_asked)
     }
 }
 
@@ -91,7 +94,8 @@ spec fn Survey.are_rivals(self, flow: Flow, doubt: Doubt, asked: Set<Int>, rival
     and legs.size == @stages.size
     and legs[0].start() == Pair { one: 0, other: 0 }
     and step_of(flow, legs[legs.size - 1].end().one) >= doubt.step
-    and (every at in 0..legs.size { @has_leg(flow, doubt, at, asked.has(at), legs[at]) })
+    and (every at in 0..legs.size { @has_leg(flow, doubt, at, @fills(asked, at), legs[at]) })
+    and (every at in 0..legs.size { not asked.has(at) or legs[at].is_alike(flow, @erased(at)) })
     and every at in 0..legs.size - 1 {
       doubt.closes(@stages[at], @stages[at + 1], legs[at].end(), legs[at + 1].start())
         and (@stages[at].stretch.event is none
@@ -198,12 +202,12 @@ spec fn Survey.are_leads(
   0 <= first
     and leads.size == @stages.size
     and (every at in first..leads.size {
-      has_ways_to_step(@links(flow, asked.has(at)), @stages[at], doubt, leads[at])
+      has_ways_to_step(@links(flow, @fills(asked, at)), @stages[at], doubt, leads[at])
     })
     and every at in first..leads.size - 1 {
       @stages[at + 1].entries.size <= 1 or every node: Int {
         if comes_before(flow, @stages[at], node, leads[at + 1]) {
-          has_ways_to(@links(flow, asked.has(at)), @stages[at], node, leads[at])
+          has_ways_to(@links(flow, @fills(asked, at)), @stages[at], node, leads[at])
         }
       }
     }
@@ -258,23 +262,29 @@ proof fn idle_pair_waits(
 ) {
   require survey.are_rivals(flow, doubt, asked, rivals) and 0 <= at < survey.stages.size - 1
   require survey.are_leads(flow, doubt, asked, leads, 0)
-  require is_idle(flow, doubt, asked.has(at), leads[at], rivals.legs[at].start())
+  require is_idle(flow, doubt, survey.fills(asked, at), leads[at], rivals.legs[at].start())
   claim can_wait(flow, doubt, leads[at + 1], rivals.legs[at + 1].start())
 
   leg = rivals.legs[at]
   next = rivals.legs[at + 1]
   to = next.start()
-  prove survey.has_leg(flow, doubt, at + 1, asked.has(at + 1), next)
+  prove survey.has_leg(flow, doubt, at + 1, survey.fills(asked, at + 1), next)
   prove doubt.closes(survey.stages[at], survey.stages[at + 1], leg.end(), to)
-  stays_short(survey, flow, doubt, at, asked.has(at), leads[at], leg, leg.pairs.size - 1)
+  stays_short(survey, flow, doubt, at, survey.fills(asked, at), leads[at], leg, leg.pairs.size - 1)
   way_is_led(
-    survey.links(flow, asked.has(at)),
+    survey.links(flow, survey.fills(asked, at)),
     survey.stages[at],
     leads[at],
     leg,
     leg.pairs.size - 1,
   )
-  way_is_led(survey.links(flow, asked.has(at + 1)), survey.stages[at + 1], leads[at + 1], next, 0)
+  way_is_led(
+    survey.links(flow, survey.fills(asked, at + 1)),
+    survey.stages[at + 1],
+    leads[at + 1],
+    next,
+    0,
+  )
   prove step_of(flow, to.one) <= doubt.step
   prove if leg.end().one == leg.end().other or survey.stages[at + 1].entries.size <= 1 {
     to.one == to.other

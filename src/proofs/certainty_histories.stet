@@ -19,6 +19,20 @@ spec fn masks_stretch(masked: [List<Int>], flow: Flow, trace: Trace, at: Int) ->
   }
 }
 
+pub spec fn Survey.is_cut_as(self, evidence: Evidence) -> Bool {
+  @stages.size == evidence.stretches.size
+    and evidence.ends.size < @stages.size
+    and every at, stage in @stages { stage.stretch == evidence.stretches[at] }
+}
+
+pub spec fn Survey.differs_only_in_erasing(self, other: Survey) -> Bool {
+  @masked == other.masked and @stages.size == other.stages.size and every at, stage in @stages {
+    stage.stretch == other.stages[at].stretch
+      and stage.window == other.stages[at].window
+      and identical(stage.entries, other.stages[at].entries)
+  }
+}
+
 // Two histories that fit the record.
 spec data Dispute { plan: Plan, received: Record, found: Explanation, one: History, other: History }
 
@@ -123,15 +137,15 @@ proof fn leg_is_closed(dispute: Dispute, doubt: Doubt, stage: Stage, next: Stage
   prove can_number(dispute.plan, dispute.received, number, from.other, to.other)
 }
 
-proof fn leg_is_alike(dispute: Dispute, later: Record, at: Int) {
-  require dispute.is_sound() and dispute.found.evidence.is_filled(later, at)
+proof fn leg_is_alike(dispute: Dispute, later: Record, at: Int, erased: Int) {
+  require dispute.is_sound() and erased >= 0 and dispute.found.evidence.is_filled(later, at, erased)
   require later.first == dispute.received.first
   require dispute.one.fits(dispute.plan, later) and dispute.other.fits(dispute.plan, later)
-  claim dispute.leg(at).is_alike(dispute.plan.flow)
+  claim dispute.leg(at).is_alike(dispute.plan.flow, erased)
 
   moments = dispute.leg(at).pairs
   low = dispute.found.evidence.low(at)
-  prove every i in 1..moments.size {
+  prove every i in erased + 1..moments.size {
     later.reports.has(low + i - 1)
       and can_number(dispute.plan, later, low + i - 1, moments[i - 1].one, moments[i].one)
       and can_number(dispute.plan, later, low + i - 1, moments[i - 1].other, moments[i].other)
@@ -145,7 +159,7 @@ proof fn leg_is_surveyed(dispute: Dispute, survey: Survey, doubt: Doubt, at: Int
 
   require dispute.is_sound() and dispute.is_over(doubt) and survey.covers(flow, found.trace)
   require 0 <= at <= found.evidence.ends.size
-  require if is_asked { at < found.evidence.ends.size and leg.is_alike(flow) }
+  require if is_asked { at < found.evidence.ends.size and leg.is_alike(flow, 0) }
 
   claim survey.has_leg(flow, doubt, at, is_asked, leg)
 
@@ -177,7 +191,9 @@ proof fn dispute_has_rivals(dispute: Dispute, survey: Survey, doubt: Doubt, aske
   require doubt.is_about(flow, doubt.step)
   require dispute.one.runs(dispute.plan, doubt.step)
     and not dispute.other.runs(dispute.plan, doubt.step)
-  require every at in asked { at < last and dispute.leg(at).is_alike(flow) }
+  require every at in asked {
+    at < last and dispute.leg(at).is_alike(flow, survey.erased(at))
+  }
 
   claim survey.are_rivals(flow, doubt, asked, dispute.rivals())
 
@@ -186,8 +202,10 @@ proof fn dispute_has_rivals(dispute: Dispute, survey: Survey, doubt: Doubt, aske
   leg_has_ends(dispute, 0)
   leg_has_ends(dispute, last)
   legs = dispute.rivals().legs
-  prove every at in 0..last + 1 { survey.has_leg(flow, doubt, at, asked.has(at), legs[at]) } by {
-    leg_is_surveyed(dispute, survey, doubt, at, asked.has(at))
+  prove every at in 0..last + 1 {
+    survey.has_leg(flow, doubt, at, survey.fills(asked, at), legs[at])
+  } by {
+    leg_is_surveyed(dispute, survey, doubt, at, survey.fills(asked, at))
   }
 
   prove every at in 0..last {
@@ -216,11 +234,11 @@ pub proof fn sure_gaps_settle(
 ) {
   require found.covers(plan, received) and survey.covers(plan.flow, found.trace)
   require doubt.is_about(plan.flow, step) and not survey.has_rivals(plan.flow, doubt, asked)
-  claim settles(plan, received, found.evidence, asked, step)
+  claim settles(plan, received, found.evidence, survey, asked, step)
 
   prove every later: Record, one: History, other: History {
     if later.extends(received)
-        and (every at in asked { found.evidence.is_filled(later, at) })
+        and (every at in asked { found.evidence.is_filled(later, at, survey.erased(at)) })
         and one.fits(plan, later)
         and one.runs(plan, step)
         and other.fits(plan, later)
@@ -233,8 +251,8 @@ pub proof fn sure_gaps_settle(
     // Both fit the record as it stands too, so the trace has them.
     fitted_before(plan, received, later, one)
     fitted_before(plan, received, later, other)
-    prove every at in asked { dispute.leg(at).is_alike(plan.flow) } by {
-      leg_is_alike(dispute, later, at)
+    prove every at in asked { dispute.leg(at).is_alike(plan.flow, survey.erased(at)) } by {
+      leg_is_alike(dispute, later, at, survey.erased(at))
     }
 
     dispute_has_rivals(dispute, survey, doubt, asked)

@@ -37,11 +37,14 @@ spec fn are_kept(
   plan: Plan,
   received: Record,
   evidence: Evidence,
+  survey: Survey,
   asked: Set<Int>,
   verdicts: [Verdict],
 ) -> Bool {
   every verdict in verdicts {
-    if verdict.outcome is :sure { settles(plan, received, evidence, asked, verdict.step) }
+    if verdict.outcome is :sure {
+      settles(plan, received, evidence, survey, asked, verdict.step)
+    }
   }
 }
 
@@ -49,24 +52,28 @@ proof fn more_gaps_keep_verdicts(
   plan: Plan,
   received: Record,
   evidence: Evidence,
+  survey: Survey,
   fewer: Set<Int>,
   more: Set<Int>,
   verdicts: [Verdict],
 ) {
-  require are_kept(plan, received, evidence, fewer, verdicts) and every at in fewer { more.has(at) }
-  claim are_kept(plan, received, evidence, more, verdicts)
+  require are_kept(plan, received, evidence, survey, fewer, verdicts)
+    and every at in fewer { more.has(at) }
+  claim are_kept(plan, received, evidence, survey, more, verdicts)
 }
 
 proof fn listed_gaps_settle(
   plan: Plan,
   received: Record,
   evidence: Evidence,
+  survey: Survey,
   asked: Set<Int>,
   oldest: Int,
   gaps: [Gap],
   step: Int,
 ) {
-  require settles(plan, received, evidence, asked, step)
+  require settles(plan, received, evidence, survey, asked, step)
     and are_listed(evidence, asked, oldest, gaps)
+  require every at in asked { evidence.low(at) + survey.erased(at) >= oldest }
   claim are_sure_to_settle(plan, received, gaps, step)
 }
