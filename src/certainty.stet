@@ -67,11 +67,6 @@ pub fn Survey.erasing(take self, evidence: Evidence, oldest: Int) -> Survey {
   claim every at, end in evidence.ends { evidence.low(at) + result.erased(at) >= min(oldest, end) }
 
   for at in 0..evidence.ends.size {
-    invariant @differs_only_in_erasing(old self)
-    invariant every done in 0..at {
-      evidence.low(done) + @erased(done) >= min(oldest, evidence.ends[done])
-    }
-
     edit stage = @stages[at]
     stage.erased = (oldest - evidence.gap(at).low).clamp(0, stage.stretch.room)
   }
@@ -461,12 +456,11 @@ fn fill_partly(flow: Flow, doubt: Doubt, stage: Stage, blocks: [Block]) -> List<
       has_pair(filled, leg.end())
     }
   } by {
+    // The leg is cut in two where the erased numbers end.
     before = Leg { pairs: leg.pairs[..stage.erased + 1] }
     after = Leg { pairs: leg.pairs[stage.erased..] }
     prove doubt.crosses(head, before) and before.start() == leg.start()
-    prove has_pair(parted, before.end())
     prove doubt.crosses(tail, after) and after.is_alike(flow, 0) and after.start() == before.end()
-    prove has_pair(filled, after.end())
   }
 
   filled

@@ -169,9 +169,7 @@ fn Draft.holds(self, plan: Plan, received: Record, found: Explanation, survey: S
     are_kept(plan, received, found.evidence, survey, @asked, @verdicts)
   }
 
-  for at, verdict in @verdicts {
-    invariant are_kept(plan, received, found.evidence, survey, @asked, @verdicts[..at])
-
+  for verdict in @verdicts {
     if verdict.outcome is not :sure { continue }
     doubt = Doubt.new(plan.flow, verdict.step)
     if not survey.is_sure(plan.flow, doubt, @asked) { return false }

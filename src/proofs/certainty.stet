@@ -285,7 +285,6 @@ proof fn idle_pair_waits(
     next,
     0,
   )
-  prove step_of(flow, to.one) <= doubt.step
   prove if leg.end().one == leg.end().other or survey.stages[at + 1].entries.size <= 1 {
     to.one == to.other
   }
@@ -293,6 +292,4 @@ proof fn idle_pair_waits(
   prove if leads[at + 1].has(to.one) {
     comes_before(flow, survey.stages[at], leg.end().one, leads[at + 1])
   }
-
-  prove to.one == to.other or not leads[at + 1].has(to.one)
 }
