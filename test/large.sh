@@ -23,6 +23,9 @@ expect_line 'Reports: 200001 received, 200001 repeated'
 expect_line 'Steps: 200001 observed, 300000 implied, 200000 skipped, 300000 unknown'
 "$PROGRAM" plan reports --settle t199998,t1,e0 > out
 expect_line 'Request: 2-4, 699995-699997 (6 reports)'
+"$PROGRAM" plan reports --settle t199998,t1,e0,t100000 --oldest 350003 > out
+expect_line 'Request: 350003-350004, 699995-699997 (5 reports)'
+expect_line '  e0: too late'
 
 # With gaps that could each hide the whole plan, every branch is in doubt.
 awk '{ print $1 "0000000", $2 }' reports > sparse
@@ -78,3 +81,16 @@ timeout 20 "$PROGRAM" plan notes --settle "$names" > out
 # A gap of a billion numbers, which holds the whole sol.
 echo '1000000001 finished' | timeout 20 "$PROGRAM" plan - --settle "$names" > out
 expect_line 'Request: 1-1000000000 (1000000000 reports)'
+
+# Three steps come before the first drilling, so its report is 4 at the earliest. A third of the
+# numbers could hide the whole sol.
+echo '1000000001 finished' > reports
+timeout 20 "$PROGRAM" plan reports --settle "$names" --oldest 4 > out
+expect_line 'Request: 4-1000000000 (999999997 reports)'
+expect_line '  c0/drill: sure'
+timeout 20 "$PROGRAM" plan reports --settle "$names" --oldest 5 > out
+expect_line '  c0/drill: too late'
+expect_line '  c48/drill: sure'
+timeout 20 "$PROGRAM" plan reports --settle "$names" --oldest 333333333 > out
+expect_line 'Request: none'
+expect_line '  c432/drill: too late'
