@@ -76,8 +76,8 @@ Request: 2-3 (2 reports)
 `--settle NAMES` takes steps, separated by commas, most important first. A name is a full name such
 as `pano/aim`, or `SEQUENCE.LABEL` for that step in every call, or `finished` for the run's end. A
 step that's named twice keeps its first place. `--room N` is the most reports that the pass can
-carry, with no limit by default. An empty name, one that fits no listed step, and `--room` without
-`--settle` exit with 2, even if the reports contradict the sequences.
+carry, with no limit by default. An empty name, one that fits no listed step, and `--room` or
+`--oldest` without `--settle` exit with 2, even if the reports contradict the sequences.
 
 Some gaps are *sure to settle* a step if, whatever they turn out to hold, it's no longer unknown
 once their reports are added. A request is made of whole gaps, and never has "N onward".
@@ -87,12 +87,24 @@ once their reports are added. A request is made of whole gaps, and never has "N 
 | sure | The request is sure to settle it. |
 | already MARK | It isn't in doubt. |
 | no room for GAPS | It needs those gaps beyond the request, and they don't fit. |
+| too late | All the gaps together would be sure to settle it, but what isn't erased is not. |
 | may be still to come | Even all the gaps together aren't sure to settle it. |
 
 Each unknown step takes its turn. It begins with all the gaps, and leaves out each that it can do
 without and that isn't in the request: the longest first, and of equals the later. What's left is
 added if the request then still fits the room. The turns go round until a round adds nothing. **This
 won't always find the smallest request,** so a step can have no room when another choice would fit.
+
+### Erased reports
+`--oldest N` is the oldest report that the rover still holds, and a request has no number below it.
+A gap that lies wholly below N is erased, and each step begins with all the others. With
+`--oldest 5` and no room given, the request above is `5-8 (4 reports)`.
+
+A gap that begins below N and reaches it is written from N on, and only those numbers count toward
+its length and the room. It's judged as if all of it would arrive, **unless that would call a step
+sure that the requested numbers may leave unknown.** Then the whole request is chosen again, with
+that gap judged only from N on. So `sure` can always be relied on. But if the rest of that gap comes
+after `no room for`, more room may show that the step needs other gaps, or is too late.
 
 ## Sequences
 All are in one file, and the run begins with the first. Indentation is free. In both kinds of file,
@@ -142,8 +154,10 @@ has the main claims, and src/request.stet those about a request.
 - Each missing range is ranked once: by how many doubts it's credited with, then the shorter, and
   then the earlier. Which doubts it's credited with is only tested.
 - Once the requested reports are added, whatever they say, no step that was called sure is marked
-  unknown. That a step is called sure whenever it should be is only tested.
-- A request is made of whole gaps, so it has only missing numbers, and never more than the room.
+  unknown, even if no erased report ever arrives. That a step is called sure whenever it should be
+  is only tested.
+- A request is made of whole gaps, except that one may begin at `--oldest`. It has only missing
+  numbers, none below `--oldest`, and never more than the room.
 
 The proofs start from a graph of the steps, and from each line of the reports as it was parsed. They
 stop before the answer is put into words. They don't show that the program never panics, or that it
@@ -160,9 +174,9 @@ which begin at various numbers:
 - The doubts that each range could settle. These are also checked by supplying each thing that a
   range might hold, and seeing which marks change.
 - Which report a contradiction names.
-- Which gaps a request chooses, and which line each wanted step gets.
-- The printing. For 600 runs, and 600 with `--settle`, all that the command prints is compared with
-  the model's text.
+- Which gaps a request chooses, and which line each wanted step gets, such as `too late`.
+- The printing. For 600 runs, 600 with `--settle` and 900 with `--oldest` too, all that the command
+  prints is compared with the model's text.
 
 Other tests check that malformed lines are refused, which steps a name stands for, the exit codes,
 and that shuffling the reports, repeating them and splitting them over files changes nothing printed
@@ -198,4 +212,5 @@ too small, since each step is then worked out afresh.
 | A sixth, all from the innermost sequence | under 1 s | 40 s, for timed calls inside timed calls |
 | Only notes, and `finished` | under 6 s | 100 s, if both ways of a branch call 1,500 steps |
 
-Ten doubts in the million steps above take 7 seconds.
+Ten doubts in the million steps above take 7 seconds. With `--oldest`, a request usually takes
+about as long, though one made-up sol with only notes went from 0.3 to 3 seconds.

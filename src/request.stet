@@ -94,7 +94,7 @@ pub fn choose(
 
   survey = Survey.new(plan.flow, found.trace)
   var draft = take_turns(plan, received, found, survey, wanted, pass)
-  spec var judge = survey
+  spec var judge = survey  // the survey that vouches for the draft's sure steps
 
   // A gap that's partly erased was judged whole, but only the rest of it will arrive. If that
   // leaves a sure step in doubt, the request is chosen again, by what can really be sent.
