@@ -135,33 +135,38 @@ The marks assume that **every step issues one report**, so that a short gap can 
 branch. NOTES.md has the other assumptions.
 
 ## What's proved, and what's tested
-src/history.stet defines a consistent path from the numbers of the reports that arrived, beginning
-at `--first`. It lets any missing number be any step's report, or no step's. src/explanation.stet
-has the main claims, and src/request.stet those about a request.
+A *consistent path* is a way through the sequences that fits the reports that arrived, numbered from
+`--first`. Each missing number may be one step's report, or no step's, and the path may halt
+anywhere after the last step report. src/history.stet defines this, src/explanation.stet has the
+main claims, and src/request.stet those about a request.
 
 **Proved** for every input, whenever the program gives an answer or refuses the reports:
 - Every consistent path passes through each step that's marked implied or observed, and none passes
   through one that's marked skipped.
 - A step is marked unknown only if one consistent path passes through it and another doesn't.
-- No consistent path has an observed step's report among the missing ones, and for an implied step,
-  one does.
+- An observed step's report arrived, on every consistent path. An implied step's report is missing
+  on at least one.
 - Reports are said to contradict the sequences if no path fits them, and only then.
-- The record holds just the reports that were read, each once, and every further copy is counted as
-  a repeat. A different report with the same number is refused, and so is one below `--first`.
-  A file's text is refused only for those, or for a line that can't be parsed.
-- Two records with the same reports get the same gaps and marks, whatever order those came in.
+- Each report that's read counts once, none is made up, and every further copy counts as a repeat.
+- A report is refused if it's below `--first`, or a different one has the same number. Otherwise a
+  file of reports that can be read as UTF-8 is bad input only if a line can't be parsed.
+- The same reports give the same gaps and marks, whatever order they came in.
 - The gaps are exactly the missing numbers, from the run's first to the highest that was received.
 - Each missing range is ranked once: by how many doubts it's credited with, then the shorter, and
   then the earlier. Which doubts it's credited with is only tested.
-- Once the requested reports are added, whatever they say, no step that was called sure is marked
-  unknown, even if no erased report ever arrives. That a step is called sure whenever it should be
-  is only tested.
+- Once all the requested reports are added, whatever they say, no step that was called sure is
+  marked unknown, even if no erased report ever arrives.
 - A request is made of whole gaps, except that one may begin at `--oldest`. It has only missing
   numbers, none below `--oldest`, and never more than the room.
 
+Of a request's lines for each step, only `sure` is proved to be true. `already`, `too late`,
+`may be still to come` and the gaps after `no room for` are only tested. So is the choice of gaps,
+and that a step is called sure whenever it should be.
+
 The proofs start from a graph of the steps, and from each line of the reports as it was parsed. They
-stop before the answer is put into words. They don't show that the program never panics, or that it
-finishes.
+stop before the answer is put into words. So reading the options and files, splitting them into
+lines, parsing those, and adding up the repeats of several files are only tested. The proofs don't
+show that the program never panics, or that it finishes.
 
 **Checked on every run:** that each edge of the graph leads to a later step, and with `--settle`,
 that the steps that can come next from any point all report differently. The proofs rely on those,
