@@ -1,5 +1,86 @@
 # Reviews
 
+## 2027-01-08, at 29e2545
+A second review, of what the one below left out. One bug, of speed. No wrong answer was found. The
+code is the same as for that review, so its bug is still there too.
+
+### Bug: with many notes, a request takes minutes even if the reports arrived at random
+The sol has 3,155 steps, with calls four deep and **no timeouts**. Two of every three reports are
+notes, and a random sixth of all the reports arrived, from every sequence. The bug below had timed
+calls, no notes, and only the innermost sequence's reports, so try a cure on both. Save this as
+make.py:
+
+```python
+import random, sys
+r, notes = random.Random(5).random, float(sys.argv[1])
+plan = 'sequence arm\naim: do A\nok: if c\ndrill: do D\nelse\nwait: do W\nend\nstow: do S\n'
+run, inner, log = ['arm.aim', 'arm.ok', 'arm.stow'], 'arm', []
+for name, n in ('spot', 4), ('rock', 5), ('site', 5), ('sol', 5):
+    plan = f'sequence {name}\n' + ''.join(f'{inner}{i}: call {inner}\n' for i in range(n)) + plan
+    run, inner = [e for i in range(n) for e in [f'{name}.{inner}{i}'] + run], name
+for e in run + ['finished']:
+    while r() < notes: log.append('note')
+    if e != 'arm.ok': log.append(e)
+    else: log += ['arm.ok true', 'arm.drill'] if r() < .5 else ['arm.ok false', 'arm.wait']
+open('sol.seq', 'w').write(plan)
+open('morning.log', 'w').writelines(f'{n} {e}\n' for n, e in enumerate(log, 1) if r() < 1/6)
+```
+
+```sh
+python3 make.py 0.67
+ten=$(echo site{0..4}/rock{1,3}/spot2/arm1/drill | tr ' ' ,)  # in bash
+tmp/main sol.seq morning.log --settle "$ten" --room 100
+tmp/main sol.seq morning.log --settle arm.drill --room 500
+```
+
+**The first should answer in seconds.** The ticket for `--settle` (cd2a544) says "Ten doubts in a
+sol of 3,000 steps, with a sixth of its reports, should take seconds at most". For "a sixth, at
+random", README.md gives 0.05 s as the worst, even with a room that's too small. The second has no
+promised time, but it asks about every drilling, as that ticket's own example does.
+
+**They took 108 s and 22 minutes,** on one core each. The share of notes is make.py's argument:
+
+| Options | No notes | 0.5 | 0.67 |
+|-|-|-|-|
+| none | 0.01 s | 0.04 s | 0.2 s |
+| the ten steps, `--room 100` | 0.01 s | 0.4 s | **108 s** |
+| the ten steps, `--room 500` | | | 44 s |
+| the ten steps, no `--room` | | | 6 s |
+| `--settle arm.drill --room 500` | 0.2 s | 18 s | **1,326 s** |
+| `--settle arm.drill` | | | 3 s |
+
+This record is the slowest of eight seeds. With ten random drillings and `--room 100`, those took
+from 0.3 to 33 s, and five took over 5 s. Fewer notes can be enough: of 286 other sols of nested
+calls, with no notes or half notes, 10 took between 10 and 34 s for ten doubts. Those all had half
+notes, and timed calls.
+
+### For the owner to decide
+- **A record that ends with a note can get `Request: none`, though a gap very likely has the
+  answer.** With example/sol412.seq and just `1 sol412.wake` and `40 note x`, `--settle drive` says
+  `may be still to come`, since 2-39 might all be notes. The whole sol has 15 steps, and the ranking
+  puts 2-39 first. A team that waits could see it erased. This follows the ticket.
+- **`may be still to come` ignores erased reports above the highest that arrived.** With only
+  `1 sol412.wake`, `--settle drive --oldest 500` says so, with no hint that 2-499 are gone. This
+  follows the ticket too.
+- **Joining files with `cat` can lose a report with no warning.** If one ends in `4 note hot` with
+  no line end, and the next begins `12 sol412.park`, report 12 becomes part of the note. Naming the
+  files separately is safe.
+
+### What was tried
+- A new model in Python for sols of 30 to 220 steps, as the earlier models only ran small ones. On
+  12,000 sols it agreed on the marks, the REPORT column, the branches' ways, the text and order of
+  up to 40 paths, and the ranking's order, counts and named doubts. Of those sols, 4,869 had more
+  than the 32 doubts that are ranked in one batch. It also agreed on the text of 20,832 requests,
+  with `--oldest` and with or without a room. It follows README.md where that departs from the
+  ticket.
+- 1,153 contradictions, in sols of up to 4,000 steps. Each named the right report, within 0.02 s.
+- The ranking's time, on 267 sols of 2,000 to 4,000 steps with up to four notes to a step. The worst
+  took 34 s and 2 GB, with 6,400 reports that were nearly all notes. README.md warns of that shape.
+- Requests in 2,344 more sols of that size, with reports lost at random, in bursts, or for half the
+  run. None panicked, and only those with many notes took over 3 s.
+- Standard input named twice, byte order marks, UTF-16, a cut copy of a note beside the whole one,
+  labels that look like options, a branch's report with no outcome, and notes after `finished`.
+
 ## 2027-01-07, at 78b972e
 One bug, of speed. No wrong mark, gap or request was found.
 
