@@ -293,6 +293,60 @@ test "two reports that share a number are refused, whichever comes first" with s
   })
 }
 
+const two_depths = """
+  sequence sol
+    soft: if rock is soft
+      drill1: do DRILL 1cm
+    else
+      drill12: do DRILL 12cm
+    end
+  """
+
+const cut_short = "this line has no line end, so it may be cut short"
+
+test "a report with no line end is refused" with scenarios {
+  with_tool(() => {
+    write_file("depths", two_depths)
+    write_file("morning.log", "1 note cold\n3 sol.drill1")
+    expect run_command("depths morning.log") == refused(2, "morning.log:2: {cut_short}")
+
+    write_file("sol", example_plan)
+    write_file("morning", example_reports)
+    expect run_command("sol morning - --settle drive", input: "2 sol412.power true\n3 note left wh")
+      == refused(2, "-:2: {cut_short}")
+  })
+}
+
+test "a comment, an empty file and the sequences need no line end" with scenarios {
+  with_tool(() => {
+    write_file("depths", two_depths)
+    write_file("morning", "1 note cold\r\n# end of pass")
+    write_file("noon", "3 sol.drill12\r")
+    write_file("empty", each("", " \t"))
+    expect run_command("depths morning noon empty") == CommandResult {
+      stdout: """
+        Reports: 2 received
+        Gaps: 2
+        Steps: 1 observed, 1 implied, 1 skipped, 1 unknown
+
+        MARK      REPORT  STEP
+        implied           soft: if rock is soft => false
+        skipped             drill1: do DRILL 1cm
+        observed  3         drill12: do DRILL 12cm
+        unknown           finished
+
+        Paths up to the last step report: 1
+          1. reaches drill12
+
+        MISSING   COULD SETTLE  DOUBTS
+        4 onward  1             finished
+        2         0
+
+        """,
+    }
+  })
+}
+
 const three_drillings = """
   sequence sol
     rock: call arm
