@@ -55,3 +55,44 @@ test "the gaps are the missing numbers, in any order of arrival" (numbers: List<
 
   for i in 1..gaps.size { expect gaps[i - 1].high + 1 < gaps[i].low }
 }
+
+// Most of these can be cut to another good report.
+table Entry | text: Str {
+  command   | "a.b12"
+  branch    | "a.b true"
+  note      | "note 40 C"
+  finish    | "finished"
+}
+
+table LineEnd | text: Str {
+  lf          | "\n"
+  cr_lf       | "\r\n"
+  cr          | "\r"
+}
+
+test "wherever a file is cut, it's refused or read as just the reports whose lines are whole" (
+  entries: List<(Entry, LineEnd, Bool)>,
+) {
+  var file = "", whole = List<Text>()
+  for at, (entry, end, is_comment) in entries.first_items(6) {
+    line = " {if is_comment { "#" } else { "" }}{10 + at} {entry.text}"
+    before = record_of(whole.map(done => done + "\n").join("")).reports
+    for size in 0..=line.size {
+      cut = file + line[..size]
+      if size <= 1 or is_comment {
+        expect record_of(cut).reports == before
+      } else {
+        expect record_of(cut) fails InputError { line: at + 1, .. }
+      }
+    }
+
+    whole.push(line)
+    after = record_of(whole.map(done => done + "\n").join("")).reports
+    expect after.size == before.size + Int(not is_comment)
+    for size in 1..=end.text.size {
+      expect record_of(file + line + end.text[..size]).reports == after
+    }
+
+    file += line + end.text
+  }
+}
