@@ -24,6 +24,8 @@
    unknown.
 9. A request has only missing numbers, and never more than the room.
 10. A request never has a number below `--oldest`.
+11. Wherever a file of reports is cut short, it's either refused or read as just the reports whose
+    whole lines are left.
 
 ## Other rules
 - Every step issues exactly one report, with the next number, as it starts. Reports about other
@@ -46,6 +48,8 @@
   do the end of the run, and so do a request's lines. In `--settle`, `finished` is only the run's
   end, and such a step is asked for as `SEQUENCE.finished`.
 - Report numbers have up to 18 digits and don't wrap around. One below `--first` is refused.
+- A file with several faulty lines is refused for the first. A last report with no line end is
+  refused for that, whatever else is wrong with it, and even if it's a repeat.
 - Two reports are the same if they have the same number and words, however they're spaced.
 - The numbers after the highest report aren't a gap. They're ranked as "N onward", unless the report
   that the run finished has arrived.

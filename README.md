@@ -122,7 +122,9 @@ letters, digits, `_` and `-`.
 | `LABEL: stop` | Ends the run. |
 
 ## Reports
-Each line is one report, and they may come in any order.
+Each line is one report, and they may come in any order. A report's line must have a line end, even
+the last in a file or on standard input, since what's left of a cut report can look like another.
+The sequences need no final line end.
 
 | Line | Meaning |
 |-|-|
@@ -185,7 +187,8 @@ which begin at various numbers:
 
 Other tests check that malformed lines are refused, which steps a name stands for, the exit codes,
 and that shuffling the reports, repeating them and splitting them over files changes nothing printed
-but the count of repeats. Nor does the way that lines end. The model's runs have at most about 25
+but the count of repeats. Nor does the way that lines end. Wherever a file of reports is cut, it's
+refused or read as just the reports whose lines are whole. The model's runs have at most about 25
 steps, so larger ones have only examples, in src/ranking.tests and test/large.sh.
 
 ## Size

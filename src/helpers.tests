@@ -10,7 +10,7 @@ pub data Case { plan: Plan, evidence: evidence.Evidence, trace: Trace, marks: Li
 
 // Both texts may separate their lines by semicolons. The first sequence is named s.
 pub fn case_of(body: Str, reports: Str) -> Case {
-  case_from("sequence s\n" + body.replace(";", "\n"), reports.replace(";", "\n"), 1)
+  case_from("sequence s\n" + body.replace(";", "\n"), reports.replace(";", "\n") + "\n", 1)
 }
 
 pub fn case_in(world: World) -> Case { case_from(world.text, world.reports(), world.first) }

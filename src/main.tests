@@ -39,7 +39,7 @@ fn refused(exit_code: u8, message: Str) -> CommandResult {
 
 test "reports from several files and standard input are merged" with scenarios {
   with_tool(() => {
-    expect run_command("plan pass1 pass2 -", input: "5 photo.shot") == CommandResult {
+    expect run_command("plan pass1 pass2 -", input: "5 photo.shot\n") == CommandResult {
       stdout: """
         Reports: 4 received, 1 repeated
         Gaps: 2, 4, 6
@@ -72,18 +72,18 @@ test "reports from several files and standard input are merged" with scenarios {
 
 test "a run can begin at any number" with scenarios {
   with_tool(() => {
-    output = run_command("plan - --first 500", input: "502 sol.right").stdout
+    output = run_command("plan - --first 500", input: "502 sol.right\n").stdout
     expect output.contains("Gaps: 500-501\n") and output.contains("power is high => false\n")
 
     // The numbers below the first hide nothing, so these two can't hold the four steps before park.
-    expect run_command("plan - --first 500", input: "502 sol.park")
+    expect run_command("plan - --first 500", input: "502 sol.park\n")
       == refused(1, "no path explains report 502 (sol.park) after the start")
   })
 }
 
 test "a full record leaves nothing to ask for, and an empty one leaves everything" with scenarios {
   with_tool(() => {
-    full = "1 sol.wake\n2 sol.sunny true\n3 sol.left\n4 photo.shot\n5 sol.park\n6 finished"
+    full = "1 sol.wake\n2 sol.sunny true\n3 sol.left\n4 photo.shot\n5 sol.park\n6 finished\n"
     output = run_command("plan -", input: full).stdout
     expect output.contains("Gaps: none\nSteps: 6 observed, 0 implied, 2 skipped, 0 unknown\n")
     expect output.ends_with("\nNo report is missing.\n")
@@ -95,25 +95,25 @@ test "a full record leaves nothing to ask for, and an empty one leaves everythin
 test "paths say where a timeout struck, and can be limited" with scenarios {
   with_tool(() => {
     write_file("timed", "sequence s\nc: call f\nlate: timeout\nend\nsequence f\nx: do X\n")
-    expect run_command("timed -", input: "3 s.late").stdout
+    expect run_command("timed -", input: "3 s.late\n").stdout
       .contains("report: 2\n  1. late after c/x, reaches late\n  2. late after c, reaches late\n")
-    expect run_command("timed - --paths 1", input: "3 s.late").stdout
+    expect run_command("timed - --paths 1", input: "3 s.late\n").stdout
       .contains("report: more than 1\n  1. late after c/x, reaches late\n\n")
-    expect run_command("timed -", input: "3 note").stdout.contains("no step report arrived")
+    expect run_command("timed -", input: "3 note\n").stdout.contains("no step report arrived")
   })
 }
 
 test "five paths are listed unless told otherwise" with scenarios {
   with_tool(() => {
     write_file("forks", "sequence s\na: if c\nend\nb: if c\nend\nc: if c\nend\n")
-    expect run_command("forks -", input: "4 finished").stdout.contains("report: more than 5\n")
+    expect run_command("forks -", input: "4 finished\n").stdout.contains("report: more than 5\n")
   })
 }
 
 test "a step that could have issued either of two reports is given neither" with scenarios {
   with_tool(() => {
     write_file("thrice", "sequence s\na: call f\nb: call f\nc: call f\nsequence f\nx: do X\n")
-    expect run_command("thrice -", input: "7 f.x\n12 f.x").stdout.contains("""
+    expect run_command("thrice -", input: "7 f.x\n12 f.x\n").stdout.contains("""
       implied          a: call f
       implied  7?        x: do X
       implied          b: call f
@@ -126,18 +126,18 @@ test "a step that could have issued either of two reports is given neither" with
 
 test "reports that contradict the sequences are refused" with scenarios {
   with_tool(() => {
-    expect run_command("plan pass2 -", input: "4 photo.shot\n5 note\n6 sol.left")
+    expect run_command("plan pass2 -", input: "4 photo.shot\n5 note\n6 sol.left\n")
       == refused(1, "no path explains report 6 (sol.left) after report 4 (photo.shot)")
-    expect run_command("plan -", input: "2 sol.park")
+    expect run_command("plan -", input: "2 sol.park\n")
       == refused(1, "no path explains report 2 (sol.park) after the start")
-    expect run_command("plan -", input: "2 sol.sunny")
+    expect run_command("plan -", input: "2 sol.sunny\n")
       == refused(1, "report 2 says `sol.sunny`, which no uploaded step reports")
   })
 }
 
 test "a report of no uploaded step is named ahead of an earlier contradiction" with scenarios {
   with_tool(() => {
-    expect run_command("plan -", input: "1 sol.park\n9 other.wake")
+    expect run_command("plan -", input: "1 sol.park\n9 other.wake\n")
       == refused(1, "report 9 says `other.wake`, which no uploaded step reports")
   })
 }
@@ -145,7 +145,7 @@ test "a report of no uploaded step is named ahead of an earlier contradiction" w
 test "input that can't be read is refused" with scenarios {
   with_tool(() => {
     expect run_command("plan x") == refused(2, "\"x\": no such file or folder")
-    expect run_command("plan pass1 -", input: "\n7 sol.wake")
+    expect run_command("plan pass1 -", input: "\n7 sol.wake\n")
       == refused(2, "-:2: report 7 was already received, and said something else")
     expect run_command("plan pass1 --first 4")
       == refused(2, "pass1:2: report 3 is before the run's first, 4 (see --first)")
@@ -285,8 +285,8 @@ test "every line of both files is read, however the lines end" (seed: u64, style
 
 test "two reports that share a number are refused, whichever comes first" with scenarios {
   with_tool(() => {
-    write_file("one", "2 sol.sunny true")
-    write_file("other", each("2 sol.sunny false", "2 note sol.sunny true", "2 finished"))
+    write_file("one", "2 sol.sunny true\n")
+    write_file("other", each("2 sol.sunny false\n", "2 note sol.sunny true\n", "2 finished\n"))
     (files, blamed) = each(("one other", "other"), ("other one", "one"), ("one one other", "other"))
     expect run_command("plan {files}")
       == refused(2, "{blamed}:1: report 2 was already received, and said something else")
@@ -422,7 +422,7 @@ test "a step is asked for in every call, and keeps its first place" with scenari
     write_file("sol", three_drillings)
     write_file(
       "morning",
-      "1 sol.rock\n5 sol.move\n6 sol.soil\n8 arm.stow\n9 sol.back\n16 sol.sleep\n17 finished",
+      "1 sol.rock\n5 sol.move\n6 sol.soil\n8 arm.stow\n9 sol.back\n16 sol.sleep\n17 finished\n",
     )
     options = "--settle vein/drill,arm.drill,arm.retract"
     expect run_command("sol morning {options}") == CommandResult {
@@ -449,7 +449,7 @@ test "a step that doesn't fit leaves the room to later ones" with scenarios {
     write_file("sol", three_drillings)
     write_file(
       "morning",
-      "1 sol.rock\n5 sol.move\n6 sol.soil\n8 arm.stow\n9 sol.back\n16 sol.sleep\n17 finished",
+      "1 sol.rock\n5 sol.move\n6 sol.soil\n8 arm.stow\n9 sol.back\n16 sol.sleep\n17 finished\n",
     )
     options = "--settle vein/drill,rock/drill,sol.move --room 3"
     expect run_command("sol morning {options}") == CommandResult {
@@ -471,7 +471,7 @@ test "a step that doesn't fit leaves the room to later ones" with scenarios {
 test "of two gaps that would do as well, the later is left out" with scenarios {
   with_tool(() => {
     write_file("sol", two_ways)
-    write_file("morning", "3 note wheel current is high\n6 sol.park")
+    write_file("morning", "3 note wheel current is high\n6 sol.park\n")
     options = "--settle turn,listen"
     expect run_command("sol morning {options}") == CommandResult {
       stdout: """
@@ -491,7 +491,7 @@ test "of two gaps that would do as well, the later is left out" with scenarios {
 test "a step's need is told as the last round found it" with scenarios {
   with_tool(() => {
     write_file("sol", drive_and_drill)
-    write_file("morning", "2 note cold\n6 note warm\n9 sol.park")
+    write_file("morning", "2 note cold\n6 note warm\n9 sol.park\n")
     options = "--settle drill,drive --room 4"
     expect run_command("sol morning {options}") == CommandResult {
       stdout: """
@@ -513,7 +513,7 @@ test "a step that didn't fit is added in a later round, if it then needs less" w
     sol = "sequence s; b: if c; l: call f; lz: do L; else; r: call f; rz: do R; end"
     called = "sequence f; x: do X; q: if c; t: do T; end; z: do Z"
     write_file("sol", "{sol}; y: if c; yt: do Y; end; {called}".replace(";", "\n"))
-    write_file("morning", "4 note\n8 f.x\n11 f.z\n16 finished")
+    write_file("morning", "4 note\n8 f.x\n11 f.z\n16 finished\n")
 
     // Either the first two gaps or the last one say which call it was.
     expect run_command("sol morning --settle l/t --room 6").stdout
@@ -526,7 +526,7 @@ test "a step that didn't fit is added in a later round, if it then needs less" w
 test "even a billion numbers may hide no step" with scenarios {
   with_tool(() => {
     write_file("sol", drive_and_drill)
-    write_file("morning", "100 sol.clear true\n103 note cold\n1000000104 note warm")
+    write_file("morning", "100 sol.clear true\n103 note cold\n1000000104 note warm\n")
     options = "--first 100 --settle drive,wait,drill,park --room 0"
     expect run_command("sol morning {options}") == CommandResult {
       stdout: """
@@ -548,7 +548,7 @@ test "even a billion numbers may hide no step" with scenarios {
 test "a bad name or room is refused, even if the reports contradict the sequences" with scenarios {
   with_tool(() => {
     write_file("sol", three_drillings)
-    write_file("morning", each("1 sol.rock", "1 sol.rock\n2 sol.sleep", "1 other.wake"))
+    write_file("morning", each("1 sol.rock\n", "1 sol.rock\n2 sol.sleep\n", "1 other.wake\n"))
     expect run_command("sol morning --settle rock/drill,rock/dril")
       == refused(2, "--settle names `rock/dril`, which fits no listed step")
     for names in ["", "move,", "move,,back"] {
@@ -564,14 +564,14 @@ test "a bad name or room is refused, even if the reports contradict the sequence
 
 test "a request is refused if the reports contradict the sequences" with scenarios {
   with_tool(() => {
-    expect run_command("plan - --settle left", input: "2 sol.park")
+    expect run_command("plan - --settle left", input: "2 sol.park\n")
       == refused(1, "no path explains report 2 (sol.park) after the start")
   })
 }
 
 test "a request can hold the widest gap that there can be" with scenarios {
   with_tool(() => {
-    write_file("morning", "999999999999999999 finished")
+    write_file("morning", "999999999999999999 finished\n")
     gap = "0-999999999999999998 (999999999999999999 reports)"
     command = "plan morning --first 0 --settle left"
     for room in ["", " --room 999999999999999999"] {
@@ -610,7 +610,7 @@ test "every request that's printed is the model's" with scenarios {
 }
 
 const drillings_morning =
-  "1 sol.rock\n5 sol.move\n6 sol.soil\n8 arm.stow\n9 sol.back\n16 sol.sleep\n17 finished"
+  "1 sol.rock\n5 sol.move\n6 sol.soil\n8 arm.stow\n9 sol.back\n16 sol.sleep\n17 finished\n"
 
 const drillings_summary = """
   Reports: 7 received
@@ -709,7 +709,7 @@ const relay = """
 test "erased numbers don't make a gap the longest" with scenarios {
   with_tool(() => {
     write_file("sol", relay)
-    write_file("morning", "100 sol.wake\n106 note battery is low\n111 sol.park\n112 finished")
+    write_file("morning", "100 sol.wake\n106 note battery is low\n111 sol.park\n112 finished\n")
     summary = """
       Reports: 4 received
       Gaps: 101-105, 107-110
@@ -726,14 +726,14 @@ test "a step isn't called sure on the strength of erased reports" with scenarios
     write_file("sol", two_ways)
 
     // The branch takes three numbers, so 4 may be a note, but one of 3 and 4 is its step's.
-    write_file("morning", "5 sol.park")
+    write_file("morning", "5 sol.park\n")
     expect run_command("sol morning --settle turn --oldest 3").stdout
       .ends_with("Request: 3-4 (2 reports)\n  turn: sure\n")
     expect run_command("sol morning --settle turn --oldest 4").stdout
       .ends_with("Request: none\n  turn: too late\n")
 
     // Judged whole, 1-3 would do by itself. But 3 may be a note, so 5-6 is needed too.
-    write_file("morning", "4 note cold\n7 sol.park")
+    write_file("morning", "4 note cold\n7 sol.park\n")
     expect run_command("sol morning --settle turn --oldest 3").stdout
       .ends_with("Request: 3, 5-6 (3 reports)\n  turn: sure\n")
   })
@@ -743,7 +743,7 @@ test "a gap that's partly erased is judged whole, so long as no step is wrongly 
     with scenarios {
   with_tool(() => {
     write_file("sol", two_ways)
-    write_file("morning", "5 sol.park")
+    write_file("morning", "5 sol.park\n")
     expect run_command("sol morning --settle turn --oldest 4 --room 0").stdout
       .ends_with("Request: none\n  turn: no room for 4 (1 report)\n")
   })
@@ -751,7 +751,7 @@ test "a gap that's partly erased is judged whole, so long as no step is wrongly 
 
 test "the oldest report may be any number that the first may be" with scenarios {
   with_tool(() => {
-    write_file("morning", "999999999999999999 finished")
+    write_file("morning", "999999999999999999 finished\n")
     command = "plan morning --first 7 --settle left"
     for oldest in [0, 6, 7] {
       expect run_command("{command} --oldest {oldest}") == run_command(command)
@@ -779,7 +779,7 @@ test "--oldest needs --settle, and excuses no contradiction" with scenarios {
     expect alone.stderr.contains("--oldest needs --settle")
 
     write_file("sol", three_drillings)
-    write_file("morning", "1 sol.rock\n2 sol.move\n9 sol.back\n16 sol.sleep")
+    write_file("morning", "1 sol.rock\n2 sol.move\n9 sol.back\n16 sol.sleep\n")
     expect run_command("sol morning --settle vein/drill --oldest 10")
       == refused(1, "no path explains report 2 (sol.move) after report 1 (sol.rock)")
   })

@@ -196,6 +196,11 @@ spec fn is_faulty(before: Record, lines: [Line], line: Line) -> Bool {
 }
 
 fn parse_report(line: Line) -> Report {
+  // What's left of a report may be another, as `3 sol.drill1` is of `3 sol.drill12`.
+  if not line.has_end {
+    fail line.error("this line has no line end, so it may be cut short")
+  }
+
   words = line.text.words().list()
   number = parse_number(words[0])
     else fail line.error("a report begins with its number, of up to 18 digits")
