@@ -749,6 +749,37 @@ test "a gap that's partly erased is judged whole, so long as no step is wrongly 
   })
 }
 
+test "no room is only said of reports that would help" with scenarios {
+  with_tool(() => {
+    write_file("sol", example_plan)
+    write_file("morning", example_reports)
+    expect run_command("sol morning --settle drive --oldest 8 --room {each(0, 1)}")
+      == answered(example_summary, "none", ["drive: too late"])
+    expect run_command("sol morning --settle drive,pano/shot --oldest 3 --room 0")
+      == answered(example_summary, "none", [
+        "drive: no room for 5-8 (4 reports)",
+        "pano/shot: no room for 5-8 (4 reports)",
+      ])
+  })
+}
+
+test "a step is sure once there's room for the reports that it was said to need" with scenarios {
+  with_tool(() => {
+    write_file("sol", drive_and_drill)
+    write_file("morning", "2 note cold\n6 note warm\n9 sol.park\n")
+    summary = """
+      Reports: 3 received
+      Gaps: 1, 3-5, 7-8
+      Steps: 1 observed, 2 implied, 0 skipped, 5 unknown
+      """
+
+    expect run_command("sol morning --settle drive --oldest 4 --room 1")
+      == answered(summary, "none", ["drive: no room for 4-5, 7-8 (4 reports)"])
+    expect run_command("sol morning --settle drive --oldest 4 --room 4")
+      == answered(summary, "4-5, 7-8 (4 reports)", ["drive: sure"])
+  })
+}
+
 test "the oldest report may be any number that the first may be" with scenarios {
   with_tool(() => {
     write_file("morning", "999999999999999999 finished\n")
