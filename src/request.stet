@@ -87,6 +87,16 @@ pub fn choose(
     }
   }
 
+  // Nor is one that had no room, if the gaps that it was said to need arrive too. They all can.
+  claim every verdict in result.verdicts {
+    if verdict.outcome is :no_room(needed) {
+      are_sure_to_settle(plan, received, result.gaps + needed, verdict.step)
+        and every gap in needed {
+          is_whole_gap(received, gap, pass.oldest) and gap.low >= pass.oldest
+        }
+    }
+  }
+
   // A request has only missing numbers, none that's erased, and never more than the room.
   claim every gap in result.gaps { is_whole_gap(received, gap, pass.oldest) }
   claim every gap in result.gaps { gap.low >= pass.oldest }
