@@ -1,15 +1,7 @@
 # Notes
 
 ## Open questions
-- **May a step be called sure on the strength of erased reports?** Assumed not, since that breaks
-  rule 8. The ticket for `--oldest` has a gap that begins below N take part whole, though it's only
-  requested from N on. With a branch in the gap 1-3 and `--oldest 3`, that would ask for report 3
-  and call the branch's steps sure, but 3 may be a note. So the ticket's request is given whenever
-  the numbers in it really are sure to settle each step that it calls sure. Otherwise it's chosen
-  again, with that gap judged only from N on, and a step then needs other gaps or is `too late`.
-- **Should that gap always be judged only from N on?** Assumed not, since the ticket says otherwise.
-  It would be simpler, though. As it is, `no room for` can name the rest of that gap for a step that
-  more room would show to be `too late`, or to need other gaps.
+None.
 
 ## Rules that must always hold
 1. A step is marked implied or observed only if every consistent path passes through it.
@@ -26,6 +18,8 @@
 10. A request never has a number below `--oldest`.
 11. Wherever a file of reports is cut short, it's either refused or read as just the reports whose
     whole lines are left.
+12. Once the request and the gaps after a step's `no room for` arrive, whatever they hold, that step
+    is no longer unknown.
 
 ## Other rules
 - Every step issues exactly one report, with the next number, as it starts. Reports about other

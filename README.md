@@ -100,11 +100,9 @@ won't always find the smallest request,** so a step can have no room when anothe
 A gap that lies wholly below N is erased, and each step begins with all the others. With
 `--oldest 5` and no room given, the request above is `5-8 (4 reports)`.
 
-A gap that begins below N and reaches it is written from N on, and only those numbers count toward
-its length and the room. It's judged as if all of it would arrive, **unless that would call a step
-sure that the requested numbers may leave unknown.** Then the whole request is chosen again, with
-that gap judged only from N on. So `sure` can always be relied on. But if the rest of that gap comes
-after `no room for`, more room may show that the step needs other gaps, or is too late.
+A gap that begins below N and reaches it is written and judged only from N on, and only those
+numbers count toward its length and the room. Its erased numbers stay missing, so a step is never
+sure on the strength of erased reports.
 
 ## Sequences
 All are in one file, and the run begins with the first. Indentation is free. In both kinds of file,

@@ -739,13 +739,13 @@ test "a step isn't called sure on the strength of erased reports" with scenarios
   })
 }
 
-test "a gap that's partly erased is judged whole, so long as no step is wrongly called sure"
+test "a gap that's partly erased is judged from the oldest report on, even with no room"
     with scenarios {
   with_tool(() => {
     write_file("sol", two_ways)
     write_file("morning", "5 sol.park\n")
     expect run_command("sol morning --settle turn --oldest 4 --room 0").stdout
-      .ends_with("Request: none\n  turn: no room for 4 (1 report)\n")
+      .ends_with("Request: none\n  turn: too late\n")
   })
 }
 
@@ -816,6 +816,15 @@ test "--oldest needs --settle, and excuses no contradiction" with scenarios {
   })
 }
 
+// Whether the gap that's partly erased is sure to settle one of the steps only if it's taken whole.
+fn would_mislead(world: model.World, names: [Text], cut: Int) -> Bool {
+  (low, end) = world.gaps().first_where(gap => gap.0 < cut < gap.1) else return false
+  stories = world.stories()
+  names.any(name => {
+    model.is_sure(stories, [(low, end)], name) and not model.is_sure(stories, [(cut, end)], name)
+  })
+}
+
 test "every request that's printed with --oldest is the model's" with scenarios {
   set_time_limit(180s)
   with_tool(() => {
@@ -838,7 +847,7 @@ test "every request that's printed with --oldest is the model's" with scenarios 
       expect (seed, run_command(arguments, input: world.reports())) == (seed, expected)
 
       if expected.exit_code != 0 or not world.gaps().any(gap => gap.0 < cut < gap.1) { continue }
-      if model_answer.is_misled(world, names, room, cut) { seen.increment("misled") }
+      if would_mislead(world, names, cut) { seen.increment("misled") }
       if expected.stdout.contains("Request: {oldest}") { seen.increment("requested") }
       if expected.stdout.contains("no room for {oldest}") { seen.increment("no room") }
       if expected.stdout.contains("too late") { seen.increment("too late") }

@@ -166,35 +166,15 @@ pub fn request(world: World, wanted: [Text], room: Int?, cut: Int = 0) -> Comman
   stories = world.stories()
   if stories.is_empty() { return of(world, 0) }
 
-  // A gap that's partly erased takes part whole, unless that would call a step sure that isn't.
-  is_whole = not is_misled(world, wanted, room, cut)
-  (asked, outcomes) = go_round(world, wanted, room, cut, unerased(world, cut, is_whole))
+  // A gap that's partly erased takes part only from the cut on.
+  gaps = world.gaps().filter(((_, end)) => end > cut).map(((low, end)) => (max(low, cut), end))
+  (asked, outcomes) = go_round(world, wanted, room, gaps)
   var lines = ""
   for at, step in wanted { lines += "  {step}: {outcomes[at]}\n" }
 
   marks = world.rows.map(row => "{world.mark(stories, row.step)}")
-  listed = if asked.is_empty() { "none" } else { sized(world, sent(asked, cut)) }
+  listed = if asked.is_empty() { "none" } else { sized(world, asked) }
   CommandResult { stdout: "{summary(world, marks)}\nRequest: {listed}\n{lines}" }
-}
-
-// Whether judging every gap whole calls a step sure that the numbers sent may leave in doubt.
-pub fn is_misled(world: World, wanted: [Text], room: Int?, cut: Int) -> Bool {
-  stories = world.stories()
-  (asked, outcomes) = go_round(world, wanted, room, cut, unerased(world, cut, true))
-  for at, step in wanted {
-    if outcomes[at] == "sure" and not model.is_sure(stories, sent(asked, cut), step) { return true }
-  }
-
-  false
-}
-
-fn unerased(world: World, cut: Int, is_whole: Bool) -> List<(Int, Int)> {
-  gaps = world.gaps().filter(((_, end)) => end > cut)
-  if is_whole { gaps } else { sent(gaps, cut) }
-}
-
-fn sent(gaps: [(Int, Int)], cut: Int) -> List<(Int, Int)> {
-  gaps.map(((low, end)) => (max(low, cut), end))
 }
 
 // Returns those of the gaps that are asked for, and what the last round found for each step.
@@ -202,7 +182,6 @@ fn go_round(
   world: World,
   wanted: [Text],
   room: Int?,
-  cut: Int,
   gaps: [(Int, Int)],
 ) -> (List<(Int, Int)>, List<Text>) {
   stories = world.stories()
@@ -211,7 +190,7 @@ fn go_round(
     before = asked.size
     var outcomes = List<Text>()
     for step in wanted {
-      outcomes.push(take_turn(world, stories, step, room, cut, gaps, edit asked))
+      outcomes.push(take_turn(world, stories, step, room, gaps, edit asked))
     }
 
     if asked.size == before { return (asked, outcomes) }
@@ -223,7 +202,6 @@ fn take_turn(
   stories: [Story],
   step: Str,
   room: Int?,
-  cut: Int,
   gaps: [(Int, Int)],
   edit asked: List<(Int, Int)>,
 ) -> Text {
@@ -232,14 +210,14 @@ fn take_turn(
   if not model.is_sure(stories, world.gaps(), step) { return "may be still to come" }
   if not model.is_sure(stories, gaps, step) { return "too late" }
   var left = copy gaps
-  for gap in gaps.sorted_by(((low, end)) => (end - max(low, cut), low)).reversed() {
+  for gap in gaps.sorted_by(((low, end)) => (end - low, low)).reversed() {
     others = left.filter(other => other != gap)
     if not asked.has(gap) and model.is_sure(stories, others, step) { left = others }
   }
 
   needed = left.filter(gap => not asked.has(gap))
-  if room is some(most) and size(sent(asked + needed, cut)) > most {
-    return "no room for {sized(world, sent(needed, cut))}"
+  if room is some(most) and size(asked + needed) > most {
+    return "no room for {sized(world, needed)}"
   }
 
   asked.extend(needed)

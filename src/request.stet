@@ -102,26 +102,14 @@ pub fn choose(
   claim every gap in result.gaps { gap.low >= pass.oldest }
   claim fits(result.gaps, pass.room)
 
-  survey = Survey.new(plan.flow, found.trace)
-  var draft = take_turns(plan, received, found, survey, wanted, pass)
-  spec var judge = survey  // the survey that vouches for the draft's sure steps
-
-  // A gap that's partly erased was judged whole, but only the rest of it will arrive. If that
-  // leaves a sure step in doubt, the request is chosen again, by what can really be sent.
-  if draft.asked.any(at => found.evidence.gap(at).low < pass.oldest) {
-    exact = survey.erasing(found.evidence, pass.oldest)
-    spec judge = exact
-    if not draft.holds(plan, received, found, exact) {
-      draft = take_turns(plan, received, found, exact, wanted, pass)
-    }
-  }
-
+  survey = Survey.new(plan.flow, found.trace).erasing(found.evidence, pass.oldest)
+  draft = take_turns(plan, received, found, survey, wanted, pass)
   gaps = gaps_of(found.evidence, draft.asked, pass.oldest)
   prove every verdict in draft.verdicts {
     if verdict.outcome is :sure { are_sure_to_settle(plan, received, gaps, verdict.step) }
   } by {
     listed_gaps_settle(
-      plan, received, found.evidence, judge, draft.asked, pass.oldest, gaps, verdict.step,
+      plan, received, found.evidence, survey, draft.asked, pass.oldest, gaps, verdict.step,
     )
   }
 
@@ -172,39 +160,24 @@ fn take_turns(
   }
 }
 
-// Whether the survey agrees about each step that's called sure.
-fn Draft.holds(self, plan: Plan, received: Record, found: Explanation, survey: Survey) -> Bool {
-  proved require found.covers(plan, received) and survey.covers(plan.flow, found.trace)
-  claim if result {
-    are_kept(plan, received, found.evidence, survey, @asked, @verdicts)
-  }
-
-  for verdict in @verdicts {
-    if verdict.outcome is not :sure { continue }
-    doubt = Doubt.new(plan.flow, verdict.step)
-    if not survey.is_sure(plan.flow, doubt, @asked) { return false }
-    proof certainty.sure_gaps_settle(plan, received, found, survey, doubt, @asked, verdict.step)
-  }
-
-  true
-}
-
 // A step that no request can settle is too late, if all the gaps would have been sure to settle it.
 fn tell_too_late(
   flow: Flow,
   evidence: Evidence,
-  survey: Survey,
+  take survey: Survey,
   oldest: Int,
   verdicts: [Verdict],
 ) -> List<Verdict> {
+  proved require survey.is_cut_as(evidence)
   claim every verdict in result { verdict.outcome is :too_late or verdicts.has(verdict) }
 
   gaps = stretches_with_gaps(evidence, 0)
   is_any_erased = gaps.any(at => evidence.gap(at).low < oldest)
+  whole = survey.erasing(evidence, 0)
   verdicts.map(verdict => {
     is_too_late = is_any_erased
       and verdict.outcome is :still_to_come
-      and survey.is_sure(flow, Doubt.new(flow, verdict.step), Set.of(gaps))
+      and whole.is_sure(flow, Doubt.new(flow, verdict.step), Set.of(gaps))
     if is_too_late { Verdict { ..verdict, outcome: :too_late } } else { verdict }
   })
 }
