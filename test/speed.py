@@ -72,3 +72,31 @@ write(PANORAMAS, [(number, 'frame.shot') for number in range(6, 3400, 6)] + [(35
 ten = ','.join(f'p{i}/r5/f5/shot' for i in TEN)
 expect_answer('9bc63de87e531eb6', TEN_STEPS, '--settle', ten, '--room', '500')
 expect_answer('0bc6d32b7e266173', TEN_STEPS, '--settle', 'p8/r5/f5/shot')
+
+
+def write_panoramas(draw):
+    """A run in which some panoramas time out. A quarter of the frames' reports arrive."""
+    log = []
+    for i in TEN:
+        pano = [f'sol.p{i}']
+        for row in TEN:
+            pano.append(f'pano.r{row}')
+            for frame in TEN:
+                pano += [f'row.f{frame}', 'frame.aim', 'frame.shot']
+        log += pano if draw.random() < .7 else pano[:draw.randint(1, len(pano))] + [f'sol.t{i}']
+    frames = [report for report in enumerate(log, 1) if report[1].startswith('frame.')]
+    write(PANORAMAS, [one for one in frames if draw.random() < .25] + [(len(log) + 1, 'finished')])
+
+
+def request_ten(draw, pattern, *choices):
+    names = [pattern.format(*map(draw.choice, choices)) for _ in TEN]
+    request(TEN_STEPS, '--settle', ','.join(names), '--room', str(draw.choice([0, 100, 500, 1200])))
+
+
+# Other sols of both kinds, with other steps and rooms.
+for seed in range(4):
+    draw = random.Random(seed)
+    write_drillings(seed, draw.choice([0.5, 0.67, 0.75]))
+    request_ten(draw, 'site{}/rock{}/spot{}/arm{}/drill', range(5), range(5), range(5), range(4))
+    write_panoramas(draw)
+    request_ten(draw, 'p{}/r{}/f{}/shot', TEN, TEN, TEN)
