@@ -4,7 +4,7 @@
 // fill those gaps with the same reports. So this follows every such pair of paths through the
 // record. The steps that can follow a node all report differently, so two paths that are together
 // can only part in a gap that isn't asked for, or among the numbers that the rover has erased.
-part proofs/certainty, proofs/certainty_histories
+part sweeps, proofs/certainty, proofs/certainty_histories
 
 import ./consistency { Stretch }
 import ./evidence { Evidence, are_notes, start_of }
@@ -23,9 +23,9 @@ import ./trace { Trace }
 data Stage { stretch: Stretch, window: Window, entries: Set<Int>, erased: Int = 0 }
   where 0 <= erased <= stretch.room
 
-// The stage as if it had only `room` missing numbers, and none erased.
+// Just `room` of the stage's missing numbers, to be filled. That takes no entries.
 fn Stage.part(self, room: Int) -> Stage {
-  Stage { ..self, stretch: Stretch { ..@stretch, room }, erased: 0 }
+  Stage { stretch: Stretch { ..@stretch, room }, window: @window, entries: Set() }
 }
 
 // What the searches for all doubts share. `masked` is like a flow's `previous`, but has no way back
@@ -146,19 +146,6 @@ pub fn Doubt.new(flow: Flow, step: Int) -> Doubt {
   Doubt { step, nodes, running, avoiding }
 }
 
-// Ever lower floors for a search, ending with 0.
-pub fn Doubt.floors(self) -> List<Int> {
-  claim result.last() == 0
-
-  var floors = List<Int>(), depth = 4
-  while 2 * depth < @nodes[0] {
-    floors.push(@nodes[0] - depth)
-    depth *= 4
-  }
-
-  floors + [0]
-}
-
 pub spec fn Survey.has_rivals(self, flow: Flow, doubt: Doubt, asked: Set<Int>) -> Bool {
   opaque
   any rivals: Rivals { @are_rivals(flow, doubt, asked, rivals) }
@@ -183,25 +170,23 @@ pub spec fn settles(
   }
 }
 
-// `asked` has the stretches whose missing numbers are to be sent again. A `floor` above 0 is
-// quicker, but misses the paths that part at an earlier node, so only false is then to be trusted.
-pub fn Survey.is_sure(self, flow: Flow, doubt: Doubt, asked: Set<Int>, floor: Int = 0) -> Bool {
-  claim if result and floor == 0 { not @has_rivals(flow, doubt, asked) }
+// `asked` has the stretches whose missing numbers are to be sent again.
+pub fn Survey.is_sure(self, flow: Flow, doubt: Doubt, asked: Set<Int>) -> Bool {
+  claim if result { not @has_rivals(flow, doubt, asked) }
 
-  leads = @leads(flow, doubt, asked, floor)
+  leads = @leads(flow, doubt, asked)
   last = @stages.size - 1
   var blocks = List<Block>()
   for at in 0..last {
     invariant every rivals: Rivals {
-      if floor == 0 and @are_rivals(flow, doubt, asked, rivals) {
+      if @are_rivals(flow, doubt, asked, rivals) {
         has_pair(blocks, rivals.legs[at].start())
           or can_wait(flow, doubt, leads[at], rivals.legs[at].start())
       }
     }
 
     prove every rivals: Rivals {
-      if floor == 0
-          and @are_rivals(flow, doubt, asked, rivals)
+      if @are_rivals(flow, doubt, asked, rivals)
           and is_idle(flow, doubt, @fills(asked, at), leads[at], rivals.legs[at].start()) {
         can_wait(flow, doubt, leads[at + 1], rivals.legs[at + 1].start())
       }
@@ -217,7 +202,7 @@ pub fn Survey.is_sure(self, flow: Flow, doubt: Doubt, asked: Set<Int>, floor: In
   }
 
   prove every rivals: Rivals {
-    if floor == 0 and @are_rivals(flow, doubt, asked, rivals) {
+    if @are_rivals(flow, doubt, asked, rivals) {
       not is_idle(flow, doubt, false, leads[last], rivals.legs[last].start())
     }
   } by {
@@ -298,13 +283,13 @@ fn Survey.cross(
 
 // For each stage, the entries from which a path can get to the step before a report gives away
 // where it is. Any other pair is brought together again before the step, so it needn't be followed.
-fn Survey.leads(self, flow: Flow, doubt: Doubt, asked: Set<Int>, floor: Int) -> List<Set<Int>> {
+fn Survey.leads(self, flow: Flow, doubt: Doubt, asked: Set<Int>) -> List<Set<Int>> {
   claim result.size == @stages.size
-  claim if floor == 0 { @are_leads(flow, doubt, asked, result, 0) }
+  claim @are_leads(flow, doubt, asked, result, 0)
 
   var leads = List.filled(@stages.size, Set<Int>())
   for at in reverse 0..@stages.size {
-    invariant if floor == 0 { @are_leads(flow, doubt, asked, leads, at) }
+    invariant @are_leads(flow, doubt, asked, leads, at)
 
     stage = @stages[at]
     var goals = doubt.nodes.filter(node => stage.window.has(node))
@@ -314,7 +299,7 @@ fn Survey.leads(self, flow: Flow, doubt: Doubt, asked: Set<Int>, floor: Int) -> 
 
     if goals.is_empty() { continue }
     links = if asked.has(at) and stage.erased == 0 { @masked } else { flow.previous }
-    leads[at] = entries_near(links, stage, goals, floor)
+    leads[at] = entries_near(links, stage, goals)
   }
 
   leads
@@ -330,10 +315,8 @@ fn before_report(flow: Flow, stage: Stage, nodes: Set<Int>) -> List<Int> {
   nodes.keys().flat_map(node => flow.previous[node])
 }
 
-fn entries_near(links: [List<Int>], stage: Stage, goals: [Int], floor: Int) -> Set<Int> {
-  claim if floor == 0 {
-    every goal in goals { has_ways_to(links, stage, goal, result) }
-  }
+fn entries_near(links: [List<Int>], stage: Stage, goals: [Int]) -> Set<Int> {
+  claim every goal in goals { has_ways_to(links, stage, goal, result) }
 
   near = spread(links, stage.window, goals, stage.stretch.room)
   prove every leg: Leg {
@@ -346,7 +329,7 @@ fn entries_near(links: [List<Int>], stage: Stage, goals: [Int], floor: Int) -> S
     spread_retraces(links, stage, near, leg, i)
   }
 
-  Set.of(near.keys().filter(node => node >= floor and stage.entries.has(node)))
+  Set.of(near.keys().filter(node => stage.entries.has(node)))
 }
 
 // Adds the pairs that are still together, and so may part in the coming gap.
@@ -506,44 +489,49 @@ fn after_each_report(flow: Flow, doubt: Doubt, window: Window, block: Block) -> 
     if block.has(from) and doubt.moves_alike(flow, window, from, to) { has_pair(result, to) }
   }
 
-  others = next_by_event(flow, doubt.avoiding, window, block.avoiding)
-  ones = next_by_event(flow, doubt.running, window, block.running)
-  var moved = List<Block>()
-  for event, running in ones {
-    invariant every from: Pair, to: Pair {
-      if block.has(from) and doubt.moves_alike(flow, window, from, to) {
-        _rest.has(flow.nodes[to.one].event) or has_pair(moved, to)
-      }
-    }
-
-    if others.get(event) is some(avoiding) { moved.push(Block.new(running, avoiding)) }
-  }
-
-  moved
+  split_by_report(flow, move_both(doubt, window, block))
 }
 
-fn next_by_event(
-  flow: Flow,
-  links: [List<Int>],
-  window: Window,
-  nodes: [Int],
-) -> Map<Int, List<Int>> {
+// Where the pairs can be once each path has taken one step, whatever they report. The nodes aren't
+// put in order.
+fn move_both(doubt: Doubt, window: Window, block: Block) -> Block {
+  Block {
+    running: successors(doubt.running, window, block.running),
+    avoiding: successors(doubt.avoiding, window, block.avoiding),
+  }
+}
+
+fn successors(links: [List<Int>], window: Window, nodes: [Int]) -> List<Int> {
   claim every from in nodes {
-    every to in 0..flow.nodes.size {
-      if is_link(links, from, to) and window.has(to) {
-        result.get(flow.nodes[to].event) is some(group) and group.has(to)
-      }
+    every to: Int {
+      if is_link(links, from, to) and window.has(to) { result.has(to) }
     }
   }
 
-  var groups = Map<Int, List<Int>>()
+  var found = List<Int>()
+  found.reserve(2 * nodes.size)
   for from in nodes {
     for to in links[from] {
-      if window.has(to) { groups.get_or_insert(flow.nodes[to].event, []).push(to) }
+      if window.has(to) { found.push(to) }
     }
   }
 
-  groups
+  found
+}
+
+// Keeps the pairs whose nodes report alike, in a block for each report.
+fn split_by_report(flow: Flow, block: Block) -> List<Block> {
+  claim every pair: Pair {
+    if block.has(pair) and report_alike(flow, pair.one, pair.other) { has_pair(result, pair) }
+  }
+
+  others = block.avoiding.group_by(node => flow.nodes[node].event)
+  var alike = List<Block>()
+  for event, running in block.running.group_by(node => flow.nodes[node].event) {
+    if others.get(event) is some(avoiding) { alike.push(Block.new(running, avoiding)) }
+  }
+
+  alike
 }
 
 // Where the pairs can be once the report that ends the stage has been issued. `leads` are the next

@@ -1,3 +1,4 @@
+import random
 import ./helpers { Case, case_in, case_of, fork, twins }
 import ./model
 import ./wanted
@@ -97,4 +98,114 @@ test "every choice of gaps is judged as the model judges it, wherever the erasin
   }
 
   expect min(sure, spoiled) >= 100
+}
+
+// What's kept if each gap is left out in turn, with a whole search each time.
+fn sift_slowly(
+  case: Case,
+  survey: Survey,
+  doubt: Doubt,
+  asked: Set<Int>,
+  spare: [Int],
+) -> List<Int> {
+  var kept = asked.union(Set.of(spare))
+  for at in spare {
+    kept.swap_remove(at)
+    if not survey.is_sure(case.plan.flow, doubt, kept) { kept.add(at) }
+  }
+
+  spare.filter(at => kept.has(at))
+}
+
+// Calls three deep, some of them timed, and a run that loses most of its reports and has many
+// notes. It's too large for the model, and has dozens of gaps between the reports that pin it down.
+fn invent_case(edit rng: random.Rng) -> Case {
+  var plan = "sequence arm; ok: if c; drill: do D; end; stow: do S"
+  var inner = "arm"
+  var timed = Set<Text>()
+  for name in ["spot", "rock", "s"] {
+    var calls = ""
+    for i in 0..2 + rng.below(2) {
+      calls += "c{i}: call {inner}; "
+      if rng.below(6) == 0 {
+        calls += "t{i}: timeout; end; "
+        timed.add("{name}.t{i}")
+      }
+    }
+
+    plan = (if name == "s" { "" } else { "sequence {name}; " }) + calls + plan
+    inner = name
+  }
+
+  uploaded = case_of(plan, "").plan
+  events = uploaded.events.keys()
+  var reports = "", number = 1, node = 0
+  notes = rng.below(7)
+  arrivals = 2 + rng.below(3)
+  while uploaded.flow.next[node].first() is some(first) {
+    if rng.below(10) < notes {
+      if rng.below(arrivals) == 0 { reports += "{number} note;" }
+    } else {
+      // Most timeouts don't strike.
+      ways = uploaded.flow.next[node].filter(to => {
+        to == first or rng.below(20) == 0 or not timed.has(events[uploaded.flow.nodes[to].event])
+      })
+
+      node = ways[rng.below(ways.size)]
+      event = events[uploaded.flow.nodes[node].event]
+      odds = if event == "finished" {
+        1 + rng.below(2)
+      } else if event.starts_with("arm") {
+        arrivals
+      } else {
+        20
+      }
+
+      if rng.below(odds) == 0 { reports += "{number} {event};" }
+    }
+
+    number += 1
+  }
+
+  case_of(plan, reports)
+}
+
+test "sifting keeps just the gaps that a search for each would, if what it keeps is enough" {
+  set_time_limit(180s)
+  var exact = 0, too_shallow = 0
+  for seed in 0..150 {
+    var rng = random.new(u64(seed))
+    case = invent_case(edit rng)
+    flow = case.plan.flow
+    oldest = if seed % 2 == 0 { 0 } else { rng.below(20) }
+    survey = Survey.new(flow, case.trace).erasing(case.evidence, oldest)
+    var gaps = List
+      .filled_by(case.evidence.ends.size, at => at)
+      .filter(at => case.evidence.stretches[at].room > 0 and case.evidence.ends[at] > oldest)
+
+    for _ in 0..4 {
+      step = 1 + rng.below(case.marks.size - 1)
+      doubt = Doubt.new(flow, step)
+      if case.marks[step] is not :unknown or not survey.is_sure(flow, doubt, Set.of(gaps)) {
+        continue
+      }
+
+      // Any order has to work, and the gaps outside the region have to make no difference.
+      rng.shuffle(edit gaps)
+      asked = Set.of(gaps.first_items(rng.below(4)))
+      expected = sift_slowly(case, survey, doubt, asked, gaps[asked.size..])
+      spare = gaps[asked.size..].filter(at => survey.region_of(flow, doubt).has(at))
+      for depth in [1, 4, 16, flow.nodes.size] {
+        kept = survey.sift(flow, doubt, asked, spare, depth)
+        if depth == flow.nodes.size or survey.is_sure(flow, doubt, asked.union(Set.of(kept))) {
+          expect (seed, step, depth, kept) == (seed, step, depth, expected)
+          if kept.size > 3 { exact += 1 }
+        } else {
+          too_shallow += 1
+        }
+      }
+    }
+  }
+
+  expect min(exact, too_shallow) >= 40
 }

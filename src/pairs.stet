@@ -115,6 +115,21 @@ fn file(edit groups: Map<List<Int>, List<Int>>, key: [Int], nodes: [Int]) {
   groups.get_or_insert(key, []).extend(nodes)
 }
 
+// How many pairs of two different nodes some merged blocks have.
+pub fn count_apart(merged: [Block]) -> Int {
+  merged.sum(block => block.running.size * block.avoiding.size - block.meetings().size)
+}
+
+// Whether two lists of merged blocks have a pair in common.
+pub fn overlap(ones: [Block], others: [Block]) -> Bool {
+  holders = holders_of(others)
+  ones.any(block => {
+    sharing =
+      in_order(block.running.filter_map(node => holders.get(node).map(held_by => held_by[0])))
+    sharing.any(at => block.avoiding.any(node => is_among(others[at].avoiding, node)))
+  })
+}
+
 // The nodes that are paired with themselves.
 pub fn Block.meetings(self) -> List<Int> {
   claim every node in result { @running.has(node) and @avoiding.has(node) }

@@ -25,3 +25,13 @@ test "the meetings are the pairs of a node with itself" (sides: List<(List<Small
     expect blocks.any(block => block.meetings().has(node)) == listed(blocks).has((node, node))
   }
 }
+
+test "merged blocks are counted and compared by their pairs" (
+  sides: List<(List<Small>, List<Small>)>,
+  other_sides: List<(List<Small>, List<Small>)>,
+) {
+  ones = merge(blocks_of(sides))
+  others = merge(blocks_of(other_sides))
+  expect count_apart(ones) == listed(ones).count(((one, other)) => one != other)
+  expect overlap(ones, others) == listed(ones).has_any(listed(others))
+}

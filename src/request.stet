@@ -235,98 +235,20 @@ fn whittle(
 
   gaps = stretches_with_gaps(evidence, oldest)
   if not survey.is_sure(flow, doubt, Set.of(gaps)) { return none }
+  region = survey.region_of(flow, doubt)
   spare = gaps
-    .filter(at => not asked.has(at))
+    .filter(at => region.has(at) and not asked.has(at))
     .sorted_by(at => (-size([evidence.gap_from(at, oldest)]), -at))
 
-  // A shallow search may leave out too much, but never keeps a gap without cause. So if a deeper
-  // one finds that what was kept is enough, it would have chosen the same, and needn't choose
-  // again.
-  var kept = asked
-  floors = doubt.floors()
-  for i, floor in floors {
-    invariant if i > 0 and floors[i - 1] == 0 { not survey.has_rivals(flow, doubt, kept) }
-    invariant if are_gaps(evidence, asked, oldest) {
-      every at in asked { kept.has(at) and gaps.has(at) and not spare.has(at) }
-    }
-
-    if not survey.is_sure(flow, doubt, kept, floor) {
-      kept = leave_out(flow, survey, doubt, floor, Set.of(gaps), spare, kept)
-    }
+  // Most doubts are decided near the step, where sifting is much quicker.
+  var kept = asked, depth = 0
+  while not survey.is_sure(flow, doubt, kept) {
+    if depth >= flow.nodes.size { panic("sifting the whole plan keeps enough") }
+    depth = max(4 * depth, 16)
+    kept = asked.union(Set.of(survey.sift(flow, doubt, asked, spare, depth)))
   }
 
   kept
-}
-
-// Tries leaving out each of `spare` in turn. `guess` has the gaps that are likely to be needed, and
-// only changes how long this takes.
-fn leave_out(
-  flow: Flow,
-  survey: Survey,
-  doubt: Doubt,
-  floor: Int,
-  take kept: Set<Int>,
-  spare: [Int],
-  guess: Set<Int>,
-) -> Set<Int> {
-  proved require every at in spare { kept.has(at) }
-  claim every at in result { (old kept).has(at) }
-  claim every at in old kept { result.has(at) or spare.has(at) }
-  claim if floor == 0 and not survey.has_rivals(flow, doubt, old kept) {
-    not survey.has_rivals(flow, doubt, result)
-  }
-
-  shallower = doubt.floors().filter(other => other > floor)
-
-  // These of the kept gaps are known to be enough. More never settle less, so any other gap can be
-  // left out without a search.
-  var enough = kept
-  for turn, gap in spare {
-    invariant every at: Int {
-      if kept.has(at) or enough.has(at) { (old kept).has(at) }
-    }
-
-    invariant every at in old kept { spare.has(at) or (kept.has(at) and enough.has(at)) }
-
-    _ = kept.swap_remove(gap)
-    if not enough.has(gap) { continue }
-    if shallower.all(other => survey.is_sure(flow, doubt, kept, other))
-        and survey.is_sure(flow, doubt, kept, floor) {
-      unlikely = spare[turn + 1..].filter(at => not guess.has(at))
-      enough = look_ahead(flow, survey, doubt, floor, kept, unlikely)
-    } else {
-      kept.add(gap)
-    }
-  }
-
-  // Every gap has had its turn, so these are all that were kept.
-  enough
-}
-
-// Leaves out ever more of the first of `unlikely`, for as long as what remains is enough.
-fn look_ahead(
-  flow: Flow,
-  survey: Survey,
-  doubt: Doubt,
-  floor: Int,
-  kept: Set<Int>,
-  unlikely: [Int],
-) -> Set<Int> {
-  claim every at in result { kept.has(at) }
-  claim every at in kept { result.has(at) or unlikely.has(at) }
-  claim if floor == 0 and not survey.has_rivals(flow, doubt, kept) {
-    not survey.has_rivals(flow, doubt, result)
-  }
-
-  var enough = kept, count = 1
-  while count < unlikely.size {
-    count *= 4
-    fewer = kept.difference(Set.of(unlikely.first_items(count)))
-    if not survey.is_sure(flow, doubt, fewer, floor) { break }
-    enough = fewer
-  }
-
-  enough
 }
 
 // Those that have a missing number from `oldest` on.

@@ -1,0 +1,259 @@
+// Finds which gaps a doubt can do without, with no new search for each gap.
+//
+// For the start of each stage, one sweep has the pairs that two paths can get to, and another has
+// the pairs from which they can go on to the end. A gap is needed if leaving it out would join the
+// two. Leaving it out only adds pairs, so a sweep is redone just as far as it changes, and only
+// when it's next read. Gaps of one length come from the last to the first, and take one sweep each
+// way.
+//
+// Nothing here is proved. `is_sure` checks what it finds.
+part of certainty
+
+// The stages from `first` up to `end`. All paths are at one node as the first begins, and again as
+// `end` does, unless that's the last stage. So no other gap bears on a step between those nodes.
+pub data Region { first: Int, end: Int }
+
+pub fn Region.has(self, at: Int) -> Bool { @first <= at < @end }
+
+pub fn Survey.region_of(self, flow: Flow, doubt: Doubt) -> Region {
+  var first = 0
+  for at, stage in @stages {
+    if stage.entries.size > 1 { continue }
+    if flow.nodes[stage.entries.key_at(0)].step >= doubt.step { return Region { first, end: at } }
+    first = at
+  }
+
+  Region { first, end: @stages.size - 1 }
+}
+
+// Tries leaving out each of `spare` in turn, and returns those that have to stay. They're in the
+// doubt's region, and are sure to settle it together with `asked`.
+//
+// It only follows the path that runs the step while that's within `depth` nodes of it. So it may
+// leave out too much, but never keeps a gap without cause. If what it keeps is enough, a deeper
+// search would have kept the same.
+pub fn Survey.sift(
+  self,
+  flow: Flow,
+  doubt: Doubt,
+  asked: Set<Int>,
+  spare: [Int],
+  depth: Int,
+) -> List<Int> {
+  claim every at in result { spare.has(at) }
+
+  region = @region_of(flow, doubt)
+  ground = Ground {
+    flow,
+    stages: @stages[region.first..=region.end],
+    doubt,
+    reversed: doubt.reversed(),
+    is_near: doubt.surroundings(depth),
+  }
+
+  var sieve = Sieve.new(ground, region.end == @stages.size - 1), needed = List<Int>()
+  for at in asked.keys() + spare {
+    if region.has(at) { sieve.is_asked[at - region.first] = true }
+  }
+
+  for at in spare {
+    if not sieve.leave_out(ground, at - region.first) { needed.push(at) }
+  }
+
+  needed
+}
+
+fn Doubt.reversed(self) -> Doubt {
+  Doubt { ..self, running: reversed_links(@running), avoiding: reversed_links(@avoiding) }
+}
+
+fn reversed_links(links: [List<Int>]) -> List<List<Int>> {
+  var sources = List.filled(links.size, List<Int>())
+  for from, targets in links {
+    for to in targets { sources[to].push(from) }
+  }
+
+  sources
+}
+
+// Those after the step are counted along the edges, since a timeout may be far down the listing.
+fn Doubt.surroundings(self, depth: Int) -> List<Bool> {
+  var is_near = List.filled(@running.size, false)
+  is_near[max(@nodes[0] - depth, 0)..@nodes[0]].fill(true)
+  for node, _ in spread(@running, Window { low: 0, high: @running.size }, @nodes, depth) {
+    is_near[node] = true
+  }
+
+  is_near
+}
+
+// What stays the same as gaps are left out. The stages are the region's, and the one after it.
+data Ground {
+  flow: read Flow,
+  stages: [Stage],
+  doubt: read Doubt,
+  reversed: Doubt,
+  is_near: List<Bool>,
+}
+
+// The pairs at the start of each stage. They're stale if they've grown, or the stage that they go
+// on to has been left out, since they were last taken through it.
+data Sweep { pairs: List<List<Block>>, is_stale: List<Bool> }
+
+fn Sweep.new(size: Int) -> Sweep {
+  Sweep { pairs: List.filled(size, List<Block>()), is_stale: List.filled(size, true) }
+}
+
+// `blocks` has every pair that was apart there, so counting them shows whether any is new.
+fn Sweep.grow(edit self, at: Int, take blocks: List<Block>) {
+  if pairs.count_apart(blocks) == pairs.count_apart(@pairs[at]) { return }
+  @pairs[at] = blocks
+  @is_stale[at] = true
+}
+
+// `forward` is up to date as far as the stage `forward_to`, and `backward` back to `backward_to`.
+data Sieve {
+  is_asked: List<Bool>,
+  forward: Sweep,
+  backward: Sweep,
+  forward_to: Int,
+  backward_to: Int,
+}
+
+fn Sieve.new(ground: Ground, is_endless: Bool) -> Sieve {
+  size = ground.stages.size
+  var backward = Sweep.new(size)
+  if is_endless {
+    // Both paths may halt after the last report, so they needn't meet again.
+    entries = ground.stages[size - 1].entries.keys()
+    step = ground.doubt.step
+    backward.pairs[size - 1] = ground.tidy(size - 1, [
+      Block {
+        running: entries.filter(node => ground.flow.nodes[node].step >= step),
+        avoiding: entries.filter(node => ground.flow.nodes[node].step != step),
+      },
+    ])
+  }
+
+  Sieve {
+    is_asked: ground.stages.map(stage => stage.stretch.room == 0),
+    forward: Sweep.new(size),
+    backward,
+    forward_to: 0,
+    backward_to: size - 1,
+  }
+}
+
+// Returns false, and keeps the gap, if two paths could then differ about the step.
+fn Sieve.leave_out(edit self, ground: Ground, at: Int) -> Bool {
+  @sweep_backward(ground, at + 1)
+  reached = ground.pull(at, false, @backward.pairs[at + 1])
+  if reached.any(block => block.meetings().any(node => ground.can_part_at(at, node))) {
+    return false
+  }
+
+  before = ground.tidy(at, reached)
+  if not before.is_empty() {
+    @sweep_forward(ground, at)
+    if pairs.overlap(before, @forward.pairs[at]) { return false }
+  }
+
+  @is_asked[at] = false
+  @forward.is_stale[at] = true
+  @forward_to = min(@forward_to, at)
+  @backward.is_stale[at + 1] = false
+  @backward.grow(at, before)
+  @backward_to = at
+  true
+}
+
+fn Sieve.sweep_forward(edit self, ground: Ground, to: Int) {
+  while @forward_to < to {
+    at = @forward_to
+    if replace(edit @forward.is_stale[at], false) {
+      reached = ground.push(at, @is_asked[at], @forward.pairs[at])
+      @forward.grow(at + 1, ground.tidy(at + 1, reached))
+    }
+
+    @forward_to += 1
+  }
+}
+
+fn Sieve.sweep_backward(edit self, ground: Ground, to: Int) {
+  while @backward_to > to {
+    at = @backward_to - 1
+    if replace(edit @backward.is_stale[at + 1], false) {
+      reached = ground.pull(at, @is_asked[at], @backward.pairs[at + 1])
+      @backward.grow(at, ground.tidy(at, reached))
+    }
+
+    @backward_to -= 1
+  }
+}
+
+fn Ground.can_part_at(self, at: Int, node: Int) -> Bool {
+  @is_near[node] and @flow.nodes[node].step < @doubt.step and @stages[at].entries.has(node)
+}
+
+// Where the pairs can be after the stage, along with any that part in it.
+fn Ground.push(self, at: Int, is_asked: Bool, blocks: [Block]) -> List<Block> {
+  stage = @stages[at]
+  var begun = copy blocks
+  if not is_asked or stage.erased > 0 {
+    begun = with_partings(@flow, @doubt, stage.entries.filter(node => @is_near[node]), begun)
+  }
+
+  filled = if not is_asked {
+    begun.map(block => fill_freely(@doubt, stage, block))
+  } else if stage.erased == 0 {
+    fill_alike(@flow, @doubt, stage, begun)
+  } else {
+    fill_partly(@flow, @doubt, stage, begun)
+  }
+
+  if stage.stretch.event is none { return filled }
+  filled.map(block => move_both(@doubt, @stages[at + 1].window, block))
+}
+
+// Where pairs can be before the stage, if after it they're in `blocks`, or together past the step.
+fn Ground.pull(self, at: Int, is_asked: Bool, blocks: [Block]) -> List<Block> {
+  stage = @stages[at]
+  var reached = copy blocks
+  met = Set.of(blocks.flat_map(block => block.meetings()))
+  for node in @stages[at + 1].entries {
+    if @is_near[node] and @flow.nodes[node].step > @doubt.step and not met.has(node) {
+      reached.push(Block { running: [node], avoiding: [node] })
+    }
+  }
+
+  if stage.stretch.event is not none {
+    reached = reached.map(block => move_both(@reversed, stage.window, block))
+  }
+
+  missing = if is_asked { stage.erased } else { stage.stretch.room }
+  if missing < stage.stretch.room {
+    // Going back, it's the nodes that the paths leave that report alike, and not those they get to.
+    last = reached.flat_map(block => split_by_report(@flow, block))
+    tail = stage.part(stage.stretch.room - missing - 1)
+    for block in fill_alike(@flow, @reversed, tail, last) {
+      reached.push(move_both(@reversed, stage.window, block))
+    }
+  }
+
+  if missing == 0 { return reached }
+  head = stage.part(missing)
+  reached.map(block => fill_freely(@reversed, head, block))
+}
+
+// Keeps the pairs that can begin the stage. Those that are together needn't be kept, since `push`
+// and `pull` add them again.
+fn Ground.tidy(self, at: Int, take blocks: List<Block>) -> List<Block> {
+  entries = @stages[at].entries
+  for edit block in blocks {
+    block.running.retain(node => @is_near[node] and entries.has(node))
+    if not block.running.is_empty() { block.avoiding.retain(node => entries.has(node)) }
+  }
+
+  blocks.retain(block => block.running.size > 1 or block.running != block.avoiding)
+  pairs.merge(blocks)
+}
