@@ -1,7 +1,7 @@
 // Chooses the gaps to have sent again, so that they're sure to settle the wanted steps.
 part proofs/request
 
-import ./certainty { Doubt, Survey, settles }
+import ./certainty { Doubt, Region, Survey, settles }
 import ./evidence { Evidence }
 import ./explanation { Explanation }
 import ./flow { Flow }
@@ -103,25 +103,47 @@ pub fn choose(
   claim fits(result.gaps, pass.room)
 
   survey = Survey.new(plan.flow, found.trace).erasing(found.evidence, pass.oldest)
-  draft = take_turns(plan, received, found, survey, wanted, pass)
-  gaps = gaps_of(found.evidence, draft.asked, pass.oldest)
-  prove every verdict in draft.verdicts {
-    if verdict.outcome is :sure { are_sure_to_settle(plan, received, gaps, verdict.step) }
-  } by {
-    listed_gaps_settle(
-      plan, received, found.evidence, survey, draft.asked, pass.oldest, gaps, verdict.step,
-    )
-  }
-
+  Draft { asked, turns } = take_turns(plan, received, found, survey, wanted, pass)
+  verdicts = turns.map(turn => turn.verdict(found.evidence, asked, pass.oldest))
   proof listed_gaps_are_whole(plan, received, found.evidence, pass.oldest)
-  verdicts = tell_too_late(plan.flow, found.evidence, survey, pass.oldest, draft.verdicts)
-  Request { gaps, verdicts }
+  Request {
+    gaps: gaps_of(found.evidence, asked, pass.oldest),
+    verdicts: tell_too_late(plan.flow, found.evidence, survey, pass.oldest, verdicts),
+  }
 }
 
-// The stretches that are asked for, and what the last round found.
-data Draft { asked: Set<Int>, verdicts: List<Verdict> }
+type Need =
+  | unweighed
+  | already(Mark)
+  | unmet                        // even all the gaps that aren't erased aren't enough
+  | stretches(Set<Int>, Region)  // enough with those that are asked for, and perhaps among them
 
-// Goes round the wanted steps until a round adds nothing.
+// Whether the step may need something else, now that `asked` has gained the stretches in `added`.
+// Gaps that it was keeping anyway make no difference, and nor do those outside its region.
+fn Need.is_outdated(self, asked: Set<Int>, added: Set<Int>) -> Bool {
+  :stretches(needed, region) = self else return false
+  added.any(at => region.has(at) and not needed.has(at)) and not asked.has_all(needed)
+}
+
+data Turn { step: Int, need: Need }
+
+fn Turn.verdict(self, evidence: Evidence, asked: Set<Int>, oldest: Int) -> Verdict {
+  outcome: Outcome = match @need {
+    :unweighed => panic("the last round weighed every step")
+    :already(mark) => :already(mark)
+    :unmet => :still_to_come
+    :stretches(needed, _) if asked.has_all(needed) => :sure
+    :stretches(needed, _) => :no_room(gaps_of(evidence, needed.difference(asked), oldest))
+  }
+
+  Verdict { step: @step, outcome }
+}
+
+// The stretches that are asked for, and what each wanted step needs.
+data Draft { asked: Set<Int>, turns: List<Turn> }
+
+// Goes round the wanted steps until a round adds nothing. A step is weighed again only if it may
+// need something else.
 fn take_turns(
   plan: Plan,
   received: Record,
@@ -134,29 +156,38 @@ fn take_turns(
 
   claim are_gaps(found.evidence, result.asked, pass.oldest)
   claim fits(gaps_of(found.evidence, result.asked, pass.oldest), pass.room)
-  claim are_kept(plan, received, found.evidence, survey, result.asked, result.verdicts)
 
   var asked = Set<Int>()
-  loop {
-    invariant are_gaps(found.evidence, asked, pass.oldest)
-    invariant fits(gaps_of(found.evidence, asked, pass.oldest), pass.room)
+  var turns = wanted.map(step => Turn {
+    step,
+    need: match found.findings.marks[step] {
+      :unknown => :unweighed
+      mark => :already(mark)
+    },
+  })
 
-    var verdicts = List<Verdict>()
+  loop {
     before = asked.size
-    for step in wanted {
-      spec earlier = asked
-      outcome: Outcome = match found.findings.marks[step] {
-        :unknown => ask_for(plan, received, found, survey, step, pass, edit asked)
-        mark => :already(mark)
+    for at in 0..turns.size {
+      if turns[at].need is :unweighed {
+        turns[at].need = weigh(plan, received, found, survey, turns[at].step, pass.oldest, asked)
       }
 
-      proof more_gaps_keep_verdicts(
-        plan, received, found.evidence, survey, earlier, asked, verdicts,
-      )
-      verdicts.push(Verdict { step, outcome })
+      :stretches(needed, _) = turns[at].need else continue
+      added = needed.difference(asked)
+      if added.is_empty() { continue }
+      more = asked.union(added)
+      if pass.room is some(most) and size(gaps_of(found.evidence, more, pass.oldest)) > most {
+        continue
+      }
+
+      asked = more
+      for edit turn in turns {
+        if turn.need.is_outdated(asked, added) { turn.need = :unweighed }
+      }
     }
 
-    if asked.size == before { return Draft { asked, verdicts } }
+    if asked.size == before { return Draft { asked, turns } }
   }
 }
 
@@ -182,73 +213,38 @@ fn tell_too_late(
   })
 }
 
-// Adds what the step needs to the stretches that are asked for, if all of it fits.
-fn ask_for(
+// Begins with all the gaps that aren't erased, and leaves out each that isn't asked for and that
+// the step can do without: the longest first, and of equals the later.
+fn weigh(
   plan: Plan,
   received: Record,
   found: Explanation,
   survey: Survey,
   step: Int,
-  pass: Pass,
-  edit asked: Set<Int>,
-) -> Outcome {
-  proved require found.covers(plan, received) and survey.covers(plan.flow, found.trace)
-  proved require are_gaps(found.evidence, asked, pass.oldest)
-
-  claim are_gaps(found.evidence, asked, pass.oldest) and every at in old asked { asked.has(at) }
-  claim if result is :sure {
-    fits(gaps_of(found.evidence, asked, pass.oldest), pass.room)
-      and settles(plan, received, found.evidence, survey, asked, step)
-  } else {
-    identical(asked, old asked)
-  }
-
-  doubt = Doubt.new(plan.flow, step)
-  enough =
-    whittle(plan.flow, found.evidence, survey, doubt, pass.oldest, asked) else return :still_to_come
-
-  if pass.room is some(most) and size(gaps_of(found.evidence, enough, pass.oldest)) > most {
-    return :no_room(gaps_of(found.evidence, enough.difference(asked), pass.oldest))
-  }
-
-  proof certainty.sure_gaps_settle(plan, received, found, survey, doubt, enough, step)
-  asked = enough
-  :sure
-}
-
-// Begins with all the gaps that aren't erased, and leaves out each that isn't asked for and that
-// the doubt can do without: the longest first, and of equals the later. Returns none if even all
-// aren't enough.
-fn whittle(
-  flow: Flow,
-  evidence: Evidence,
-  survey: Survey,
-  doubt: Doubt,
   oldest: Int,
   asked: Set<Int>,
-) -> Set<Int>? {
-  claim if result is some(enough) and are_gaps(evidence, asked, oldest) {
-    are_gaps(evidence, enough, oldest) and every at in asked { enough.has(at) }
-  }
+) -> Need {
+  proved require found.covers(plan, received) and survey.covers(plan.flow, found.trace)
 
-  claim if result is some(enough) { not survey.has_rivals(flow, doubt, enough) }
-
-  gaps = stretches_with_gaps(evidence, oldest)
-  if not survey.is_sure(flow, doubt, Set.of(gaps)) { return none }
+  flow = plan.flow
+  doubt = Doubt.new(flow, step)
+  gaps = stretches_with_gaps(found.evidence, oldest)
+  if not survey.is_sure(flow, doubt, Set.of(gaps)) { return :unmet }
   region = survey.region_of(flow, doubt)
   spare = gaps
     .filter(at => region.has(at) and not asked.has(at))
-    .sorted_by(at => (-size([evidence.gap_from(at, oldest)]), -at))
+    .sorted_by(at => (-size([found.evidence.gap_from(at, oldest)]), -at))
 
   // Most doubts are decided near the step, where sifting is much quicker.
-  var kept = asked, depth = 0
-  while not survey.is_sure(flow, doubt, kept) {
+  var needed = Set<Int>(), depth = 0
+  while not survey.is_sure(flow, doubt, needed.union(asked)) {
     if depth >= flow.nodes.size { panic("sifting the whole plan keeps enough") }
     depth = max(4 * depth, 16)
-    kept = asked.union(Set.of(survey.sift(flow, doubt, asked, spare, depth)))
+    needed = Set.of(survey.sift(flow, doubt, asked, spare, depth))
   }
 
-  kept
+  proof certainty.sure_gaps_settle(plan, received, found, survey, doubt, asked.union(needed), step)
+  :stretches(needed, region)
 }
 
 // Those that have a missing number from `oldest` on.
