@@ -6,12 +6,13 @@
 // can only part in a gap that isn't asked for, or among the numbers that the rover has erased.
 part sweeps, proofs/certainty, proofs/certainty_histories
 
+import bitset { BitSet }
 import ./consistency { Stretch }
 import ./evidence { Evidence, are_notes, start_of }
 import ./explanation { Explanation, history_is_traced, history_lasts }
 import ./flow { Flow }
 import ./history { History, can_avoid, can_number, can_run }
-import ./nearby { Window, is_spread, is_within, spread }
+import ./nearby { Window, is_spread, is_within, reach, spread }
 import ./pairs { Block, Pair, has_pair }
 import ./plan { Plan }
 import ./record { Record }
@@ -366,19 +367,10 @@ fn fill_freely(doubt: Doubt, stage: Stage, block: Block) -> Block {
     if doubt.crosses(stage, leg) and block.has(leg.start()) { result.has(leg.end()) }
   }
 
-  running = spread(doubt.running, stage.window, block.running, stage.stretch.room)
-  avoiding = spread(doubt.avoiding, stage.window, block.avoiding, stage.stretch.room)
-  prove every leg: Leg {
-    if doubt.crosses(stage, leg) and block.has(leg.start()) {
-      running.has(leg.end().one) and avoiding.has(leg.end().other)
-    }
-  } by {
-    spreads_keep_up(
-      leg, doubt.running, doubt.avoiding, stage.window, running, avoiding, stage.stretch.room,
-    )
+  Block {
+    running: reach(doubt.running, stage.window, block.running, stage.stretch.room),
+    avoiding: reach(doubt.avoiding, stage.window, block.avoiding, stage.stretch.room),
   }
-
-  Block.new(running.keys(), avoiding.keys())
 }
 
 // Where the pairs can be after a gap that both paths fill with the same reports. The shortest lists
@@ -414,7 +406,7 @@ fn fill_alike(flow: Flow, doubt: Doubt, stage: Stage, blocks: [Block]) -> List<B
     stays_held(flow, doubt, stage, reached, leg, stage.stretch.room)
   }
 
-  reached.keys()
+  reached.into_list()
 }
 
 // Where the pairs can be after a gap whose erased reports stay missing, and whose others are the
@@ -525,13 +517,33 @@ fn split_by_report(flow: Flow, block: Block) -> List<Block> {
     if block.has(pair) and report_alike(flow, pair.one, pair.other) { has_pair(result, pair) }
   }
 
-  others = block.avoiding.group_by(node => flow.nodes[node].event)
   var alike = List<Block>()
+
+  // Most blocks have only a few running nodes, and then a Map costs more than it saves.
+  if block.running.size <= 8 {
+    for at, one in block.running {
+      if block.running[..at].any(node => reports_as(flow, node, one))
+          or not block.avoiding.any(node => reports_as(flow, node, one)) {
+        continue
+      }
+
+      running = block.running.filter(node => reports_as(flow, node, one))
+      alike.push(Block.new(running, block.avoiding.filter(node => reports_as(flow, node, one))))
+    }
+
+    return alike
+  }
+
+  others = block.avoiding.group_by(node => flow.nodes[node].event)
   for event, running in block.running.group_by(node => flow.nodes[node].event) {
     if others.get(event) is some(avoiding) { alike.push(Block.new(running, avoiding)) }
   }
 
   alike
+}
+
+fn reports_as(flow: Flow, node: Int, other: Int) -> Bool {
+  flow.nodes[node].event == flow.nodes[other].event
 }
 
 // Where the pairs can be once the report that ends the stage has been issued. `leads` are the next
@@ -565,5 +577,12 @@ fn enter(links: [List<Int>], stage: Stage, next: Stage, nodes: [Int]) -> List<In
   }
 
   if stage.stretch.event is none { return nodes.filter(node => next.entries.has(node)) }
-  nodes.flat_map(from => links[from].filter(to => next.entries.has(to)))
+  var entered = List<Int>()
+  for from in nodes {
+    for to in links[from] {
+      if next.entries.has(to) { entered.push(to) }
+    }
+  }
+
+  entered
 }

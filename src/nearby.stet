@@ -1,4 +1,5 @@
 // A breadth-first search that's proved to miss nothing within its limit, and to invent nothing.
+import bitset { BitSet }
 
 // The nodes that a search may move to.
 pub data Window { low: Int, high: Int }
@@ -74,6 +75,30 @@ fn advance(
   }
 
   reached
+}
+
+// The nodes that `spread` would find from those of `starts` that are in the window, in rising
+// order.
+pub fn reach(links: [List<Int>], window: Window, starts: [Int], limit: Int) -> List<Int> {
+  var seen = BitSet.new(), found = List<Int>(), done = 0, distance = 0
+  found.reserve(2 * starts.size + 32)
+  for node in starts {
+    if window.has(node) and seen.add(node - window.low) { found.push(node) }
+  }
+
+  while distance < limit and done < found.size {
+    end = found.size
+    for i in done..end {
+      for to in links[found[i]] {
+        if window.has(to) and seen.add(to - window.low) { found.push(to) }
+      }
+    }
+
+    done = end
+    distance += 1
+  }
+
+  seen.list().map(offset => window.low + offset)
 }
 
 // Some chain of exactly `steps` links leads from one of `starts` to the node.

@@ -21,6 +21,20 @@ pub fn Block.new(take running: List<Int>, take avoiding: List<Int>) -> Block {
 fn in_order(take nodes: List<Int>) -> List<Int> {
   claim every node: Int { result.has(node) == (old nodes).has(node) }
 
+  // Where many nodes lie close together, ticking them off is quicker than sorting them.
+  if nodes.size > 16
+      and (nodes.min(), nodes.max()) is (some(low), some(high))
+      and high - low < 16 * nodes.size {
+    var is_there = List.filled(high - low + 1, false)
+    for node in nodes { is_there[node - low] = true }
+    nodes.clear()
+    for offset in 0..is_there.size {
+      if is_there[offset] { nodes.push(low + offset) }
+    }
+
+    return nodes
+  }
+
   nodes.sort()
   nodes.dedup()
   nodes

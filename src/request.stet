@@ -239,7 +239,7 @@ fn weigh(
   var needed = Set<Int>(), depth = 0
   while not survey.is_sure(flow, doubt, needed.union(asked)) {
     if depth >= flow.nodes.size { panic("sifting the whole plan keeps enough") }
-    depth = max(4 * depth, 16)
+    depth = max(8 * depth, 16)
     needed = Set.of(survey.sift(flow, doubt, asked, spare, depth))
   }
 

@@ -248,10 +248,13 @@ fn Ground.pull(self, at: Int, is_asked: Bool, blocks: [Block]) -> List<Block> {
 // Keeps the pairs that can begin the stage. Those that are together needn't be kept, since `push`
 // and `pull` add them again.
 fn Ground.tidy(self, at: Int, take blocks: List<Block>) -> List<Block> {
-  entries = @stages[at].entries
+  // These are looked up so often that bits pay for themselves.
+  low = @stages[at].window.low
+  var entries = BitSet.new()
+  for node in @stages[at].entries { entries.add(node - low) }
   for edit block in blocks {
-    block.running.retain(node => @is_near[node] and entries.has(node))
-    if not block.running.is_empty() { block.avoiding.retain(node => entries.has(node)) }
+    block.running.retain(node => @is_near[node] and entries.has(node - low))
+    if not block.running.is_empty() { block.avoiding.retain(node => entries.has(node - low)) }
   }
 
   blocks.retain(block => block.running.size > 1 or block.running != block.avoiding)
