@@ -1,6 +1,7 @@
 // Chooses the gaps to have sent again, so that they're sure to settle the wanted steps.
 part proofs/request
 
+import parallel
 import ./certainty { Doubt, Region, Survey, settles }
 import ./evidence { Evidence }
 import ./explanation { Explanation }
@@ -139,6 +140,9 @@ fn Turn.verdict(self, evidence: Evidence, asked: Set<Int>, oldest: Int) -> Verdi
   Verdict { step: @step, outcome }
 }
 
+// How many steps may be weighed ahead of their turns, to keep all the cores busy.
+const most_ahead = 31
+
 // The stretches that are asked for, and what each wanted step needs.
 data Draft { asked: Set<Int>, turns: List<Turn> }
 
@@ -166,11 +170,14 @@ fn take_turns(
     },
   })
 
+  var misses = 0  // how many steps have had no room since the request last grew
   loop {
     before = asked.size
     for at in 0..turns.size {
       if turns[at].need is :unweighed {
-        turns[at].need = weigh(plan, received, found, survey, turns[at].step, pass.oldest, asked)
+        // Once steps stop fitting, the next few are unlikely to change the request either.
+        end = min(at + 1 + min(misses, most_ahead), turns.size)
+        weigh_all(plan, received, found, survey, pass.oldest, asked, edit turns[at..end])
       }
 
       :stretches(needed, _) = turns[at].need else continue
@@ -178,10 +185,12 @@ fn take_turns(
       if added.is_empty() { continue }
       more = asked.union(added)
       if pass.room is some(most) and size(gaps_of(found.evidence, more, pass.oldest)) > most {
+        misses += 1
         continue
       }
 
       asked = more
+      misses = 0
       for edit turn in turns {
         if turn.need.is_outdated(asked, added) { turn.need = :unweighed }
       }
@@ -213,6 +222,25 @@ fn tell_too_late(
   })
 }
 
+fn weigh_all(
+  plan: Plan,
+  received: Record,
+  found: Explanation,
+  survey: Survey,
+  oldest: Int,
+  asked: Set<Int>,
+  edit turns: [Turn],
+) {
+  proved require found.covers(plan, received) and survey.covers(plan.flow, found.trace)
+
+  weighed = parallel.map(turns, turn => {
+    if turn.need is not :unweighed { return turn }
+    Turn { ..turn, need: weigh(plan, received, found, survey, turn.step, oldest, asked) }
+  })
+
+  for at, turn in weighed { turns[at] = turn }
+}
+
 // Begins with all the gaps that aren't erased, and leaves out each that isn't asked for and that
 // the step can do without: the longest first, and of equals the later.
 fn weigh(
@@ -236,15 +264,15 @@ fn weigh(
     .sorted_by(at => (-size([found.evidence.gap_from(at, oldest)]), -at))
 
   // Most doubts are decided near the step, where sifting is much quicker.
-  var needed = Set<Int>(), depth = 0
-  while not survey.is_sure(flow, doubt, needed.union(asked)) {
+  var enough = asked, depth = 0
+  while not survey.is_sure(flow, doubt, enough) {
     if depth >= flow.nodes.size { panic("sifting the whole plan keeps enough") }
     depth = max(8 * depth, 16)
-    needed = Set.of(survey.sift(flow, doubt, asked, spare, depth))
+    enough = Set.of(survey.sift(flow, doubt, asked, spare, depth)).union(asked)
   }
 
-  proof certainty.sure_gaps_settle(plan, received, found, survey, doubt, asked.union(needed), step)
-  :stretches(needed, region)
+  proof certainty.sure_gaps_settle(plan, received, found, survey, doubt, enough, step)
+  :stretches(enough.difference(asked), region)
 }
 
 // Those that have a missing number from `oldest` on.
