@@ -26,6 +26,9 @@ pub fn Survey.region_of(self, flow: Flow, doubt: Doubt) -> Region {
   Region { first, end: @stages.size - 1 }
 }
 
+// How much further from the step than a search's depth the paths may part, or meet again.
+const leeway = 48
+
 // Tries leaving out each of `spare` in turn, and returns those that have to stay. They're in the
 // doubt's region, and are sure to settle it together with `asked`.
 //
@@ -43,12 +46,14 @@ pub fn Survey.sift(
   claim every at in result { spare.has(at) }
 
   region = @region_of(flow, doubt)
+  confined = doubt.confined(depth + leeway)
   ground = Ground {
     flow,
     stages: @stages[region.first..=region.end],
-    doubt,
-    reversed: doubt.reversed(),
+    doubt: confined,
+    reversed: confined.reversed(),
     is_near: doubt.surroundings(depth),
+    is_open: doubt.surroundings(depth + leeway),
   }
 
   var sieve = Sieve.new(ground, region.end == @stages.size - 1), needed = List<Int>()
@@ -61,6 +66,23 @@ pub fn Survey.sift(
   }
 
   needed
+}
+
+// The path that runs the step keeps near it. The other parts from it there, and may go on anywhere.
+fn Doubt.confined(self, depth: Int) -> Doubt {
+  is_near = @surroundings(depth)
+  Doubt {
+    step: @step,
+    nodes: @nodes,
+    running: List.filled_by(
+      @running.size,
+      from => @running[from].filter(to => is_near[from] and is_near[to]),
+    ),
+    avoiding: List.filled_by(
+      @avoiding.size,
+      from => @avoiding[from].filter(_ => from >= @nodes[0] - depth),
+    ),
+  }
 }
 
 fn Doubt.reversed(self) -> Doubt {
@@ -80,9 +102,8 @@ fn reversed_links(links: [List<Int>]) -> List<List<Int>> {
 fn Doubt.surroundings(self, depth: Int) -> List<Bool> {
   var is_near = List.filled(@running.size, false)
   is_near[max(@nodes[0] - depth, 0)..@nodes[0]].fill(true)
-  for node, _ in spread(@running, Window { low: 0, high: @running.size }, @nodes, depth) {
-    is_near[node] = true
-  }
+  after = spread(@running, Window { low: 0, high: @running.size }, @nodes, depth)
+  for node in after.keys().first_items(depth) { is_near[node] = true }
 
   is_near
 }
@@ -94,6 +115,7 @@ data Ground {
   doubt: read Doubt,
   reversed: Doubt,
   is_near: List<Bool>,
+  is_open: List<Bool>,
 }
 
 // The pairs at the start of each stage. They're stale if they've grown, or the stage that they go
@@ -192,7 +214,7 @@ fn Sieve.sweep_backward(edit self, ground: Ground, to: Int) {
 }
 
 fn Ground.can_part_at(self, at: Int, node: Int) -> Bool {
-  @is_near[node] and @flow.nodes[node].step < @doubt.step and @stages[at].entries.has(node)
+  @flow.nodes[node].step < @doubt.step and @stages[at].entries.has(node)
 }
 
 // Where the pairs can be after the stage, along with any that part in it.
@@ -221,7 +243,7 @@ fn Ground.pull(self, at: Int, is_asked: Bool, blocks: [Block]) -> List<Block> {
   var reached = copy blocks
   met = Set.of(blocks.flat_map(block => block.meetings()))
   for node in @stages[at + 1].entries {
-    if @is_near[node] and @flow.nodes[node].step > @doubt.step and not met.has(node) {
+    if @is_open[node] and @flow.nodes[node].step > @doubt.step and not met.has(node) {
       reached.push(Block { running: [node], avoiding: [node] })
     }
   }
