@@ -147,6 +147,9 @@ pub fn Doubt.new(flow: Flow, step: Int) -> Doubt {
   Doubt { step, nodes, running, avoiding }
 }
 
+// The lowest node that's within `depth` nodes of the step.
+pub fn Doubt.floor(self, depth: Int) -> Int { max(@nodes[0] - depth, 0) }
+
 pub spec fn Survey.has_rivals(self, flow: Flow, doubt: Doubt, asked: Set<Int>) -> Bool {
   opaque
   any rivals: Rivals { @are_rivals(flow, doubt, asked, rivals) }
@@ -171,23 +174,25 @@ pub spec fn settles(
   }
 }
 
-// `asked` has the stretches whose missing numbers are to be sent again.
-pub fn Survey.is_sure(self, flow: Flow, doubt: Doubt, asked: Set<Int>) -> Bool {
-  claim if result { not @has_rivals(flow, doubt, asked) }
+// `asked` has the stretches whose missing numbers are to be sent again. A `floor` above 0 is
+// quicker, but misses the paths that part at an earlier node, so only false is then to be trusted.
+pub fn Survey.is_sure(self, flow: Flow, doubt: Doubt, asked: Set<Int>, floor: Int = 0) -> Bool {
+  claim if result and floor == 0 { not @has_rivals(flow, doubt, asked) }
 
-  leads = @leads(flow, doubt, asked)
+  leads = @leads(flow, doubt, asked, floor)
   last = @stages.size - 1
   var blocks = List<Block>()
   for at in 0..last {
     invariant every rivals: Rivals {
-      if @are_rivals(flow, doubt, asked, rivals) {
+      if floor == 0 and @are_rivals(flow, doubt, asked, rivals) {
         has_pair(blocks, rivals.legs[at].start())
           or can_wait(flow, doubt, leads[at], rivals.legs[at].start())
       }
     }
 
     prove every rivals: Rivals {
-      if @are_rivals(flow, doubt, asked, rivals)
+      if floor == 0
+          and @are_rivals(flow, doubt, asked, rivals)
           and is_idle(flow, doubt, @fills(asked, at), leads[at], rivals.legs[at].start()) {
         can_wait(flow, doubt, leads[at + 1], rivals.legs[at + 1].start())
       }
@@ -203,7 +208,7 @@ pub fn Survey.is_sure(self, flow: Flow, doubt: Doubt, asked: Set<Int>) -> Bool {
   }
 
   prove every rivals: Rivals {
-    if @are_rivals(flow, doubt, asked, rivals) {
+    if floor == 0 and @are_rivals(flow, doubt, asked, rivals) {
       not is_idle(flow, doubt, false, leads[last], rivals.legs[last].start())
     }
   } by {
@@ -284,13 +289,13 @@ fn Survey.cross(
 
 // For each stage, the entries from which a path can get to the step before a report gives away
 // where it is. Any other pair is brought together again before the step, so it needn't be followed.
-fn Survey.leads(self, flow: Flow, doubt: Doubt, asked: Set<Int>) -> List<Set<Int>> {
+fn Survey.leads(self, flow: Flow, doubt: Doubt, asked: Set<Int>, floor: Int) -> List<Set<Int>> {
   claim result.size == @stages.size
-  claim @are_leads(flow, doubt, asked, result, 0)
+  claim if floor == 0 { @are_leads(flow, doubt, asked, result, 0) }
 
   var leads = List.filled(@stages.size, Set<Int>())
   for at in reverse 0..@stages.size {
-    invariant @are_leads(flow, doubt, asked, leads, at)
+    invariant if floor == 0 { @are_leads(flow, doubt, asked, leads, at) }
 
     stage = @stages[at]
     var goals = doubt.nodes.filter(node => stage.window.has(node))
@@ -300,7 +305,7 @@ fn Survey.leads(self, flow: Flow, doubt: Doubt, asked: Set<Int>) -> List<Set<Int
 
     if goals.is_empty() { continue }
     links = if asked.has(at) and stage.erased == 0 { @masked } else { flow.previous }
-    leads[at] = entries_near(links, stage, goals)
+    leads[at] = entries_near(links, stage, goals, floor)
   }
 
   leads
@@ -316,8 +321,10 @@ fn before_report(flow: Flow, stage: Stage, nodes: Set<Int>) -> List<Int> {
   nodes.keys().flat_map(node => flow.previous[node])
 }
 
-fn entries_near(links: [List<Int>], stage: Stage, goals: [Int]) -> Set<Int> {
-  claim every goal in goals { has_ways_to(links, stage, goal, result) }
+fn entries_near(links: [List<Int>], stage: Stage, goals: [Int], floor: Int) -> Set<Int> {
+  claim if floor == 0 {
+    every goal in goals { has_ways_to(links, stage, goal, result) }
+  }
 
   near = spread(links, stage.window, goals, stage.stretch.room)
   prove every leg: Leg {
@@ -330,7 +337,7 @@ fn entries_near(links: [List<Int>], stage: Stage, goals: [Int]) -> Set<Int> {
     spread_retraces(links, stage, near, leg, i)
   }
 
-  Set.of(near.keys().filter(node => stage.entries.has(node)))
+  Set.of(near.keys().filter(node => node >= floor and stage.entries.has(node)))
 }
 
 // Adds the pairs that are still together, and so may part in the coming gap.
@@ -361,7 +368,7 @@ fn with_partings(
   blocks
 }
 
-// Where the pairs can be after a gap whose reports stay missing.
+// Where the pairs can be after a gap whose reports stay missing. The nodes aren't put in order.
 fn fill_freely(doubt: Doubt, stage: Stage, block: Block) -> Block {
   claim every leg: Leg {
     if doubt.crosses(stage, leg) and block.has(leg.start()) { result.has(leg.end()) }

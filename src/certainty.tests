@@ -196,7 +196,7 @@ test "sifting keeps just the gaps that a search for each would, if what it keeps
       expected = sift_slowly(case, survey, doubt, asked, gaps[asked.size..])
       spare = gaps[asked.size..].filter(at => survey.region_of(flow, doubt).has(at))
       for depth in [1, 4, 16, flow.nodes.size] {
-        kept = survey.sift(flow, doubt, asked, spare, depth)
+        kept = survey.sift(flow, doubt, asked, spare, Scope { before: depth, after: depth })
         if depth == flow.nodes.size or survey.is_sure(flow, doubt, asked.union(Set.of(kept))) {
           expect (seed, step, depth, kept) == (seed, step, depth, expected)
           if kept.size > 3 { exact += 1 }

@@ -1,5 +1,4 @@
 // A breadth-first search that's proved to miss nothing within its limit, and to invent nothing.
-import bitset { BitSet }
 
 // The nodes that a search may move to.
 pub data Window { low: Int, high: Int }
@@ -77,20 +76,24 @@ fn advance(
   reached
 }
 
-// The nodes that `spread` would find from those of `starts` that are in the window, in rising
-// order.
+// The widest window for which a flag for each node is quicker than a Map of a few.
+const narrow = 1 << 14
+
+// Returns the nodes that are at most `limit` links from one of `starts`, which are in the window.
 pub fn reach(links: [List<Int>], window: Window, starts: [Int], limit: Int) -> List<Int> {
-  var seen = BitSet.new(), found = List<Int>(), done = 0, distance = 0
+  if window.high - window.low > narrow { return spread(links, window, starts, limit).keys() }
+  var is_found = List.filled(window.high - window.low + 1, false), found = List<Int>()
   found.reserve(2 * starts.size + 32)
   for node in starts {
-    if window.has(node) and seen.add(node - window.low) { found.push(node) }
+    if window.has(node) and not replace(edit is_found[node - window.low], true) { found.push(node) }
   }
 
+  var done = 0, distance = 0
   while distance < limit and done < found.size {
     end = found.size
     for i in done..end {
       for to in links[found[i]] {
-        if window.has(to) and seen.add(to - window.low) { found.push(to) }
+        if window.has(to) and not replace(edit is_found[to - window.low], true) { found.push(to) }
       }
     }
 
@@ -98,7 +101,7 @@ pub fn reach(links: [List<Int>], window: Window, starts: [Int], limit: Int) -> L
     distance += 1
   }
 
-  seen.list().map(offset => window.low + offset)
+  found
 }
 
 // Some chain of exactly `steps` links leads from one of `starts` to the node.

@@ -1,7 +1,8 @@
 // A set of pairs of nodes, held as blocks, since listing the pairs would take the square of the
 // plan's size.
 
-// Pairs each of `running` with each of `avoiding`. Both are sorted, so blocks can be compared.
+// Pairs each of `running` with each of `avoiding`. `new` and `merge` sort both, as they have to be
+// for blocks to be compared, or for their meetings to be found.
 pub data Block { running: List<Int>, avoiding: List<Int> }
 
 pub spec data Pair { one: Int, other: Int }

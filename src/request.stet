@@ -2,7 +2,7 @@
 part proofs/request
 
 import parallel
-import ./certainty { Doubt, Region, Survey, settles }
+import ./certainty { Doubt, Region, Scope, Survey, settles }
 import ./evidence { Evidence }
 import ./explanation { Explanation }
 import ./flow { Flow }
@@ -263,12 +263,21 @@ fn weigh(
     .filter(at => region.has(at) and not asked.has(at))
     .sorted_by(at => (-size([found.evidence.gap_from(at, oldest)]), -at))
 
-  // Most doubts are decided near the step, where sifting is much quicker.
-  var enough = asked, depth = 0
-  while not survey.is_sure(flow, doubt, enough) {
-    if depth >= flow.nodes.size { panic("sifting the whole plan keeps enough") }
-    depth = max(8 * depth, 16)
-    enough = Set.of(survey.sift(flow, doubt, asked, spare, depth)).union(asked)
+  // Most doubts are decided near the step, where both searches are much quicker. Looking further
+  // after it costs most, and is needed least.
+  var enough = asked, depth = 32, is_whole = false
+  loop {
+    floor = doubt.floor(depth)
+    if not survey.is_sure(flow, doubt, enough, floor) {
+      if is_whole { panic("sifting the whole plan keeps enough") }
+      scope = Scope { before: depth, after: max(depth / 4, 64) }
+      enough = Set.of(survey.sift(flow, doubt, asked, spare, scope)).union(asked)
+      is_whole = min(scope.before, scope.after) >= flow.nodes.size
+    } else if floor == 0 {
+      break
+    }
+
+    depth *= 8
   }
 
   proof certainty.sure_gaps_settle(plan, received, found, survey, doubt, enough, step)

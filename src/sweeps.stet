@@ -26,34 +26,34 @@ pub fn Survey.region_of(self, flow: Flow, doubt: Doubt) -> Region {
   Region { first, end: @stages.size - 1 }
 }
 
-// How much further from the step than a search's depth the paths may part, or meet again.
-const leeway = 48
+// How many nodes before a step, and after it, a search follows the path that runs it.
+pub data Scope { before: Int, after: Int }
 
 // Tries leaving out each of `spare` in turn, and returns those that have to stay. They're in the
 // doubt's region, and are sure to settle it together with `asked`.
 //
-// It only follows the path that runs the step while that's within `depth` nodes of it. So it may
-// leave out too much, but never keeps a gap without cause. If what it keeps is enough, a deeper
-// search would have kept the same.
+// It only finds the paths that part and meet again within `scope`. So it may leave out too much,
+// but never keeps a gap without cause. If what it keeps is enough, a wider scope would keep the
+// same.
 pub fn Survey.sift(
   self,
   flow: Flow,
   doubt: Doubt,
   asked: Set<Int>,
   spare: [Int],
-  depth: Int,
+  scope: Scope,
 ) -> List<Int> {
   claim every at in result { spare.has(at) }
 
   region = @region_of(flow, doubt)
-  confined = doubt.confined(depth + leeway)
+  is_near = doubt.surroundings(scope)
+  confined = doubt.confined(is_near, doubt.floor(scope.before))
   ground = Ground {
     flow,
     stages: @stages[region.first..=region.end],
     doubt: confined,
     reversed: confined.reversed(),
-    is_near: doubt.surroundings(depth),
-    is_open: doubt.surroundings(depth + leeway),
+    is_near,
   }
 
   var sieve = Sieve.new(ground, region.end == @stages.size - 1), needed = List<Int>()
@@ -69,8 +69,7 @@ pub fn Survey.sift(
 }
 
 // The path that runs the step keeps near it. The other parts from it there, and may go on anywhere.
-fn Doubt.confined(self, depth: Int) -> Doubt {
-  is_near = @surroundings(depth)
+fn Doubt.confined(self, is_near: [Bool], floor: Int) -> Doubt {
   Doubt {
     step: @step,
     nodes: @nodes,
@@ -78,10 +77,7 @@ fn Doubt.confined(self, depth: Int) -> Doubt {
       @running.size,
       from => @running[from].filter(to => is_near[from] and is_near[to]),
     ),
-    avoiding: List.filled_by(
-      @avoiding.size,
-      from => @avoiding[from].filter(_ => from >= @nodes[0] - depth),
-    ),
+    avoiding: List.filled_by(@avoiding.size, from => @avoiding[from].filter(_ => from >= floor)),
   }
 }
 
@@ -99,11 +95,11 @@ fn reversed_links(links: [List<Int>]) -> List<List<Int>> {
 }
 
 // Those after the step are counted along the edges, since a timeout may be far down the listing.
-fn Doubt.surroundings(self, depth: Int) -> List<Bool> {
+fn Doubt.surroundings(self, scope: Scope) -> List<Bool> {
   var is_near = List.filled(@running.size, false)
-  is_near[max(@nodes[0] - depth, 0)..@nodes[0]].fill(true)
-  after = spread(@running, Window { low: 0, high: @running.size }, @nodes, depth)
-  for node in after.keys().first_items(depth) { is_near[node] = true }
+  is_near[@floor(scope.before)..@nodes[0]].fill(true)
+  after = spread(@running, Window { low: 0, high: @running.size }, @nodes, scope.after)
+  for node in after.keys().first_items(scope.after) { is_near[node] = true }
 
   is_near
 }
@@ -115,7 +111,6 @@ data Ground {
   doubt: read Doubt,
   reversed: Doubt,
   is_near: List<Bool>,
-  is_open: List<Bool>,
 }
 
 // The pairs at the start of each stage. They're stale if they've grown, or the stage that they go
@@ -170,10 +165,7 @@ fn Sieve.new(ground: Ground, is_endless: Bool) -> Sieve {
 fn Sieve.leave_out(edit self, ground: Ground, at: Int) -> Bool {
   @sweep_backward(ground, at + 1)
   reached = ground.pull(at, false, @backward.pairs[at + 1])
-  if reached.any(block => block.meetings().any(node => ground.can_part_at(at, node))) {
-    return false
-  }
-
+  if reached.any(block => ground.may_part(at, block)) { return false }
   before = ground.tidy(at, reached)
   if not before.is_empty() {
     @sweep_forward(ground, at)
@@ -213,8 +205,10 @@ fn Sieve.sweep_backward(edit self, ground: Ground, to: Int) {
   }
 }
 
-fn Ground.can_part_at(self, at: Int, node: Int) -> Bool {
-  @flow.nodes[node].step < @doubt.step and @stages[at].entries.has(node)
+// Whether the block has two paths that are still together before the step, as the stage begins.
+fn Ground.may_part(self, at: Int, block: Block) -> Bool {
+  running = block.running.filter(node => node < @doubt.nodes[0] and @stages[at].entries.has(node))
+  not running.is_empty() and not Block.new(running, block.avoiding).meetings().is_empty()
 }
 
 // Where the pairs can be after the stage, along with any that part in it.
@@ -243,7 +237,7 @@ fn Ground.pull(self, at: Int, is_asked: Bool, blocks: [Block]) -> List<Block> {
   var reached = copy blocks
   met = Set.of(blocks.flat_map(block => block.meetings()))
   for node in @stages[at + 1].entries {
-    if @is_open[node] and @flow.nodes[node].step > @doubt.step and not met.has(node) {
+    if @is_near[node] and @flow.nodes[node].step > @doubt.step and not met.has(node) {
       reached.push(Block { running: [node], avoiding: [node] })
     }
   }
