@@ -16,7 +16,7 @@ import ./nearby { Window, is_spread, is_within, reach, spread }
 import ./pairs { Block, Pair, has_pair }
 import ./plan { Plan }
 import ./record { Record }
-import ./rivals { Leg, Rivals, is_inside, is_link, report_alike, spreads_keep_up, step_of }
+import ./rivals { Leg, Rivals, is_inside, is_link, report_alike, step_of }
 import ./trace { Trace }
 
 // A stretch, the span of the nodes that consistent paths have in it, and those that they enter by.
@@ -374,10 +374,18 @@ fn fill_freely(doubt: Doubt, stage: Stage, block: Block) -> Block {
     if doubt.crosses(stage, leg) and block.has(leg.start()) { result.has(leg.end()) }
   }
 
-  Block {
-    running: reach(doubt.running, stage.window, block.running, stage.stretch.room),
-    avoiding: reach(doubt.avoiding, stage.window, block.avoiding, stage.stretch.room),
+  running = reach(doubt.running, stage.window, block.running, stage.stretch.room)
+  avoiding = reach(doubt.avoiding, stage.window, block.avoiding, stage.stretch.room)
+  prove every leg: Leg {
+    if doubt.crosses(stage, leg) and block.has(leg.start()) {
+      running.has(leg.end().one) and avoiding.has(leg.end().other)
+    }
+  } by {
+    prove leg.one().is_from(doubt.running, stage.window, block.running, stage.stretch.room)
+    prove leg.other().is_from(doubt.avoiding, stage.window, block.avoiding, stage.stretch.room)
   }
+
+  Block { running, avoiding }
 }
 
 // Where the pairs can be after a gap that both paths fill with the same reports. The shortest lists
@@ -529,6 +537,16 @@ fn split_by_report(flow: Flow, block: Block) -> List<Block> {
   // Most blocks have only a few running nodes, and then a Map costs more than it saves.
   if block.running.size <= 8 {
     for at, one in block.running {
+      invariant every done in block.running[..at] {
+        every pair: Pair {
+          if block.has(pair)
+              and report_alike(flow, pair.one, pair.other)
+              and report_alike(flow, pair.one, done) {
+            has_pair(alike, pair)
+          }
+        }
+      }
+
       if block.running[..at].any(node => reports_as(flow, node, one))
           or not block.avoiding.any(node => reports_as(flow, node, one)) {
         continue
@@ -541,12 +559,31 @@ fn split_by_report(flow: Flow, block: Block) -> List<Block> {
     return alike
   }
 
-  others = block.avoiding.group_by(node => flow.nodes[node].event)
-  for event, running in block.running.group_by(node => flow.nodes[node].event) {
+  others = by_event(flow, block.avoiding)
+  ones = by_event(flow, block.running)
+  for event, running in ones {
+    invariant every pair: Pair {
+      if block.has(pair) and report_alike(flow, pair.one, pair.other) {
+        _rest.has(flow.nodes[pair.one].event) or has_pair(alike, pair)
+      }
+    }
+
     if others.get(event) is some(avoiding) { alike.push(Block.new(running, avoiding)) }
   }
 
   alike
+}
+
+fn by_event(flow: Flow, nodes: [Int]) -> Map<Int, List<Int>> {
+  claim every node in nodes {
+    0 <= node < flow.nodes.size
+      and result.get(flow.nodes[node].event) is some(group)
+      and group.has(node)
+  }
+
+  var groups = Map<Int, List<Int>>()
+  for node in nodes { groups.get_or_insert(flow.nodes[node].event, []).push(node) }
+  groups
 }
 
 fn reports_as(flow: Flow, node: Int, other: Int) -> Bool {

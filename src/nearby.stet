@@ -79,29 +79,149 @@ fn advance(
 // The widest window for which a flag for each node is quicker than a Map of a few.
 const narrow = 1 << 14
 
-// Returns the nodes that are at most `limit` links from one of `starts`, which are in the window.
+// Like `spread`, for starts in the window, but quicker since it leaves out the distances.
 pub fn reach(links: [List<Int>], window: Window, starts: [Int], limit: Int) -> List<Int> {
-  if window.high - window.low > narrow { return spread(links, window, starts, limit).keys() }
+  claim every walk: Walk {
+    if walk.is_from(links, window, starts, limit) { result.has(walk.nodes[limit]) }
+  }
+
+  if window.high - window.low > narrow {
+    distances = spread(links, window, starts, limit)
+    prove every walk: Walk {
+      if walk.is_from(links, window, starts, limit) { distances.has(walk.nodes[limit]) }
+    } by {
+      spread_keeps_up(links, window, starts, limit, distances, walk, limit)
+    }
+
+    return distances.keys()
+  }
+
   var is_found = List.filled(window.high - window.low + 1, false), found = List<Int>()
   found.reserve(2 * starts.size + 32)
-  for node in starts {
-    if window.has(node) and not replace(edit is_found[node - window.low], true) { found.push(node) }
-  }
+  add_new(window, starts, edit is_found, edit found)
 
   var done = 0, distance = 0
   while distance < limit and done < found.size {
-    end = found.size
-    for i in done..end {
-      for to in links[found[i]] {
-        if window.has(to) and not replace(edit is_found[to - window.low], true) { found.push(to) }
+    invariant 0 <= done <= found.size and 0 <= distance <= max(limit, 0)
+    invariant are_flagged(window, is_found, found) and are_closed(links, window, found, done)
+    invariant every walk: Walk {
+      if walk.is_from(links, window, starts, limit) {
+        found.has(walk.nodes[0]) and found.has(walk.nodes[distance])
       }
+    }
+
+    spec earlier = found
+    end = found.size
+    for at in done..end {
+      invariant end <= found.size and found[..end] == earlier
+      invariant are_flagged(window, is_found, found) and are_closed(links, window, found, at)
+
+      add_new(window, links[found[at]], edit is_found, edit found)
     }
 
     done = end
     distance += 1
   }
 
+  prove every walk: Walk {
+    if done == found.size and walk.is_from(links, window, starts, limit) {
+      found.has(walk.nodes[limit])
+    }
+  } by {
+    stays_found(links, window, starts, limit, found, walk, limit)
+  }
+
   found
+}
+
+inline fn add_new(window: Window, nodes: [Int], edit is_found: [Bool], edit found: List<Int>) {
+  proved require are_flagged(window, is_found, found)
+  claim are_flagged(window, is_found, found)
+  claim found.size >= old found.size and found[..old found.size] == old found
+  claim every node in nodes { not window.has(node) or found.has(node) }
+
+  for at, node in nodes {
+    invariant are_flagged(window, is_found, found)
+    invariant found.size >= old found.size and found[..old found.size] == old found
+    invariant every done in nodes[..at] { not window.has(done) or found.has(done) }
+
+    if window.has(node) and not is_found[node - window.low] {
+      is_found[node - window.low] = true
+      found.push(node)
+    }
+  }
+}
+
+// Where something is at each moment.
+pub spec data Walk { nodes: List<Int> }
+
+// It begins at one of `starts`, keeps to the window, and `limit` times stays put or follows a link.
+pub spec fn Walk.is_from(
+  self,
+  links: [List<Int>],
+  window: Window,
+  starts: [Int],
+  limit: Int,
+) -> Bool {
+  limit >= 0
+    and @nodes.size == limit + 1
+    and starts.has(@nodes[0])
+    and (every node in @nodes { window.low <= node <= window.high })
+    and every i in 1..@nodes.size {
+      @nodes[i] == @nodes[i - 1]
+        or (0 <= @nodes[i - 1] < links.size and links[@nodes[i - 1]].has(@nodes[i]))
+    }
+}
+
+spec fn are_flagged(window: Window, is_found: [Bool], found: [Int]) -> Bool {
+  every offset, flag in is_found { not flag or found.has(window.low + offset) }
+}
+
+// The links from the first `done` of the nodes lead to no others in the window.
+spec fn are_closed(links: [List<Int>], window: Window, found: [Int], done: Int) -> Bool {
+  every at, from in found {
+    at >= done
+      or (0 <= from < links.size
+        and every to in links[from] { not window.has(to) or found.has(to) })
+  }
+}
+
+proof fn stays_found(
+  links: [List<Int>],
+  window: Window,
+  starts: [Int],
+  limit: Int,
+  found: [Int],
+  walk: Walk,
+  i: Int,
+) {
+  require walk.is_from(links, window, starts, limit) and 0 <= i <= limit
+  require are_closed(links, window, found, found.size) and found.has(walk.nodes[0])
+  claim found.has(walk.nodes[i])
+  decreases i
+
+  if i > 0 {
+    stays_found(links, window, starts, limit, found, walk, i - 1)
+  }
+}
+
+proof fn spread_keeps_up(
+  links: [List<Int>],
+  window: Window,
+  starts: [Int],
+  limit: Int,
+  distances: Map<Int, Int>,
+  walk: Walk,
+  i: Int,
+) {
+  require walk.is_from(links, window, starts, limit) and 0 <= i <= limit
+  require is_spread(links, window, distances, limit) and is_within(distances, walk.nodes[0], 0)
+  claim is_within(distances, walk.nodes[i], i)
+  decreases i
+
+  if i > 0 {
+    spread_keeps_up(links, window, starts, limit, distances, walk, i - 1)
+  }
 }
 
 // Some chain of exactly `steps` links leads from one of `starts` to the node.

@@ -27,9 +27,20 @@ fn in_order(take nodes: List<Int>) -> List<Int> {
       and (nodes.min(), nodes.max()) is (some(low), some(high))
       and high - low < 16 * nodes.size {
     var is_there = List.filled(high - low + 1, false)
-    for node in nodes { is_there[node - low] = true }
+    for at, node in nodes {
+      invariant is_there.size == high - low + 1
+      invariant every offset, flag in is_there { not flag or nodes.has(low + offset) }
+      invariant every done in nodes[..at] { is_there[done - low] }
+
+      is_there[node - low] = true
+    }
+
     nodes.clear()
     for offset in 0..is_there.size {
+      invariant every node: Int {
+        nodes.has(node) == (low <= node < low + offset and is_there[node - low])
+      }
+
       if is_there[offset] { nodes.push(low + offset) }
     }
 

@@ -35,3 +35,11 @@ test "merged blocks are counted and compared by their pairs" (
   expect count_apart(ones) == listed(ones).count(((one, other)) => one != other)
   expect overlap(ones, others) == listed(ones).has_any(listed(others))
 }
+
+test "a block's nodes are sorted and listed once, whether or not they lie close together" (
+  offsets: List<u8>,
+) {
+  stride = each(1, 1_000)
+  nodes = offsets.map(offset => 5 + stride * offset) + List.filled_by(20, i => 45 - 2 * i)
+  expect Block.new(nodes, []).running == Set.of(nodes).keys().sorted()
+}

@@ -105,10 +105,25 @@ pub fn choose(
 
   survey = Survey.new(plan.flow, found.trace).erasing(found.evidence, pass.oldest)
   Draft { asked, turns } = take_turns(plan, received, found, survey, wanted, pass)
+  gaps = gaps_of(found.evidence, asked, pass.oldest)
   verdicts = turns.map(turn => turn.verdict(found.evidence, asked, pass.oldest))
+  prove every i, verdict in verdicts { is_true(plan, received, gaps, pass.oldest, verdict) } by {
+    verdict_is_true(
+      plan,
+      received,
+      found.evidence,
+      survey,
+      asked,
+      pass.oldest,
+      gaps,
+      turns[i],
+      verdict,
+    )
+  }
+
   proof listed_gaps_are_whole(plan, received, found.evidence, pass.oldest)
   Request {
-    gaps: gaps_of(found.evidence, asked, pass.oldest),
+    gaps,
     verdicts: tell_too_late(plan.flow, found.evidence, survey, pass.oldest, verdicts),
   }
 }
@@ -129,6 +144,8 @@ fn Need.is_outdated(self, asked: Set<Int>, added: Set<Int>) -> Bool {
 data Turn { step: Int, need: Need }
 
 fn Turn.verdict(self, evidence: Evidence, asked: Set<Int>, oldest: Int) -> Verdict {
+  claim tells(self, evidence, asked, oldest, result)
+
   outcome: Outcome = match @need {
     :unweighed => panic("the last round weighed every step")
     :already(mark) => :already(mark)
@@ -160,6 +177,9 @@ fn take_turns(
 
   claim are_gaps(found.evidence, result.asked, pass.oldest)
   claim fits(gaps_of(found.evidence, result.asked, pass.oldest), pass.room)
+  claim every turn in result.turns {
+    is_kept(plan, received, found.evidence, survey, result.asked, pass.oldest, turn)
+  }
 
   var asked = Set<Int>()
   var turns = wanted.map(step => Turn {
@@ -172,8 +192,20 @@ fn take_turns(
 
   var misses = 0  // how many steps have had no room since the request last grew
   loop {
+    invariant are_gaps(found.evidence, asked, pass.oldest)
+    invariant fits(gaps_of(found.evidence, asked, pass.oldest), pass.room)
+    invariant every turn in turns {
+      is_kept(plan, received, found.evidence, survey, asked, pass.oldest, turn)
+    }
+
     before = asked.size
     for at in 0..turns.size {
+      invariant are_gaps(found.evidence, asked, pass.oldest)
+      invariant fits(gaps_of(found.evidence, asked, pass.oldest), pass.room)
+      invariant every turn in turns {
+        is_kept(plan, received, found.evidence, survey, asked, pass.oldest, turn)
+      }
+
       if turns[at].need is :unweighed {
         // Once steps stop fitting, the next few are unlikely to change the request either.
         end = min(at + 1 + min(misses, most_ahead), turns.size)
@@ -189,6 +221,9 @@ fn take_turns(
         continue
       }
 
+      proof more_gaps_keep_needs(
+        plan, received, found.evidence, survey, asked, more, pass.oldest, turns,
+      )
       asked = more
       misses = 0
       for edit turn in turns {
@@ -232,6 +267,10 @@ fn weigh_all(
   edit turns: [Turn],
 ) {
   proved require found.covers(plan, received) and survey.covers(plan.flow, found.trace)
+  claim every at, turn in turns {
+    identical(turn, (old turns)[at])
+      or is_kept(plan, received, found.evidence, survey, asked, oldest, turn)
+  }
 
   weighed = parallel.map(turns, turn => {
     if turn.need is not :unweighed { return turn }
@@ -253,6 +292,7 @@ fn weigh(
   asked: Set<Int>,
 ) -> Need {
   proved require found.covers(plan, received) and survey.covers(plan.flow, found.trace)
+  claim is_kept(plan, received, found.evidence, survey, asked, oldest, Turn { step, need: result })
 
   flow = plan.flow
   doubt = Doubt.new(flow, step)
@@ -267,6 +307,8 @@ fn weigh(
   // after it costs most, and is needed least.
   var enough = asked, depth = 32, is_whole = false
   loop {
+    invariant every at in enough { asked.has(at) or has_gap(found.evidence, at, oldest) }
+
     floor = doubt.floor(depth)
     if not survey.is_sure(flow, doubt, enough, floor) {
       if is_whole { panic("sifting the whole plan keeps enough") }

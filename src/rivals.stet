@@ -1,6 +1,6 @@
 // What the proofs say of two paths, of which one runs a step and the other avoids it.
 import ./flow { Flow }
-import ./nearby { Window, is_spread, is_within }
+import ./nearby { Walk, Window }
 import ./pairs { Pair }
 
 // Where they are as a stretch's missing numbers begin, and then as each is given out.
@@ -15,6 +15,9 @@ pub spec fn step_of(flow: Flow, node: Int) -> Int {
 
 pub spec fn Leg.start(self) -> Pair { @pairs.first() else Pair { one: 0, other: 0 } }
 pub spec fn Leg.end(self) -> Pair { @pairs.last() else Pair { one: 0, other: 0 } }
+
+pub spec fn Leg.one(self) -> Walk { Walk { nodes: @pairs.map(pair => pair.one) } }
+pub spec fn Leg.other(self) -> Walk { Walk { nodes: @pairs.map(pair => pair.other) } }
 
 pub spec fn is_link(links: [List<Int>], from: Int, to: Int) -> Bool {
   0 <= from < links.size and links[from].has(to)
@@ -49,26 +52,4 @@ pub spec fn report_alike(flow: Flow, one: Int, other: Int) -> Bool {
   0 <= one < flow.nodes.size
     and 0 <= other < flow.nodes.size
     and flow.nodes[one].event == flow.nodes[other].event
-}
-
-// Searches from where the two begin find where they are later.
-pub proof fn spreads_keep_up(
-  leg: Leg,
-  running: [List<Int>],
-  avoiding: [List<Int>],
-  window: Window,
-  ones: Map<Int, Int>,
-  others: Map<Int, Int>,
-  i: Int,
-) {
-  require leg.follows(running, avoiding, window) and 0 <= i < leg.pairs.size
-  require is_spread(running, window, ones, leg.pairs.size - 1)
-  require is_spread(avoiding, window, others, leg.pairs.size - 1)
-  require is_within(ones, leg.start().one, 0) and is_within(others, leg.start().other, 0)
-  claim is_within(ones, leg.pairs[i].one, i) and is_within(others, leg.pairs[i].other, i)
-  decreases i
-
-  if i > 0 {
-    spreads_keep_up(leg, running, avoiding, window, ones, others, i - 1)
-  }
 }

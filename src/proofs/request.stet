@@ -1,4 +1,4 @@
-// Why a step that was called sure stays so as the request grows, and once it's listed as gaps.
+// Why what a step needs stays enough as the request grows, and once it's listed as gaps.
 part of request
 
 spec fn has_gap(evidence: Evidence, at: Int, oldest: Int) -> Bool {
@@ -33,36 +33,77 @@ proof fn listed_gaps_are_whole(plan: Plan, received: Record, evidence: Evidence,
   }
 }
 
-spec fn are_kept(
+// What the step needs isn't erased, and is sure to settle it together with `asked`.
+spec fn is_kept(
   plan: Plan,
   received: Record,
   evidence: Evidence,
   survey: Survey,
   asked: Set<Int>,
-  verdicts: [Verdict],
+  oldest: Int,
+  turn: Turn,
 ) -> Bool {
-  every verdict in verdicts {
-    if verdict.outcome is :sure {
-      settles(plan, received, evidence, survey, asked, verdict.step)
+  :stretches(needed, _) = turn.need else return true
+  are_gaps(evidence, needed, oldest) and every later: Record {
+    if later.extends(received)
+        and (every at in asked { evidence.is_filled(later, at, survey.erased(at)) })
+        and every at in needed { evidence.is_filled(later, at, survey.erased(at)) } {
+      not (can_run(plan, later, turn.step) and can_avoid(plan, later, turn.step))
     }
   }
 }
 
-proof fn more_gaps_keep_verdicts(
+proof fn more_gaps_keep_needs(
   plan: Plan,
   received: Record,
   evidence: Evidence,
   survey: Survey,
   fewer: Set<Int>,
   more: Set<Int>,
-  verdicts: [Verdict],
+  oldest: Int,
+  turns: [Turn],
 ) {
-  require are_kept(plan, received, evidence, survey, fewer, verdicts)
-    and every at in fewer { more.has(at) }
-  claim are_kept(plan, received, evidence, survey, more, verdicts)
+  require every turn in turns {
+    is_kept(plan, received, evidence, survey, fewer, oldest, turn)
+  }
+
+  require every at in fewer { more.has(at) }
+  claim every turn in turns {
+    is_kept(plan, received, evidence, survey, more, oldest, turn)
+  }
 }
 
-proof fn listed_gaps_settle(
+// The verdict lists just what the step needs beyond `asked`.
+spec fn tells(
+  turn: Turn,
+  evidence: Evidence,
+  asked: Set<Int>,
+  oldest: Int,
+  verdict: Verdict,
+) -> Bool {
+  verdict.step == turn.step and match verdict.outcome {
+    :sure => turn.need is :stretches(needed, _) and every at in needed { asked.has(at) }
+    :no_room(gaps) => turn.need is :stretches(needed, _)
+      and (every at in needed {
+        asked.has(at) or any gap in gaps { is_gap_of(evidence, at, oldest, gap) }
+      })
+      and every gap in gaps {
+        any at in needed { is_gap_of(evidence, at, oldest, gap) }
+      }
+    else => true
+  }
+}
+
+spec fn is_true(plan: Plan, received: Record, gaps: [Gap], oldest: Int, verdict: Verdict) -> Bool {
+  match verdict.outcome {
+    :sure => are_sure_to_settle(plan, received, gaps, verdict.step)
+    :no_room(needed) => are_sure_to_settle(plan, received, gaps + needed, verdict.step)
+      and every gap in needed { is_whole_gap(received, gap, oldest) and gap.low >= oldest }
+    else => true
+  }
+}
+
+proof fn verdict_is_true(
   plan: Plan,
   received: Record,
   evidence: Evidence,
@@ -70,10 +111,18 @@ proof fn listed_gaps_settle(
   asked: Set<Int>,
   oldest: Int,
   gaps: [Gap],
-  step: Int,
+  turn: Turn,
+  verdict: Verdict,
 ) {
-  require settles(plan, received, evidence, survey, asked, step)
-    and are_listed(evidence, asked, oldest, gaps)
-  require every at in asked { evidence.low(at) + survey.erased(at) >= oldest }
-  claim are_sure_to_settle(plan, received, gaps, step)
+  require evidence.describes(plan, received) and are_listed(evidence, asked, oldest, gaps)
+  require are_gaps(evidence, asked, oldest)
+  require every at, end in evidence.ends {
+    evidence.low(at) + survey.erased(at) >= min(oldest, end)
+  }
+
+  require is_kept(plan, received, evidence, survey, asked, oldest, turn)
+  require tells(turn, evidence, asked, oldest, verdict)
+  claim is_true(plan, received, gaps, oldest, verdict)
+
+  listed_gaps_are_whole(plan, received, evidence, oldest)
 }
