@@ -157,6 +157,15 @@ test "input that can't be read is refused" with scenarios {
   })
 }
 
+const not_utf8 = "this isn't UTF-8 text"
+
+test "a stray byte is refused with its line" with scenarios {
+  with_tool(() => {
+    write_file("morning.log", concat(["1 sol.wake\n4 note 40", [0xb0], "C\n7 sol.park\n"]))
+    expect run_command("plan morning.log") == refused(2, "morning.log:2: {not_utf8}")
+  })
+}
+
 test "a reader that goes away ends the tool with 141" with scenarios {
   with_tool(() => {
     process = start_command("plan pass1")
