@@ -166,6 +166,30 @@ test "a stray byte is refused with its line" with scenarios {
   })
 }
 
+test "bytes that aren't UTF-8 are placed just as a malformed line would be" (seed: u64)
+    with scenarios {
+  with_tool(() => {
+    var rng = random.new(seed), before: Text = ["", "\u{feff}"][rng.below(2)]
+    for _ in 0..rng.below(8) {
+      before += ["\n", "\r\n", "\r", "# 40°C\n", " \r"][rng.below(5)]
+    }
+
+    strays: List<List<u8>> = [[0xb0], [0xff, 0xfe], [0xc2], [0xc0, 0x80], [0xed, 0xa0, 0x80]]
+    stray = strays[rng.below(strays.size)]
+    start = ["", "# ", "4 note °"][rng.below(3)]
+    for command in ["odd pass1", "plan pass1 odd", "plan -"] {
+      malformed = concat([before, "?\n"])
+      write_file("odd", malformed)
+      refusal = run_command(command, input: malformed).stderr
+      place = refusal.words().list()[1]
+
+      undecodable = concat([before, start, stray, "\n", stray, "\n"])
+      write_file("odd", undecodable)
+      expect run_command(command, input: undecodable) == refused(2, "{place} {not_utf8}")
+    }
+  })
+}
+
 test "a reader that goes away ends the tool with 141" with scenarios {
   with_tool(() => {
     process = start_command("plan pass1")
