@@ -42,8 +42,9 @@ None.
   do the end of the run, and so do a request's lines. In `--settle`, `finished` is only the run's
   end, and such a step is asked for as `SEQUENCE.finished`.
 - Report numbers have up to 18 digits and don't wrap around. One below `--first` is refused.
-- A file with several faulty lines is refused for the first. A last report with no line end is
-  refused for that, whatever else is wrong with it, and even if it's a repeat.
+- A file is refused for its first line that isn't UTF-8, even a comment, and otherwise for its first
+  faulty line. A last report with no line end is refused for that, even if it's also malformed or a
+  repeat.
 - Two reports are the same if they have the same number and words, however they're spaced.
 - The numbers after the highest report aren't a gap. They're ranked as "N onward", unless the report
   that the run finished has arrived.

@@ -106,8 +106,8 @@ sure on the strength of erased reports.
 
 ## Sequences
 All are in one file, and the run begins with the first. Indentation is free. In both kinds of file,
-lines end with LF, CR LF or CR, and one that begins with `#` is a comment. Names and labels have
-letters, digits, `_` and `-`.
+lines end with LF, CR LF or CR, and one that begins with `#` is a comment. Both have to be UTF-8,
+and a refusal names the first line that isn't. Names and labels have letters, digits, `_` and `-`.
 
 | Line | Meaning |
 |-|-|

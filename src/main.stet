@@ -47,7 +47,7 @@ type Failure = contradiction(Text) | bad_input(Text) | write_failed(Text)
 // Reads standard input if there's no path.
 fn read_text(path: Path?, name: Str) -> Text {
   bytes = io.reader_or_stdin(path).read_all() catch e { fail Failure.bad_input("{e}") }
-  bytes.into_text() else fail Failure.bad_input("{name}: this isn't UTF-8 text")
+  syntax.decode(bytes) catch e { fail located(name, e) }
 }
 
 fn located(name: Str, error: InputError) -> Failure {

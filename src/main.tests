@@ -152,7 +152,7 @@ test "input that can't be read is refused" with scenarios {
     expect run_command("pass1 plan") == refused(2, "pass1:1: expected `sequence NAME`")
 
     write_file("binary", [0xff, 0xfe])
-    expect run_command("plan binary") == refused(2, "binary: this isn't UTF-8 text")
+    expect run_command("plan binary") == refused(2, "binary:1: this isn't UTF-8 text")
     expect run_command("plan").exit_code == 2
   })
 }
@@ -187,6 +187,13 @@ test "bytes that aren't UTF-8 are placed just as a malformed line would be" (see
       write_file("odd", undecodable)
       expect run_command(command, input: undecodable) == refused(2, "{place} {not_utf8}")
     }
+  })
+}
+
+test "a file that's cut in the middle of a character is said to have no line end" with scenarios {
+  with_tool(() => {
+    expect run_command("plan -", input: concat(["1 sol.wake\n4 note 40", [0xc2]]))
+      == refused(2, "-:2: {not_utf8}, and has no line end, so it may be cut short")
   })
 }
 

@@ -6,11 +6,28 @@ pub data InputError { line: Int, message: Text }
 // file's last can be without a line end.
 pub data Line { number: Int, text: Str, has_end: Bool }
 
-// Leaves out blank lines and comments. A # later in a line is ordinary text. A line ends with LF,
-// CR LF or CR.
+// Fails with the first line that isn't UTF-8.
+pub fn decode(take bytes: List<u8>) -> Text {
+  if bytes.find_invalid_utf8() is some(at) {
+    // A file can be cut in the middle of a character.
+    is_cut = bytes.trim_partial_char().size == at
+    hint = if is_cut { ", and has no line end, so it may be cut short" } else { "" }
+    so_far = bytes[..=at].utf8_lossy()
+    fail InputError { line: split_lines(so_far).size, message: "this isn't UTF-8 text{hint}" }
+  }
+
+  bytes.into_text() else panic("no byte is invalid")
+}
+
+// A line ends with LF, CR LF or CR.
+fn split_lines(text: Str) -> List<Str> {
+  text.trim_prefix("\u{feff}").lines().flat_map(line => line.split('\r').list())
+}
+
+// Leaves out blank lines and comments. A # later in a line is ordinary text.
 pub fn significant_lines(text: Str) -> List<Line> {
   var lines = List<Line>()
-  all = text.trim_prefix("\u{feff}").lines().flat_map(line => line.split('\r').list())
+  all = split_lines(text)
   for index, raw in all {
     line = raw.trim()
     if line.is_empty() or line.starts_with("#") { continue }
