@@ -147,8 +147,11 @@ pub fn Doubt.new(flow: Flow, step: Int) -> Doubt {
   Doubt { step, nodes, running, avoiding }
 }
 
-// The lowest node that's within `depth` nodes of the step.
-pub fn Doubt.floor(self, depth: Int) -> Int { max(@nodes[0] - depth, 0) }
+// The node that's `depth` before the step. A floor that cuts off less than half saves nothing, and
+// breaks the pairs into more blocks, so that's 0.
+pub fn Doubt.floor(self, depth: Int) -> Int {
+  if 2 * depth < @nodes[0] { @nodes[0] - depth } else { 0 }
+}
 
 pub spec fn Survey.has_rivals(self, flow: Flow, doubt: Doubt, asked: Set<Int>) -> Bool {
   opaque
@@ -609,6 +612,7 @@ fn close(
   running = enter(doubt.running, stage, next, block.running)
     .filter(node => flow.nodes[node].step >= doubt.step or leads.has(node))
 
+  if running.is_empty() { return Block { running, avoiding: [] } }
   Block.new(running, enter(doubt.avoiding, stage, next, block.avoiding))
 }
 
