@@ -153,6 +153,17 @@ pub fn Doubt.floor(self, depth: Int) -> Int {
   if 2 * depth < @nodes[0] { @nodes[0] - depth } else { 0 }
 }
 
+// Ever lower floors, down to but not including `floor`.
+pub fn Doubt.floors_above(self, floor: Int) -> List<Int> {
+  var floors = List<Int>(), depth = 4
+  while @floor(depth) > floor {
+    floors.push(@floor(depth))
+    depth *= 4
+  }
+
+  floors
+}
+
 pub spec fn Survey.has_rivals(self, flow: Flow, doubt: Doubt, asked: Set<Int>) -> Bool {
   opaque
   any rivals: Rivals { @are_rivals(flow, doubt, asked, rivals) }

@@ -26,6 +26,16 @@ pub fn Survey.region_of(self, flow: Flow, doubt: Doubt) -> Region {
   Region { first, end: @stages.size - 1 }
 }
 
+// Sifting beats a search for each gap where short gaps lie between reports that many steps could
+// have issued. It has to follow the paths right through a long gap, and notes alone rule out too
+// few pairs. These limits come from timing both ways on made-up sols.
+pub fn Survey.suits_sifting(self, region: Region) -> Bool {
+  stages = @stages[region.first..region.end]
+  stages.all(stage => stage.stretch.room <= 128)
+    and stages.sum(stage => stage.stretch.room) <= 16 * stages.size
+    and 8 * stages.count(stage => stage.stretch.event is not none) >= stages.size
+}
+
 // How many nodes before a step, and after it, a search follows the path that runs it.
 pub data Scope { before: Int, after: Int }
 

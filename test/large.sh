@@ -27,6 +27,10 @@ expect_line 'Request: 2-4, 699995-699997 (6 reports)'
 expect_line 'Request: 350003-350004, 699995-699997 (5 reports)'
 expect_line '  e0: too late'
 
+# Two long gaps with only a note between them, so that the rover may have been almost anywhere.
+printf '400000 note\n900000 finished\n' | timeout 60 "$PROGRAM" plan - --settle t0,t100000 > out
+expect_line 'Request: 1-399999, 400001-899999 (899998 reports)'
+
 # With gaps that could each hide the whole plan, every branch is in doubt.
 awk '{ print $1 "0000000", $2 }' reports > sparse
 "$PROGRAM" plan sparse > out
