@@ -62,17 +62,6 @@ PANORAMAS = (
     + 'sequence frame\naim: do A\nshot: do S\n'
 )
 
-# The two sols in REVIEWS.md. The digests are of the answers from before requests were made faster.
-write_drillings(5, 0.67)
-ten = ','.join(f'site{site}/rock{rock}/spot2/arm1/drill' for site in range(5) for rock in (1, 3))
-expect_answer('d44ac002b9a816bd', TEN_STEPS, '--settle', ten, '--room', '100')
-expect_answer('25a4eba6de053362', EVERY_DRILLING, '--settle', 'arm.drill', '--room', '500')
-
-write(PANORAMAS, [(number, 'frame.shot') for number in range(6, 3400, 6)] + [(3500, 'finished')])
-ten = ','.join(f'p{i}/r5/f5/shot' for i in TEN)
-expect_answer('9bc63de87e531eb6', TEN_STEPS, '--settle', ten, '--room', '500')
-expect_answer('0bc6d32b7e266173', TEN_STEPS, '--settle', 'p8/r5/f5/shot')
-
 
 def write_panoramas(draw):
     """A run in which some panoramas time out. A quarter of the frames' reports arrive."""
@@ -93,10 +82,23 @@ def request_ten(draw, pattern, *choices):
     request(TEN_STEPS, '--settle', ','.join(names), '--room', str(draw.choice([0, 100, 500, 1200])))
 
 
-# Other sols of both kinds, with other steps and rooms.
+# The two sols in REVIEWS.md. The digests are of the answers from before requests were made faster.
+write_drillings(5, 0.67)
+ten = ','.join(f'site{site}/rock{rock}/spot2/arm1/drill' for site in range(5) for rock in (1, 3))
+expect_answer('d44ac002b9a816bd', TEN_STEPS, '--settle', ten, '--room', '100')
+expect_answer('25a4eba6de053362', EVERY_DRILLING, '--settle', 'arm.drill', '--room', '500')
+
+write(PANORAMAS, [(number, 'frame.shot') for number in range(6, 3400, 6)] + [(3500, 'finished')])
+ten = ','.join(f'p{i}/r5/f5/shot' for i in TEN)
+expect_answer('9bc63de87e531eb6', TEN_STEPS, '--settle', ten, '--room', '500')
+expect_answer('0bc6d32b7e266173', TEN_STEPS, '--settle', 'p8/r5/f5/shot')
+
+# Other sols of both kinds, with other steps and rooms. The panoramas take a minute between them, so
+# they're left to slow/speed.sh.
 for seed in range(4):
     draw = random.Random(seed)
     write_drillings(seed, draw.choice([0.5, 0.67, 0.75]))
     request_ten(draw, 'site{}/rock{}/spot{}/arm{}/drill', range(5), range(5), range(5), range(4))
-    write_panoramas(draw)
-    request_ten(draw, 'p{}/r{}/f{}/shot', TEN, TEN, TEN)
+    if '--slow' in sys.argv:
+        write_panoramas(draw)
+        request_ten(draw, 'p{}/r{}/f{}/shot', TEN, TEN, TEN)
