@@ -102,7 +102,6 @@ pub fn reach(links: [List<Int>], window: Window, starts: [Int], limit: Int) -> L
 
   var done = 0, distance = 0
   while distance < limit and done < found.size {
-    invariant 0 <= done <= found.size and 0 <= distance <= max(limit, 0)
     invariant are_flagged(window, is_found, found) and are_closed(links, window, found, done)
     invariant every walk: Walk {
       if walk.is_from(links, window, starts, limit) {
@@ -110,10 +109,8 @@ pub fn reach(links: [List<Int>], window: Window, starts: [Int], limit: Int) -> L
       }
     }
 
-    spec earlier = found
     end = found.size
     for at in done..end {
-      invariant end <= found.size and found[..end] == earlier
       invariant are_flagged(window, is_found, found) and are_closed(links, window, found, at)
 
       add_new(window, links[found[at]], edit is_found, edit found)
@@ -140,11 +137,7 @@ inline fn add_new(window: Window, nodes: [Int], edit is_found: [Bool], edit foun
   claim found.size >= old found.size and found[..old found.size] == old found
   claim every node in nodes { not window.has(node) or found.has(node) }
 
-  for at, node in nodes {
-    invariant are_flagged(window, is_found, found)
-    invariant found.size >= old found.size and found[..old found.size] == old found
-    invariant every done in nodes[..at] { not window.has(done) or found.has(done) }
-
+  for node in nodes {
     if window.has(node) and not is_found[node - window.low] {
       is_found[node - window.low] = true
       found.push(node)

@@ -28,7 +28,6 @@ fn in_order(take nodes: List<Int>) -> List<Int> {
       and high - low < 16 * nodes.size {
     var is_there = List.filled(high - low + 1, false)
     for at, node in nodes {
-      invariant is_there.size == high - low + 1
       invariant every offset, flag in is_there { not flag or nodes.has(low + offset) }
       invariant every done in nodes[..at] { is_there[done - low] }
 

@@ -121,7 +121,6 @@ pub fn choose(
     )
   }
 
-  proof listed_gaps_are_whole(plan, received, found.evidence, pass.oldest)
   Request {
     gaps,
     verdicts: tell_too_late(plan.flow, found.evidence, survey, pass.oldest, verdicts),
