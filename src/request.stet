@@ -302,17 +302,20 @@ fn weigh(
     .filter(at => region.has(at) and not asked.has(at))
     .sorted_by(at => (-size([found.evidence.gap_from(at, oldest)]), -at))
 
-  // Most doubts are decided near the step, where any search is much quicker. Looking further
-  // after it costs most, and is needed least.
-  var enough = asked, depth = 32, is_whole = false
+  // Most doubts are decided near the step, where any search is much quicker. Sifting goes deeper in
+  // fewer tries, since it can't build on the last one.
+  is_sifted = spare.size > 8 and survey.suits_sifting(region)
+  var enough = asked, depth = if is_sifted { 32 } else { 4 }, is_whole = false
   loop {
     invariant every at in enough { asked.has(at) or has_gap(found.evidence, at, oldest) }
 
     floor = doubt.floor(depth)
     if not survey.is_sure(flow, doubt, enough, floor) {
       if is_whole { panic("a search of the whole plan keeps enough") }
+
+      // Looking further after the step costs most, and is needed least.
       scope = Scope { before: depth, after: max(depth / 4, 64) }
-      enough = if spare.size > 8 and survey.suits_sifting(region) {
+      enough = if is_sifted {
         Set.of(survey.sift(flow, doubt, asked, spare, scope)).union(asked)
       } else {
         leave_out(flow, survey, doubt, floor, Set.of(spare).union(asked), spare, enough)
@@ -323,7 +326,7 @@ fn weigh(
       break
     }
 
-    depth *= 8
+    depth *= if is_sifted { 8 } else { 4 }
   }
 
   proof certainty.sure_gaps_settle(plan, received, found, survey, doubt, enough, step)
