@@ -134,6 +134,14 @@ The sequences need no final line end.
 The marks assume that **every step issues one report**, so that a short gap can rule out a long
 branch. NOTES.md has the other assumptions.
 
+## Limits
+- **A wrong `--first` can give wrong marks,** and can't always be noticed. If the run began at 0
+  and report 0 is missing, leaving out `--first 0` can mark a step skipped that may have run.
+- **Name files of reports separately, and don't join them.** If one ends in a note with no line end,
+  the next file's first report becomes part of that note, and is lost with no warning.
+- **`may be still to come` doesn't promise that the report is still to come.** It may be in a gap,
+  or erased. The line only says that the gaps aren't sure to settle the step.
+
 ## What's proved, and what's tested
 A *consistent path* is a way through the sequences that fits the reports that arrived, numbered from
 `--first`. Each missing number may be one step's report, or no step's, and the path may halt
@@ -149,19 +157,23 @@ main claims, and src/request.stet those about a request.
 - Reports are said to contradict the sequences if no path fits them, and only then.
 - Each report that's read counts once, none is made up, and every further copy counts as a repeat.
 - A report is refused if it's below `--first`, or a different one has the same number. Otherwise a
-  file of reports that can be read as UTF-8 is bad input only if a line can't be parsed.
+  file of reports that can be read as UTF-8 is bad input only if a line can't be parsed, as one with
+  no line end can't.
 - The same reports give the same gaps and marks, whatever order they came in.
 - The gaps are exactly the missing numbers, from the run's first to the highest that was received.
 - Each missing range is ranked once: by how many doubts it's credited with, then the shorter, and
   then the earlier. Which doubts it's credited with is only tested.
 - Once all the requested reports are added, whatever they say, no step that was called sure is
   marked unknown, even if no erased report ever arrives.
+- Nor is a step that had no room, once the gaps after its `no room for` are added too.
 - A request is made of whole gaps, except that one may begin at `--oldest`. It has only missing
-  numbers, none below `--oldest`, and never more than the room.
+  numbers, none below `--oldest`, and never more than the room. The same goes for the gaps after
+  `no room for`, apart from the room.
 
-Of a request's lines for each step, only `sure` is proved to be true. `already`, `too late`,
-`may be still to come` and the gaps after `no room for` are only tested. So is the choice of gaps,
-and that a step is called sure whenever it should be.
+That a step's gaps are enough is checked on every call: quicker code chooses them, a proved search
+confirms them, and the program would panic if they fell short. It's only tested that they're the
+ones that the rule above chooses, that those after `no room for` really don't fit, and that a step
+is called sure whenever it should be. So are `already`, `too late` and `may be still to come`.
 
 The proofs start from a graph of the steps, and from each line of the reports as it was parsed. They
 stop before the answer is put into words. So reading the options and files, splitting them into
@@ -186,8 +198,12 @@ which begin at various numbers:
 Other tests check that malformed lines are refused, which steps a name stands for, the exit codes,
 and that shuffling the reports, repeating them and splitting them over files changes nothing printed
 but the count of repeats. Nor does the way that lines end. Wherever a file of reports is cut, it's
-refused or read as just the reports whose lines are whole. The model's runs have at most about 25
-steps, so larger ones have only examples, in src/ranking.tests and test/large.sh.
+refused or read as just the reports whose lines are whole. Bytes that aren't UTF-8 are placed as a
+malformed line would be.
+
+The model's runs have at most about 25 steps. The sweeps that choose among many gaps are compared
+with a search for each gap, on runs of up to about 130 steps. Larger ones have only examples, in
+src/ranking.tests, test/large.sh and test/speed.py. slow/speed.sh times a few more.
 
 ## Size
 A million steps with 200,000 reports spread through them take about 5 seconds and under 1 GB. The
@@ -208,15 +224,32 @@ calls take 2 GB, and inside 1,000 they take over 7 GB. A command's text is also 
 call.
 
 A request skips the ranking, and a gap of a billion numbers costs no more than one of a million. Its
-time depends on how little the reports say about where the rover was. These times are for ten wanted
-steps in made-up sols of about 3,000 steps, in a dozen shapes. The longest are with a room that's
-too small, since each step is then worked out afresh.
+time depends on how little the reports say about where the rover was. The longest are with a room
+that's too small, since no step can then build on the others. Such steps share the cores. These
+times are on four, and on one they're up to four times as long.
+
+| The sol in REVIEWS.md | Its ten steps | The slowest ten found | Every drilling or shot |
+|-|-|-|-|
+| 3,155 steps, with many notes | 1 s | 7 s | 3 s, or 15 s with `--room 500` |
+| 3,120 steps, in timed panoramas | 2 s | 6 s | 12 s, or 65 s with `--room 500` |
+
+These are for ten wanted steps in made-up sols of about 3,000 steps, in ten shapes:
 
 | The reports that arrived | Most shapes | The worst shapes |
 |-|-|-|
 | A sixth, at random | 0.01 s | 0.05 s |
-| A sixth, all from the innermost sequence | under 1 s | 40 s, for timed calls inside timed calls |
-| Only notes, and `finished` | under 6 s | 100 s, if both ways of a branch call 1,500 steps |
+| The same, with two notes to a step | 0.1 s | 4 s, for calls four deep |
+| A sixth, all from the innermost sequence | 0.1 s | 20 s, for long timed calls |
+| Only notes, and `finished` | 0.2 s | minutes |
 
-Ten doubts in the million steps above take 7 seconds. With `--oldest`, a request usually takes
-about as long, though one made-up sol with only notes went from 0.3 to 3 seconds.
+**These shapes stay slow:**
+- Long timed calls of the same sequence, if only the innermost sequence's reports arrive, at uneven
+  intervals. Ten steps take 5 to 20 s.
+- Records that are nearly all notes. Ten steps take up to 40 s if both ways of a branch call the same
+  1,500 steps. In long timed calls they take up to 50 s, and with too little room, over 150 s.
+- Sols like the two in REVIEWS.md, if the doubts share their part of the record with a gap of over
+  128 numbers, or gaps that average over 16. Each gap then takes a search of its own, which can add
+  up to minutes. A part ends wherever a report pins down one step.
+
+Ten doubts in the million steps above take 4 seconds, and up to 1.2 GB. With `--oldest`, a request
+usually takes about as long as without.
