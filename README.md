@@ -245,8 +245,8 @@ These are for ten wanted steps in made-up sols of about 3,000 steps, in ten shap
 **These shapes stay slow:**
 - Long timed calls of the same sequence, if only the innermost sequence's reports arrive, at uneven
   intervals. Ten steps take 5 to 20 s.
-- Records that are nearly all notes. Ten steps take up to 40 s if both ways of a branch call the same
-  1,500 steps. In long timed calls they take up to 50 s, and with too little room, over 150 s.
+- Records that are nearly all notes. Ten steps take up to 40 s if both ways of a branch call the
+  same 1,500 steps. In long timed calls they take up to 50 s, and with too little room, over 150 s.
 - Sols like the two in REVIEWS.md, if the doubts share their part of the record with a gap of over
   128 numbers, or gaps that average over 16. Each gap then takes a search of its own, which can add
   up to minutes. A part ends wherever a report pins down one step.
