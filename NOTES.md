@@ -1,25 +1,18 @@
 # Notes
 
-## Open questions
-None.
-
 ## Rules that must always hold
-1. A step is marked implied or observed only if every consistent path passes through it.
-2. A step is marked skipped only if no consistent path passes through it. A missing report alone
-   never proves that.
-3. A step is left unknown only if one consistent path passes through it and another doesn't.
-4. A report that's received twice counts once, and the order of arrival changes nothing.
-5. The gaps in the numbering are listed exactly: every missing number, and no received one.
-6. A range is credited with just the doubts that it could settle, and those with most come first.
-7. Evidence that contradicts itself or the sequences is refused, and never explained away.
-8. Once the requested reports arrive, whatever the rover did, no step that was called sure is still
-   unknown.
-9. A request has only missing numbers, and never more than the room.
-10. A request never has a number below `--oldest`.
-11. Wherever a file of reports is cut short, it's either refused or read as just the reports whose
-    whole lines are left.
-12. Once the request and the gaps after a step's `no room for` arrive, whatever they hold, that step
-    is no longer unknown.
+1. A step is marked observed or implied only if every consistent path passes through it, skipped
+   only if none does, and unknown only if one does and another doesn't. A missing report alone never
+   proves that a step was skipped.
+2. A report that's received twice counts once, and the order of arrival changes nothing.
+3. The gaps in the numbering are listed exactly: every missing number, and no received one.
+4. A range is credited with just the doubts that it could settle, and those with most come first.
+5. Evidence that contradicts itself or the sequences is refused, and never explained away.
+6. Wherever a file of reports is cut short, it's either refused or read as just the reports whose
+   whole lines are left.
+7. Once the requested reports arrive, whatever they hold, no step that was called sure is still
+   unknown. Nor is one that had no room, once the gaps after its `no room for` arrive too.
+8. A request has only missing numbers, none below `--oldest`, and never more than the room.
 
 ## Other rules
 - Every step issues exactly one report, with the next number, as it starts. Reports about other
