@@ -22,11 +22,11 @@ import ./trace { Trace }
 // A stretch, the span of the nodes that consistent paths have in it, and those that they enter by.
 // The first `erased` of its missing numbers stay missing even if it's asked for.
 data Stage { stretch: Stretch, window: Window, entries: Set<Int>, erased: Int = 0 }
-  where 0 <= erased <= stretch.room
+  where 0 <= erased <= stretch.missing
 
-// Just `room` of the stage's missing numbers, to be filled. That takes no entries.
-fn Stage.part(self, room: Int) -> Stage {
-  Stage { stretch: Stretch { ..@stretch, room }, window: @window, entries: Set() }
+// Just `count` of the stage's missing numbers, to be filled. That takes no entries.
+fn Stage.part(self, count: Int) -> Stage {
+  Stage { stretch: Stretch { ..@stretch, missing: count }, window: @window, entries: Set() }
 }
 
 // What the searches for all doubts share. `masked` is like a flow's `previous`, but has no way back
@@ -55,7 +55,7 @@ pub fn Survey.new(flow: Flow, trace: Trace) -> Survey {
     invariant every done in 0..at { masks_stretch(masked, flow, trace, done) }
 
     stages.push(stage_of(trace, at))
-    mask(edit masked, flow, lookalikes(flow, trace.nodes_within(at, stretch.room)))
+    mask(edit masked, flow, lookalikes(flow, trace.nodes_within(at, stretch.missing)))
   }
 
   Survey { stages, masked }
@@ -69,7 +69,7 @@ pub fn Survey.erasing(take self, evidence: Evidence, oldest: Int) -> Survey {
 
   for at in 0..evidence.ends.size {
     edit stage = @stages[at]
-    stage.erased = (oldest - evidence.gap(at).low).clamp(0, stage.stretch.room)
+    stage.erased = (oldest - evidence.gap(at).low).clamp(0, stage.stretch.missing)
   }
 
   self
@@ -114,7 +114,7 @@ fn stage_of(trace: Trace, at: Int) -> Stage {
   claim result.covers(trace, at)
 
   stretch = trace.stretches[at]
-  nodes = trace.nodes_within(at, stretch.room)
+  nodes = trace.nodes_within(at, stretch.missing)
   (some(low), some(high)) =
     (nodes.min(), nodes.max()) else panic("some path gets through every stretch")
 
@@ -217,7 +217,7 @@ pub fn Survey.is_sure(self, flow: Flow, doubt: Doubt, asked: Set<Int>, floor: In
     if blocks.is_empty() and leads[at].is_empty() { continue }
 
     // Paths can't part where no number is missing, any more than in a gap that's asked for.
-    is_known = asked.has(at) or @stages[at].stretch.room == 0
+    is_known = asked.has(at) or @stages[at].stretch.missing == 0
     blocks = @cross(flow, doubt, at, is_known, leads, blocks) else return false
   }
 
@@ -245,13 +245,14 @@ pub fn Survey.is_sure(self, flow: Flow, doubt: Doubt, asked: Set<Int>, floor: In
 }
 
 // Takes the pairs through a stage. Returns none if two paths meet after the step, since they can
-// then stay together to the end.
+// then stay together to the end. `is_known` means that the stage is asked for or has no gap, so
+// that all its reports will be known, except for any that are erased.
 fn Survey.cross(
   self,
   flow: Flow,
   doubt: Doubt,
   at: Int,
-  is_asked: Bool,
+  is_known: Bool,
   leads: [Set<Int>],
   take blocks: List<Block>,
 ) -> List<Block>? {
@@ -259,18 +260,18 @@ fn Survey.cross(
   claim every leg: Leg, to: Pair {
     if result is some(crossed)
         and doubt.crosses(@stages[at], leg)
-        and (leg.is_alike(flow, @stages[at].erased) or not is_asked)
+        and (leg.is_alike(flow, @stages[at].erased) or not is_known)
         and doubt.closes(@stages[at], @stages[at + 1], leg.end(), to)
         and step_of(flow, to.other) != doubt.step
         and (has_pair(old blocks, leg.start())
-          or ((not is_asked or @stages[at].erased > 0)
+          or ((not is_known or @stages[at].erased > 0)
             and may_part(flow, doubt, leads[at], leg.start()))) {
       has_pair(crossed, to) or can_wait(flow, doubt, leads[at + 1], to)
     }
   }
 
   stage = @stages[at]
-  begun = if not is_asked {
+  begun = if not is_known {
     with_partings(flow, doubt, leads[at], blocks)
   } else if stage.erased == 0 {
     fill_alike(flow, doubt, stage, blocks)
@@ -284,12 +285,12 @@ fn Survey.cross(
       if doubt.crosses(stage, leg)
           and doubt.closes(stage, @stages[at + 1], leg.end(), to)
           and step_of(flow, to.other) != doubt.step
-          and has_pair(begun[..i], if is_asked { leg.end() } else { leg.start() }) {
+          and has_pair(begun[..i], if is_known { leg.end() } else { leg.start() }) {
         has_pair(later, to) or can_wait(flow, doubt, leads[at + 1], to)
       }
     }
 
-    filled = if is_asked { block } else { fill_freely(doubt, stage, block) }
+    filled = if is_known { block } else { fill_freely(doubt, stage, block) }
     closed = close(flow, doubt, stage, @stages[at + 1], leads[at + 1], filled)
     if closed.meetings().any(node => flow.nodes[node].step > doubt.step) { return none }
 
@@ -340,7 +341,7 @@ fn entries_near(links: [List<Int>], stage: Stage, goals: [Int], floor: Int) -> S
     every goal in goals { has_ways_to(links, stage, goal, result) }
   }
 
-  near = spread(links, stage.window, goals, stage.stretch.room)
+  near = spread(links, stage.window, goals, stage.stretch.missing)
   prove every leg: Leg {
     every i in 0..leg.pairs.size {
       if is_retraced(links, stage, leg, i) and goals.has(leg.pairs[i].one) {
@@ -388,22 +389,22 @@ fn fill_freely(doubt: Doubt, stage: Stage, block: Block) -> Block {
     if doubt.crosses(stage, leg) and block.has(leg.start()) { result.has(leg.end()) }
   }
 
-  running = reach(doubt.running, stage.window, block.running, stage.stretch.room)
-  avoiding = reach(doubt.avoiding, stage.window, block.avoiding, stage.stretch.room)
+  running = reach(doubt.running, stage.window, block.running, stage.stretch.missing)
+  avoiding = reach(doubt.avoiding, stage.window, block.avoiding, stage.stretch.missing)
   prove every leg: Leg {
     if doubt.crosses(stage, leg) and block.has(leg.start()) {
       running.has(leg.end().one) and avoiding.has(leg.end().other)
     }
   } by {
-    prove leg.one().is_from(doubt.running, stage.window, block.running, stage.stretch.room)
-    prove leg.other().is_from(doubt.avoiding, stage.window, block.avoiding, stage.stretch.room)
+    prove leg.one().is_from(doubt.running, stage.window, block.running, stage.stretch.missing)
+    prove leg.other().is_from(doubt.avoiding, stage.window, block.avoiding, stage.stretch.missing)
   }
 
   Block { running, avoiding }
 }
 
 // Where the pairs can be after a gap that both paths fill with the same reports. The shortest lists
-// of reports come first, so a block that's met again has no more room left than it had before.
+// of reports come first, so a block that's met again has no more numbers left than it had before.
 fn fill_alike(flow: Flow, doubt: Doubt, stage: Stage, blocks: [Block]) -> List<Block> {
   claim every leg: Leg {
     if doubt.crosses(stage, leg) and leg.is_alike(flow, 0) and has_pair(blocks, leg.start()) {
@@ -412,8 +413,8 @@ fn fill_alike(flow: Flow, doubt: Doubt, stage: Stage, blocks: [Block]) -> List<B
   }
 
   var reached = Set.of(blocks), frontier = copy blocks, used = 0
-  while used < stage.stretch.room and not frontier.is_empty() {
-    invariant 0 <= used <= stage.stretch.room
+  while used < stage.stretch.missing and not frontier.is_empty() {
+    invariant 0 <= used <= stage.stretch.missing
     invariant every leg: Leg {
       if doubt.crosses(stage, leg) and leg.is_alike(flow, 0) and has_pair(blocks, leg.start()) {
         holds(reached, leg.start()) and holds(reached, leg.pairs[used])
@@ -432,7 +433,7 @@ fn fill_alike(flow: Flow, doubt: Doubt, stage: Stage, blocks: [Block]) -> List<B
       holds(reached, leg.end())
     }
   } by {
-    stays_held(flow, doubt, stage, reached, leg, stage.stretch.room)
+    stays_held(flow, doubt, stage, reached, leg, stage.stretch.missing)
   }
 
   reached.into_list()
@@ -450,7 +451,7 @@ fn fill_partly(flow: Flow, doubt: Doubt, stage: Stage, blocks: [Block]) -> List<
   }
 
   head = stage.part(stage.erased)
-  tail = stage.part(stage.stretch.room - stage.erased)
+  tail = stage.part(stage.stretch.missing - stage.erased)
   parted = blocks.map(block => fill_freely(doubt, head, block))
   filled = fill_alike(flow, doubt, tail, pairs.merge(parted))
   prove every leg: Leg {

@@ -181,7 +181,7 @@ test "sifting keeps just the gaps that a search for each would, if what it keeps
     survey = Survey.new(flow, case.trace).erasing(case.evidence, oldest)
     var gaps = List
       .filled_by(case.evidence.ends.size, at => at)
-      .filter(at => case.evidence.stretches[at].room > 0 and case.evidence.ends[at] > oldest)
+      .filter(at => case.evidence.stretches[at].missing > 0 and case.evidence.ends[at] > oldest)
 
     for _ in 0..4 {
       step = 1 + rng.below(case.marks.size - 1)

@@ -3,9 +3,9 @@
 import ./flow { Flow }
 
 // A run of missing numbers, each of which may hide a step, and the received report that ends it.
-// The event is none if that report is a note. The last stretch has no report, and a path may halt
-// anywhere in it.
-pub data Stretch { room: Int, event: Int? } where room >= 0
+// `missing` counts those numbers, and the event is none if that report is a note. The last stretch
+// has no report, and a path may halt anywhere in it.
+pub data Stretch { missing: Int, event: Int? } where missing >= 0
 
 // A point on a path: the node that it last ran, the stretch that the numbering has reached, and how
 // many of that stretch's missing numbers its steps have taken.
@@ -32,7 +32,7 @@ pub spec fn hides(flow: Flow, stretches: [Stretch], from: Place, to: Place) -> B
   0 <= from.stretch < stretches.size
     and to.stretch == from.stretch
     and to.used == from.used + 1
-    and to.used <= stretches[to.stretch].room
+    and to.used <= stretches[to.stretch].missing
     and flow.has_edge(from.node, to.node)
 }
 

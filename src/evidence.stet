@@ -24,7 +24,7 @@ pub fn gather(plan: Plan, received: Record) -> Evidence {
       if received.reports.get(done) is some(:event(name)) { plan.events.has(name) }
     }
 
-    room = number - expected
+    missing = number - expected
     expected = number + 1
     event: Int? = match received.reports[number] {
       :event(name) => plan.events.get(name) else fail UnknownEvent { number, event: name }
@@ -32,18 +32,18 @@ pub fn gather(plan: Plan, received: Record) -> Evidence {
     }
 
     // A note with no gap before it leaves every path where it was.
-    if room == 0 and event is none { continue }
-    stretches.push(Stretch { room, event })
+    if missing == 0 and event is none { continue }
+    stretches.push(Stretch { missing, event })
     ends.push(number)
   }
 
-  stretches.push(Stretch { room: Int.max_value(), event: none })
+  stretches.push(Stretch { missing: Int.max_value(), event: none })
   Evidence { stretches, ends, unheard: expected }
 }
 
 // The missing numbers of any stretch but the last.
 pub fn Evidence.gap(self, at: Int) -> Gap {
-  Gap { low: @ends[at] - @stretches[at].room, high: @ends[at] - 1 }
+  Gap { low: @ends[at] - @stretches[at].missing, high: @ends[at] - 1 }
 }
 
 // Those of them from `oldest` on.
@@ -55,7 +55,7 @@ pub fn Evidence.gap_from(self, at: Int, oldest: Int) -> Gap {
 // Where the stretch's missing numbers begin.
 pub spec fn Evidence.low(self, at: Int) -> Int {
   if 0 <= at < @ends.size and at < @stretches.size {
-    @ends[at] - @stretches[at].room
+    @ends[at] - @stretches[at].missing
   } else {
     @unheard
   }
@@ -71,7 +71,7 @@ pub spec fn Evidence.is_filled(self, later: Record, at: Int, erased: Int) -> Boo
 pub spec fn Evidence.describes(self, plan: Plan, received: Record) -> Bool {
   @stretches.size == @ends.size + 1
     and are_stretches(plan, received, @stretches[..@ends.size], @ends, @unheard)
-    and @stretches[@ends.size].room == Int.max_value()
+    and @stretches[@ends.size].missing == Int.max_value()
     and @stretches[@ends.size].event is none
     and every number, _ in received.reports { number < @unheard }
 }
@@ -103,8 +103,8 @@ pub spec fn is_stretch(
   start: Int,
   end: Int,
 ) -> Bool {
-  are_notes(received, start, end - stretch.room)
-    and (every number in end - stretch.room..end { not received.reports.has(number) })
+  are_notes(received, start, end - stretch.missing)
+    and (every number in end - stretch.missing..end { not received.reports.has(number) })
     and match received.reports.get(end) {
       none => false
       some(:note(_)) => stretch.event is none

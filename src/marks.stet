@@ -102,17 +102,17 @@ fn find(flow: Flow, trace: Trace) -> Findings {
 
     hidden = trace.hidden_moves(flow, at)
     spec before = usages
-    note_moves(edit usages, edit is_possible, flow, hidden, none)
+    tally_moves(edit usages, edit is_possible, flow, hidden, none)
     proof moves_bear_out(flow, trace.stretches, at, hidden, true, before, usages)
 
     spec between = usages
     if at == trace.stretches.size - 1 {
       halts = trace.closing_moves(flow, at)
-      note_halts(edit usages, flow, halts)
+      tally_halts(edit usages, flow, halts)
       proof halts_bear_out(flow, trace.stretches, halts, between, usages)
     } else if stretch.event is not none {
       closing = trace.closing_moves(flow, at)
-      note_moves(edit usages, edit is_possible, flow, closing, at)
+      tally_moves(edit usages, edit is_possible, flow, closing, at)
       proof moves_bear_out(flow, trace.stretches, at, closing, false, between, usages)
     }
   }
@@ -131,7 +131,7 @@ fn find(flow: Flow, trace: Trace) -> Findings {
 }
 
 // `ending` is the stretch whose received report the moves issue, or none if they're hidden.
-fn note_moves(
+fn tally_moves(
   edit usages: [Usage],
   edit is_possible: [Bool],
   flow: Flow,
@@ -157,7 +157,7 @@ fn note_moves(
   }
 }
 
-fn note_halts(edit usages: [Usage], flow: Flow, halts: [Move]) {
+fn tally_halts(edit usages: [Usage], flow: Flow, halts: [Move]) {
   claim has_grown(old usages, usages)
   claim every halt in halts { has_halt(flow, usages, halt.to) }
   claim comes_from_halts(flow, halts, old usages, usages)

@@ -18,7 +18,7 @@ pub data Prospect { stretch: Int, doubts: List<Int> }
 pub fn rank(flow: Flow, trace: Trace, marks: [Mark], batch_size: BatchSize = 32) -> List<Prospect> {
   // No range is left out or made up.
   claim every at in 0..trace.stretches.size {
-    (trace.stretches[at].room > 0) == result.any(prospect => prospect.stretch == at)
+    (trace.stretches[at].missing > 0) == result.any(prospect => prospect.stretch == at)
   }
 
   claim every prospect in result { 0 <= prospect.stretch < trace.stretches.size }
@@ -35,8 +35,8 @@ pub fn rank(flow: Flow, trace: Trace, marks: [Mark], batch_size: BatchSize = 32)
     }
   }
 
-  prospects.retain(prospect => trace.stretches[prospect.stretch].room > 0)
-  prospects.sort_by(prospect => (-prospect.doubts.size, trace.stretches[prospect.stretch].room))
+  prospects.retain(prospect => trace.stretches[prospect.stretch].missing > 0)
+  prospects.sort_by(prospect => (-prospect.doubts.size, trace.stretches[prospect.stretch].missing))
   prospects
 }
 
@@ -44,15 +44,19 @@ pub spec fn outranks(trace: Trace, one: Prospect, other: Prospect) -> Bool {
   if one.doubts.size != other.doubts.size { return one.doubts.size > other.doubts.size }
   first = trace.stretches.get(one.stretch) else return false
   second = trace.stretches.get(other.stretch) else return false
-  if first.room != second.room { first.room < second.room } else { one.stretch < other.stretch }
+  if first.missing != second.missing {
+    first.missing < second.missing
+  } else {
+    one.stretch < other.stretch
+  }
 }
 
 // Returns the doubts that each of the region's stretches could settle.
 fn weigh(flow: Flow, trace: Trace, region: Region, batch_size: BatchSize) -> List<List<Int>> {
   // The steps that can follow a node all report differently, so a full record fits only one path.
   stretches = trace.stretches[region.start..region.end]
-  if stretches.count(stretch => stretch.room > 0) == 1 {
-    return stretches.map(stretch => if stretch.room > 0 { copy region.doubts } else { [] })
+  if stretches.count(stretch => stretch.missing > 0) == 1 {
+    return stretches.map(stretch => if stretch.missing > 0 { copy region.doubts } else { [] })
   }
 
   layers = region.layers(flow, trace)
@@ -151,11 +155,11 @@ fn exit_lanes(layers: [Layer], batch: Batch) -> List<List<u64>> {
   exits
 }
 
-// Carries lanes along the links, in either direction, as far as the layer's room allows.
+// Carries lanes along the links, in either direction, as far as the layer's missing numbers allow.
 fn spread(layer: Layer, links: Graph, batch: Batch, starts: [u64]) -> List<u64> {
   var reached = copy starts, fresh = List.filled(starts.size, u64(0))
   var frontier = threads_of(starts), distance = 0
-  while distance < layer.room and not frontier.is_empty() {
+  while distance < layer.missing and not frontier.is_empty() {
     distance += 1
     var touched = List<Int>()
     for thread in frontier {
@@ -188,7 +192,7 @@ fn threads_of(lanes: [u64]) -> List<Thread> {
 // Tries the lists of reports that could fill the layer, shortest first, and returns the doubts for
 // which some list suits only one side. A list is represented by the threads that it leads to.
 fn search(layer: Layer, batch: Batch, entries: [u64], exits: [u64]) -> u64 {
-  var settled: u64 = 0, history = History {}, length = 0
+  var settled: u64 = 0, visited = Visited {}, length = 0
   var level: List<List<Thread>> = [threads_of(entries)]
   while not level.is_empty() and settled != batch.all {
     var longer = List<List<Thread>>()
@@ -199,8 +203,8 @@ fn search(layer: Layer, batch: Batch, entries: [u64], exits: [u64]) -> u64 {
         settled_in_gap(threads, exits)
       }
 
-      wanted = history.add(threads) & ~settled
-      if length < layer.room and wanted != 0 {
+      wanted = visited.add(threads) & ~settled
+      if length < layer.missing and wanted != 0 {
         longer.append(after_each_report(layer, batch, threads, both_sides(wanted)))
       }
     }
@@ -265,10 +269,10 @@ fn after_each_report(
 
 // The lanes that each set of nodes has been met with. This is what keeps the search from trying
 // exponentially many lists: two that leave a doubt's threads the same have the same future for it.
-type History { met: Map<List<Int>, List<List<u64>>> = Map() }
+type Visited { met: Map<List<Int>, List<List<u64>>> = Map() }
 
 // Returns the doubts for which these threads are new.
-fn History.add(edit self, threads: [Thread]) -> u64 {
+fn Visited.add(edit self, threads: [Thread]) -> u64 {
   var new: u64 = 0
   for thread in threads { new |= either_side(thread.lanes) }
   edit earlier = @met.get_or_insert(threads.map(thread => thread.node), [])

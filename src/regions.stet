@@ -13,7 +13,7 @@ pub data Exit { from: Int, to: Int?, to_step: Int }
 
 // One stretch's consistent moves, with its nodes numbered afresh so that lists can hold their data.
 pub data Layer {
-  room: Int,
+  missing: Int,
   is_endless: Bool,  // it has the numbers after the last report
   nodes: List<Node>,
   next: Graph,
@@ -56,7 +56,7 @@ pub fn Region.layers(self, flow: Flow, trace: Trace) -> List<Layer> {
       else panic("every move's nodes were numbered")
 
     layers.push(Layer {
-      room: trace.stretches[at].room,
+      missing: trace.stretches[at].missing,
       is_endless: at == trace.stretches.size - 1,
       nodes: ids.keys().map(node => flow.nodes[node]),
       previous: next.reversed(),

@@ -107,8 +107,10 @@ pub fn choose(
   Draft { asked, turns } = take_turns(plan, received, found, survey, wanted, pass)
   gaps = gaps_of(found.evidence, asked, pass.oldest)
   verdicts = turns.map(turn => turn.verdict(found.evidence, asked, pass.oldest))
-  prove every i, verdict in verdicts { is_true(plan, received, gaps, pass.oldest, verdict) } by {
-    verdict_is_true(
+  prove every i, verdict in verdicts {
+    promised_gaps_settle(plan, received, gaps, pass.oldest, verdict)
+  } by {
+    listed_need_settles(
       plan,
       received,
       found.evidence,
@@ -143,7 +145,7 @@ fn Need.is_outdated(self, asked: Set<Int>, added: Set<Int>) -> Bool {
 data Turn { step: Int, need: Need }
 
 fn Turn.verdict(self, evidence: Evidence, asked: Set<Int>, oldest: Int) -> Verdict {
-  claim tells(self, evidence, asked, oldest, result)
+  claim verdict_lists_need(self, evidence, asked, oldest, result)
 
   outcome: Outcome = match @need {
     :unweighed => panic("the last round weighed every step")
@@ -177,7 +179,7 @@ fn take_turns(
   claim are_gaps(found.evidence, result.asked, pass.oldest)
   claim fits(gaps_of(found.evidence, result.asked, pass.oldest), pass.room)
   claim every turn in result.turns {
-    is_kept(plan, received, found.evidence, survey, result.asked, pass.oldest, turn)
+    need_is_enough(plan, received, found.evidence, survey, result.asked, pass.oldest, turn)
   }
 
   var asked = Set<Int>()
@@ -194,7 +196,7 @@ fn take_turns(
     invariant are_gaps(found.evidence, asked, pass.oldest)
     invariant fits(gaps_of(found.evidence, asked, pass.oldest), pass.room)
     invariant every turn in turns {
-      is_kept(plan, received, found.evidence, survey, asked, pass.oldest, turn)
+      need_is_enough(plan, received, found.evidence, survey, asked, pass.oldest, turn)
     }
 
     before = asked.size
@@ -202,7 +204,7 @@ fn take_turns(
       invariant are_gaps(found.evidence, asked, pass.oldest)
       invariant fits(gaps_of(found.evidence, asked, pass.oldest), pass.room)
       invariant every turn in turns {
-        is_kept(plan, received, found.evidence, survey, asked, pass.oldest, turn)
+        need_is_enough(plan, received, found.evidence, survey, asked, pass.oldest, turn)
       }
 
       if turns[at].need is :unweighed {
@@ -220,7 +222,7 @@ fn take_turns(
         continue
       }
 
-      proof more_gaps_keep_needs(
+      proof needs_stay_enough(
         plan, received, found.evidence, survey, asked, more, pass.oldest, turns,
       )
       asked = more
@@ -268,7 +270,7 @@ fn weigh_all(
   proved require found.covers(plan, received) and survey.covers(plan.flow, found.trace)
   claim every at, turn in turns {
     identical(turn, (old turns)[at])
-      or is_kept(plan, received, found.evidence, survey, asked, oldest, turn)
+      or need_is_enough(plan, received, found.evidence, survey, asked, oldest, turn)
   }
 
   weighed = parallel.map(turns, turn => {
@@ -291,7 +293,10 @@ fn weigh(
   asked: Set<Int>,
 ) -> Need {
   proved require found.covers(plan, received) and survey.covers(plan.flow, found.trace)
-  claim is_kept(plan, received, found.evidence, survey, asked, oldest, Turn { step, need: result })
+  claim need_is_enough(plan, received, found.evidence, survey, asked, oldest, Turn {
+    step,
+    need: result,
+  })
 
   flow = plan.flow
   doubt = Doubt.new(flow, step)
@@ -404,7 +409,7 @@ fn stretches_with_gaps(evidence: Evidence, oldest: Int) -> List<Int> {
 
   var stretches = List<Int>()
   for at in 0..evidence.ends.size {
-    if evidence.stretches[at].room > 0 and evidence.ends[at] > oldest { stretches.push(at) }
+    if evidence.stretches[at].missing > 0 and evidence.ends[at] > oldest { stretches.push(at) }
   }
 
   stretches

@@ -31,8 +31,8 @@ pub fn Survey.region_of(self, flow: Flow, doubt: Doubt) -> Region {
 // few pairs. These limits come from timing both ways on made-up sols.
 pub fn Survey.suits_sifting(self, region: Region) -> Bool {
   stages = @stages[region.first..region.end]
-  stages.all(stage => stage.stretch.room <= 128)
-    and stages.sum(stage => stage.stretch.room) <= 16 * stages.size
+  stages.all(stage => stage.stretch.missing <= 128)
+    and stages.sum(stage => stage.stretch.missing) <= 16 * stages.size
     and 8 * stages.count(stage => stage.stretch.event is not none) >= stages.size
 }
 
@@ -68,7 +68,7 @@ pub fn Survey.sift(
 
   var sieve = Sieve.new(ground, region.end == @stages.size - 1), needed = List<Int>()
   for at in asked.keys() + spare {
-    if region.has(at) { sieve.is_asked[at - region.first] = true }
+    if region.has(at) { sieve.is_known[at - region.first] = true }
   }
 
   for at in spare {
@@ -140,7 +140,7 @@ fn Sweep.grow(edit self, at: Int, take blocks: List<Block>) {
 
 // `forward` is up to date as far as the stage `forward_to`, and `backward` back to `backward_to`.
 data Sieve {
-  is_asked: List<Bool>,
+  is_known: List<Bool>,  // for each stage, whether its gap is still kept, or it has none
   forward: Sweep,
   backward: Sweep,
   forward_to: Int,
@@ -163,7 +163,7 @@ fn Sieve.new(ground: Ground, is_endless: Bool) -> Sieve {
   }
 
   Sieve {
-    is_asked: ground.stages.map(stage => stage.stretch.room == 0),
+    is_known: ground.stages.map(stage => stage.stretch.missing == 0),
     forward: Sweep.new(size),
     backward,
     forward_to: 0,
@@ -182,7 +182,7 @@ fn Sieve.leave_out(edit self, ground: Ground, at: Int) -> Bool {
     if pairs.overlap(before, @forward.pairs[at]) { return false }
   }
 
-  @is_asked[at] = false
+  @is_known[at] = false
   @forward.is_stale[at] = true
   @forward_to = min(@forward_to, at)
   @backward.is_stale[at + 1] = false
@@ -195,7 +195,7 @@ fn Sieve.sweep_forward(edit self, ground: Ground, to: Int) {
   while @forward_to < to {
     at = @forward_to
     if replace(edit @forward.is_stale[at], false) {
-      reached = ground.push(at, @is_asked[at], @forward.pairs[at])
+      reached = ground.push(at, @is_known[at], @forward.pairs[at])
       @forward.grow(at + 1, ground.tidy(at + 1, reached))
     }
 
@@ -207,7 +207,7 @@ fn Sieve.sweep_backward(edit self, ground: Ground, to: Int) {
   while @backward_to > to {
     at = @backward_to - 1
     if replace(edit @backward.is_stale[at + 1], false) {
-      reached = ground.pull(at, @is_asked[at], @backward.pairs[at + 1])
+      reached = ground.pull(at, @is_known[at], @backward.pairs[at + 1])
       @backward.grow(at, ground.tidy(at, reached))
     }
 
@@ -222,14 +222,14 @@ fn Ground.may_part(self, at: Int, block: Block) -> Bool {
 }
 
 // Where the pairs can be after the stage, along with any that part in it.
-fn Ground.push(self, at: Int, is_asked: Bool, blocks: [Block]) -> List<Block> {
+fn Ground.push(self, at: Int, is_known: Bool, blocks: [Block]) -> List<Block> {
   stage = @stages[at]
   var begun = copy blocks
-  if not is_asked or stage.erased > 0 {
+  if not is_known or stage.erased > 0 {
     begun = with_partings(@flow, @doubt, stage.entries.filter(node => @is_near[node]), begun)
   }
 
-  filled = if not is_asked {
+  filled = if not is_known {
     begun.map(block => fill_freely(@doubt, stage, block))
   } else if stage.erased == 0 {
     fill_alike(@flow, @doubt, stage, begun)
@@ -242,7 +242,7 @@ fn Ground.push(self, at: Int, is_asked: Bool, blocks: [Block]) -> List<Block> {
 }
 
 // Where pairs can be before the stage, if after it they're in `blocks`, or together past the step.
-fn Ground.pull(self, at: Int, is_asked: Bool, blocks: [Block]) -> List<Block> {
+fn Ground.pull(self, at: Int, is_known: Bool, blocks: [Block]) -> List<Block> {
   stage = @stages[at]
   var reached = copy blocks
   met = Set.of(blocks.flat_map(block => block.meetings()))
@@ -256,18 +256,18 @@ fn Ground.pull(self, at: Int, is_asked: Bool, blocks: [Block]) -> List<Block> {
     reached = reached.map(block => move_both(@reversed, stage.window, block))
   }
 
-  missing = if is_asked { stage.erased } else { stage.stretch.room }
-  if missing < stage.stretch.room {
+  unseen = if is_known { stage.erased } else { stage.stretch.missing }
+  if unseen < stage.stretch.missing {
     // Going back, it's the nodes that the paths leave that report alike, and not those they get to.
     last = reached.flat_map(block => split_by_report(@flow, block))
-    tail = stage.part(stage.stretch.room - missing - 1)
+    tail = stage.part(stage.stretch.missing - unseen - 1)
     for block in fill_alike(@flow, @reversed, tail, last) {
       reached.push(move_both(@reversed, stage.window, block))
     }
   }
 
-  if missing == 0 { return reached }
-  head = stage.part(missing)
+  if unseen == 0 { return reached }
+  head = stage.part(unseen)
   reached.map(block => fill_freely(@reversed, head, block))
 }
 

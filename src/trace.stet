@@ -112,7 +112,7 @@ pub fn follow(flow: Flow, stretches: [Stretch]) -> Trace {
 // Bisects for the first report that no path explains, given that some report is like that.
 fn first_unexplained(flow: Flow, stretches: [Stretch]) -> Int {
   List.filled_by(stretches.size - 1, at => at).partition_point(at => {
-    so_far = stretches[..=at] + [Stretch { room: 0, event: none }]
+    so_far = stretches[..=at] + [Stretch { missing: 0, event: none }]
     not look_forward(flow, so_far, find_ceilings(flow, so_far))[at + 1].is_empty()
   })
 }
@@ -153,7 +153,7 @@ fn look_forward(flow: Flow, stretches: [Stretch], ceilings: [Int]) -> List<Map<I
       entries_after(flow, stretches[at - 1], since[at - 1])
     }
 
-    since.push(spread(flow.next, Window { low: 0, high: ceilings[at] }, entries, stretch.room))
+    since.push(spread(flow.next, Window { low: 0, high: ceilings[at] }, entries, stretch.missing))
     proof spread_is_reachable(flow, stretches, since, entries, at)
   }
 
@@ -190,7 +190,7 @@ fn look_back(flow: Flow, stretches: [Stretch], since: [Map<Int, Int>]) -> List<M
 
     low = since[at].keys().min() else panic("some path gets through every stretch")
     until[at] =
-      spread(flow.previous, Window { low, high: flow.nodes.size }, exits, stretches[at].room)
+      spread(flow.previous, Window { low, high: flow.nodes.size }, exits, stretches[at].missing)
     proof spread_can_end(flow, stretches, until, exits, at)
   }
 
@@ -230,14 +230,14 @@ fn after_report(flow: Flow, node: Int, stretch: Stretch) -> List<Int> {
 // Whether a path that's at `node`, and has used `used` of the stretch's numbers, can explain all
 // that follows.
 pub fn Trace.can_finish(self, at: Int, node: Int, used: Int) -> Bool {
-  @until[at].get(node) is some(needed) and used + needed <= @stretches[at].room
+  @until[at].get(node) is some(needed) and used + needed <= @stretches[at].missing
 }
 
 pub spec fn Trace.has_node(self, at: Int, node: Int, most: Int) -> Bool {
   0 <= at < @stretches.size
     and @since[at].get(node) is some(used)
     and used <= most
-    and is_within(@until[at], node, @stretches[at].room - used)
+    and is_within(@until[at], node, @stretches[at].missing - used)
 }
 
 // The nodes that consistent paths can be at, having used at most `most` of the stretch's numbers.
@@ -270,7 +270,7 @@ pub fn Trace.hidden_moves(self, flow: Flow, at: Int) -> List<Move> {
     invariant every move in moves { @fits_hidden(flow, at, move) }
     invariant every done, taken in since {
       _rest.has(done) or every to in flow.next[done] {
-        if is_within(@until[at], to, @stretches[at].room - taken - 1) {
+        if is_within(@until[at], to, @stretches[at].missing - taken - 1) {
           moves.has(Move { from: done, to })
         }
       }
@@ -316,7 +316,7 @@ pub fn Trace.closing_moves(self, flow: Flow, at: Int) -> List<Move> {
     invariant every done, _ in since {
       _rest.has(done) or every to: Int {
         if issues(flow, @stretches[at], done, to)
-            and (is_last or is_within(@until[at + 1], to, @stretches[at + 1].room)) {
+            and (is_last or is_within(@until[at + 1], to, @stretches[at + 1].missing)) {
           moves.has(Move { from: done, to })
         }
       }

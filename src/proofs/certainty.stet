@@ -4,7 +4,7 @@ part of certainty
 
 // The leg takes the two paths through all of the stage's missing numbers.
 spec fn Doubt.crosses(self, stage: Stage, leg: Leg) -> Bool {
-  leg.follows(@running, @avoiding, stage.window) and leg.pairs.size == stage.stretch.room + 1
+  leg.follows(@running, @avoiding, stage.window) and leg.pairs.size == stage.stretch.missing + 1
 }
 
 // Both paths take a step, and report alike.
@@ -71,9 +71,9 @@ spec fn Survey.has_leg(self, flow: Flow, doubt: Doubt, at: Int, is_asked: Bool, 
         and masks(@masked, flow, pair)
     })
     and if at == @stages.size - 1 {
-      stage.stretch.room == Int.max_value() and not is_asked
+      stage.stretch.missing == Int.max_value() and not is_asked
     } else {
-      leg.pairs.size == stage.stretch.room + 1 and (leg.is_alike(flow, 0) or not is_asked)
+      leg.pairs.size == stage.stretch.missing + 1 and (leg.is_alike(flow, 0) or not is_asked)
     }
 }
 
@@ -130,7 +130,7 @@ spec fn is_retraced(links: [List<Int>], stage: Stage, leg: Leg, count: Int) -> B
   0 <= count < leg.pairs.size
     and 0 <= leg.start().one
     and stage.entries.has(leg.start().one)
-    and most_steps(leg, count) <= stage.stretch.room
+    and most_steps(leg, count) <= stage.stretch.missing
     and every i in 1..count + 1 {
       leg.pairs[i].one == leg.pairs[i - 1].one
         or (stage.window.low <= leg.pairs[i - 1].one < leg.pairs[i].one <= stage.window.high
@@ -164,10 +164,10 @@ proof fn way_is_led(links: [List<Int>], stage: Stage, leads: Set<Int>, leg: Leg,
 }
 
 proof fn spread_retraces(links: [List<Int>], stage: Stage, near: Map<Int, Int>, leg: Leg, i: Int) {
-  require is_spread(links, stage.window, near, stage.stretch.room)
+  require is_spread(links, stage.window, near, stage.stretch.missing)
     and is_retraced(links, stage, leg, i)
   claim most_steps(leg, i) >= 0
-  claim if is_within(near, leg.pairs[i].one, stage.stretch.room - most_steps(leg, i)) {
+  claim if is_within(near, leg.pairs[i].one, stage.stretch.missing - most_steps(leg, i)) {
     near.has(leg.start().one)
   }
 

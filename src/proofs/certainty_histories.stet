@@ -5,7 +5,7 @@ part of certainty
 // The stage has every node that the trace has in that stretch.
 spec fn Stage.covers(self, trace: Trace, at: Int) -> Bool {
   trace.stretches.get(at) == @stretch and every node: Int {
-    (@window.has(node) or not trace.has_node(at, node, @stretch.room))
+    (@window.has(node) or not trace.has_node(at, node, @stretch.missing))
       and (@entries.has(node) or not trace.has_node(at, node, 0))
   }
 }
@@ -13,7 +13,8 @@ spec fn Stage.covers(self, trace: Trace, at: Int) -> Bool {
 spec fn masks_stretch(masked: [List<Int>], flow: Flow, trace: Trace, at: Int) -> Bool {
   stretch = trace.stretches.get(at) else return false
   every pair: Pair {
-    if trace.has_node(at, pair.one, stretch.room) and trace.has_node(at, pair.other, stretch.room) {
+    if trace.has_node(at, pair.one, stretch.missing)
+        and trace.has_node(at, pair.other, stretch.missing) {
       masks(masked, flow, pair)
     }
   }
@@ -165,14 +166,14 @@ proof fn leg_is_surveyed(dispute: Dispute, survey: Survey, doubt: Doubt, at: Int
 
   leg_has_ends(dispute, at)
   low = found.evidence.low(at)
-  room = found.evidence.stretches[at].room
+  missing = found.evidence.stretches[at].missing
   history_is_traced(dispute.plan, dispute.received, found, dispute.one, at, low)
   history_is_traced(dispute.plan, dispute.received, found, dispute.other, at, low)
   prove every i, pair in leg.pairs {
     pair == dispute.before(low + i)
       and 0 <= pair.one < flow.nodes.size
-      and found.trace.has_node(at, pair.one, room)
-      and found.trace.has_node(at, pair.other, room)
+      and found.trace.has_node(at, pair.one, missing)
+      and found.trace.has_node(at, pair.other, missing)
   } by {
     history_is_traced(dispute.plan, dispute.received, found, dispute.one, at, low + i)
     history_is_traced(dispute.plan, dispute.received, found, dispute.other, at, low + i)

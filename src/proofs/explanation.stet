@@ -335,7 +335,7 @@ pub proof fn history_is_traced(
   require at == found.evidence.ends.size or number <= found.evidence.ends[at]
 
   spec node = history.before(received, number)
-  claim found.trace.has_node(at, node, found.evidence.stretches[at].room)
+  claim found.trace.has_node(at, node, found.evidence.stretches[at].missing)
   claim if number == found.evidence.low(at) { found.trace.has_node(at, node, 0) }
   claim 0 <= node < plan.flow.nodes.size
 

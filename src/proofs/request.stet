@@ -5,7 +5,7 @@ spec fn has_gap(evidence: Evidence, at: Int, oldest: Int) -> Bool {
   0 <= at < evidence.ends.size
     and evidence.ends[at] > oldest
     and evidence.stretches.get(at) is some(stretch)
-    and stretch.room > 0
+    and stretch.missing > 0
 }
 
 spec fn are_gaps(evidence: Evidence, stretches: Set<Int>, oldest: Int) -> Bool {
@@ -34,7 +34,7 @@ proof fn listed_gaps_are_whole(plan: Plan, received: Record, evidence: Evidence,
 }
 
 // What the step needs isn't erased, and is sure to settle it together with `asked`.
-spec fn is_kept(
+spec fn need_is_enough(
   plan: Plan,
   received: Record,
   evidence: Evidence,
@@ -53,7 +53,7 @@ spec fn is_kept(
   }
 }
 
-proof fn more_gaps_keep_needs(
+proof fn needs_stay_enough(
   plan: Plan,
   received: Record,
   evidence: Evidence,
@@ -64,17 +64,17 @@ proof fn more_gaps_keep_needs(
   turns: [Turn],
 ) {
   require every turn in turns {
-    is_kept(plan, received, evidence, survey, fewer, oldest, turn)
+    need_is_enough(plan, received, evidence, survey, fewer, oldest, turn)
   }
 
   require every at in fewer { more.has(at) }
   claim every turn in turns {
-    is_kept(plan, received, evidence, survey, more, oldest, turn)
+    need_is_enough(plan, received, evidence, survey, more, oldest, turn)
   }
 }
 
 // The verdict lists just what the step needs beyond `asked`.
-spec fn tells(
+spec fn verdict_lists_need(
   turn: Turn,
   evidence: Evidence,
   asked: Set<Int>,
@@ -94,7 +94,13 @@ spec fn tells(
   }
 }
 
-spec fn is_true(plan: Plan, received: Record, gaps: [Gap], oldest: Int, verdict: Verdict) -> Bool {
+spec fn promised_gaps_settle(
+  plan: Plan,
+  received: Record,
+  gaps: [Gap],
+  oldest: Int,
+  verdict: Verdict,
+) -> Bool {
   match verdict.outcome {
     :sure => are_sure_to_settle(plan, received, gaps, verdict.step)
     :no_room(needed) => are_sure_to_settle(plan, received, gaps + needed, verdict.step)
@@ -103,7 +109,7 @@ spec fn is_true(plan: Plan, received: Record, gaps: [Gap], oldest: Int, verdict:
   }
 }
 
-proof fn verdict_is_true(
+proof fn listed_need_settles(
   plan: Plan,
   received: Record,
   evidence: Evidence,
@@ -120,9 +126,9 @@ proof fn verdict_is_true(
     evidence.low(at) + survey.erased(at) >= min(oldest, end)
   }
 
-  require is_kept(plan, received, evidence, survey, asked, oldest, turn)
-  require tells(turn, evidence, asked, oldest, verdict)
-  claim is_true(plan, received, gaps, oldest, verdict)
+  require need_is_enough(plan, received, evidence, survey, asked, oldest, turn)
+  require verdict_lists_need(turn, evidence, asked, oldest, verdict)
+  claim promised_gaps_settle(plan, received, gaps, oldest, verdict)
 
   listed_gaps_are_whole(plan, received, evidence, oldest)
 }

@@ -12,7 +12,7 @@ spec fn is_covered(
     and since.size == stretches.size
     and until.size == stretches.size
     and is_within(since[place.stretch], place.node, place.used)
-    and is_within(until[place.stretch], place.node, stretches[place.stretch].room - place.used)
+    and is_within(until[place.stretch], place.node, stretches[place.stretch].missing - place.used)
 }
 
 spec fn is_ceiling(flow: Flow, stretch: Stretch, ceiling: Int, later: Int) -> Bool {
@@ -41,7 +41,7 @@ spec fn is_forward_closed(
     flow.next,
     Window { low: 0, high: ceilings[at] },
     since[at],
-    stretches[at].room,
+    stretches[at].missing,
   ) {
     return false
   }
@@ -54,9 +54,14 @@ spec fn is_forward_closed(
   }
 }
 
-spec fn is_spread_back(flow: Flow, since: Map<Int, Int>, until: Map<Int, Int>, room: Int) -> Bool {
+spec fn is_spread_back(
+  flow: Flow,
+  since: Map<Int, Int>,
+  until: Map<Int, Int>,
+  missing: Int,
+) -> Bool {
   every to, steps in until {
-    steps >= room or every from, _ in since {
+    steps >= missing or every from, _ in since {
       if flow.has_edge(from, to) { is_within(until, from, steps + 1) }
     }
   }
@@ -70,7 +75,7 @@ spec fn is_backward_closed(
   at: Int,
 ) -> Bool {
   if not (0 <= at < since.size and since.size == until.size == stretches.size) { return false }
-  if not is_spread_back(flow, since[at], until[at], stretches[at].room) { return false }
+  if not is_spread_back(flow, since[at], until[at], stretches[at].missing) { return false }
   if at == since.size - 1 {
     return every from, _ in since[at] { until[at].get(from) == 0 }
   }
@@ -109,7 +114,7 @@ proof fn is_reached(
   require are_ceilings(flow, stretches, ceilings)
   require every at in 0..since.size { is_forward_closed(flow, stretches, ceilings, since, at) }
   claim 0 <= route.places[i].stretch < stretches.size
-    and 0 <= route.places[i].used <= stretches[route.places[i].stretch].room
+    and 0 <= route.places[i].used <= stretches[route.places[i].stretch].missing
   claim is_within(since[route.places[i].stretch], route.places[i].node, route.places[i].used)
   decreases i
 

@@ -20,7 +20,7 @@ proof fn chain_is_reachable(
   node: Int,
   used: Int,
 ) {
-  require 0 <= at < stretches.size and used <= stretches[at].room
+  require 0 <= at < stretches.size and used <= stretches[at].missing
   require every entry in entries {
     is_reachable(flow, stretches, Place { node: entry, stretch: at, used: 0 })
   }
@@ -56,7 +56,7 @@ proof fn spread_is_reachable(
   }
 
   require every node, used in since[at] {
-    used <= stretches[at].room and is_led_to(flow.next, entries, node, used)
+    used <= stretches[at].missing and is_led_to(flow.next, entries, node, used)
   }
 
   claim are_reachable(flow, stretches, at, since[at])
@@ -84,8 +84,8 @@ proof fn spread_is_reachable(
 
 // A path that's at the node can end if it has at least `needed` of the stretch's numbers left.
 spec fn can_end_within(flow: Flow, stretches: [Stretch], at: Int, node: Int, needed: Int) -> Bool {
-  0 <= at < stretches.size and 0 <= needed <= stretches[at].room and every place: Place {
-    if place.node == node and place.stretch == at and place.used + needed <= stretches[at].room {
+  0 <= at < stretches.size and 0 <= needed <= stretches[at].missing and every place: Place {
+    if place.node == node and place.stretch == at and place.used + needed <= stretches[at].missing {
       can_end(flow, stretches, place)
     }
   }
@@ -101,7 +101,7 @@ spec fn is_left(flow: Flow, stretch: Stretch, from: Int, later: Map<Int, Int>) -
 
 proof fn chain_can_end(flow: Flow, stretches: [Stretch], exits: [Int], place: Place, needed: Int) {
   require 0 <= place.stretch < stretches.size
-  require place.used + needed <= stretches[place.stretch].room
+  require place.used + needed <= stretches[place.stretch].missing
   require every exit in exits { can_end_within(flow, stretches, place.stretch, exit, 0) }
   require is_led_to(flow.previous, exits, place.node, needed)
   claim can_end(flow, stretches, place)
@@ -146,7 +146,7 @@ proof fn spread_can_end(
       and every exit in exits { is_left(flow, stretches[at], exit, until[at + 1]) })
 
   require every node, needed in until[at] {
-    needed <= stretches[at].room and is_led_to(flow.previous, exits, node, needed)
+    needed <= stretches[at].missing and is_led_to(flow.previous, exits, node, needed)
   }
 
   claim can_all_end(flow, stretches, at, until[at])
@@ -163,7 +163,9 @@ proof fn spread_can_end(
 
   prove every node, needed in until[at] { can_end_within(flow, stretches, at, node, needed) } by {
     prove every place: Place {
-      if place.node == node and place.stretch == at and place.used + needed <= stretches[at].room {
+      if place.node == node
+          and place.stretch == at
+          and place.used + needed <= stretches[at].missing {
         can_end(flow, stretches, place)
       }
     } by {
@@ -176,7 +178,7 @@ spec fn Trace.fits_hidden(self, flow: Flow, at: Int, move: Move) -> Bool {
   0 <= at < @stretches.size
     and flow.has_edge(move.from, move.to)
     and @since[at].get(move.from) is some(used)
-    and is_within(@until[at], move.to, @stretches[at].room - used - 1)
+    and is_within(@until[at], move.to, @stretches[at].missing - used - 1)
 }
 
 spec fn Trace.fits_closing(self, flow: Flow, at: Int, move: Move) -> Bool {
