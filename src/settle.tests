@@ -5,6 +5,12 @@ import ./main { example_plan, example_reports, refused, with_tool }
 import ./model
 import ./model_answer
 
+const example_summary = """
+  Reports: 4 received, 1 repeated
+  Gaps: 2-3, 5-8, 10-11
+  Steps: 3 observed, 2 implied, 5 skipped, 6 unknown
+  """
+
 const three_drillings = """
   sequence sol
     rock: call arm
@@ -22,6 +28,15 @@ const three_drillings = """
       end
     end
     stow: do STOW_ARM
+  """
+
+const drillings_morning =
+  "1 sol.rock\n5 sol.move\n6 sol.soil\n8 arm.stow\n9 sol.back\n16 sol.sleep\n17 finished\n"
+
+const drillings_summary = """
+  Reports: 7 received
+  Gaps: 2-4, 7, 10-15
+  Steps: 7 observed, 6 implied, 5 skipped, 4 unknown
   """
 
 const two_ways = """
@@ -50,119 +65,110 @@ const drive_and_drill = """
     park: do STOW_ARM
   """
 
+const drive_and_drill_morning = "2 note cold\n6 note warm\n9 sol.park\n"
+
+const drive_and_drill_summary = """
+  Reports: 3 received
+  Gaps: 1, 3-5, 7-8
+  Steps: 1 observed, 2 implied, 0 skipped, 5 unknown
+  """
+
+const relay = """
+  sequence sol
+    wake: do WAKE_UP
+    warm: do HEATER_ON
+    relay: if orbiter in view
+      turn: do POINT_ANTENNA
+      hail: do HAIL
+      send: do TRANSMIT
+      quiet: do RADIO_OFF
+    else
+      save: do COMPRESS
+      cool: do HEATER_OFF
+      nap: do SLEEP 2h
+      rise: do WAKE_UP
+    end
+    park: do STOW_ARM
+  """
+
+// Writes the two files that `run_command("sol morning")` reads.
+fn write_sol(sequences: [u8], reports: [u8]) {
+  write_file("sol", sequences)
+  write_file("morning", reports)
+}
+
+// All that's printed for a request. `lines` has a line for each wanted step.
+fn answered(summary: Str, request: Str, lines: [Str]) -> CommandResult {
+  CommandResult {
+    stdout: "{summary}\n\nRequest: {request}\n" + lines.map(line => "  {line}\n").join(""),
+  }
+}
+
 test "a request has a line for each wanted step" with scenarios {
   with_tool(() => {
-    write_file("sol", example_plan)
-    write_file("morning", example_reports)
-    options = "--settle drive,sample,wake,stuck,photo.shot,finished"
-    expect run_command("sol morning {options}") == CommandResult {
-      stdout: """
-        Reports: 4 received, 1 repeated
-        Gaps: 2-3, 5-8, 10-11
-        Steps: 3 observed, 2 implied, 5 skipped, 6 unknown
-
-        Request: 2-3 (2 reports)
-          drive: sure
-          sample: already implied
-          wake: already observed
-          stuck: already skipped
-          hazcam/shot: already skipped
-          pano/shot: sure
-          finished: may be still to come
-
-        """,
-    }
+    write_sol(example_plan, example_reports)
+    expect run_command("sol morning --settle drive,sample,wake,stuck,photo.shot,finished")
+      == answered(example_summary, "2-3 (2 reports)", [
+        "drive: sure",
+        "sample: already implied",
+        "wake: already observed",
+        "stuck: already skipped",
+        "hazcam/shot: already skipped",
+        "pano/shot: sure",
+        "finished: may be still to come",
+      ])
   })
 }
 
 test "a step is asked for in every call, and keeps its first place" with scenarios {
   with_tool(() => {
-    write_file("sol", three_drillings)
-    write_file(
-      "morning",
-      "1 sol.rock\n5 sol.move\n6 sol.soil\n8 arm.stow\n9 sol.back\n16 sol.sleep\n17 finished\n",
-    )
-    options = "--settle vein/drill,arm.drill,arm.retract"
-    expect run_command("sol morning {options}") == CommandResult {
-      stdout: """
-        Reports: 7 received
-        Gaps: 2-4, 7, 10-15
-        Steps: 7 observed, 6 implied, 5 skipped, 4 unknown
-
-        Request: 2-4, 10-15 (9 reports)
-          vein/drill: sure
-          rock/drill: sure
-          soil/drill: already skipped
-          rock/retract: already skipped
-          soil/retract: already skipped
-          vein/retract: sure
-
-        """,
-    }
+    write_sol(three_drillings, drillings_morning)
+    expect run_command("sol morning --settle vein/drill,arm.drill,arm.retract")
+      == answered(drillings_summary, "2-4, 10-15 (9 reports)", [
+        "vein/drill: sure",
+        "rock/drill: sure",
+        "soil/drill: already skipped",
+        "rock/retract: already skipped",
+        "soil/retract: already skipped",
+        "vein/retract: sure",
+      ])
   })
 }
 
 test "a step that doesn't fit leaves the room to later ones" with scenarios {
   with_tool(() => {
-    write_file("sol", three_drillings)
-    write_file(
-      "morning",
-      "1 sol.rock\n5 sol.move\n6 sol.soil\n8 arm.stow\n9 sol.back\n16 sol.sleep\n17 finished\n",
-    )
-    options = "--settle vein/drill,rock/drill,sol.move --room 3"
-    expect run_command("sol morning {options}") == CommandResult {
-      stdout: """
-        Reports: 7 received
-        Gaps: 2-4, 7, 10-15
-        Steps: 7 observed, 6 implied, 5 skipped, 4 unknown
-
-        Request: 2-4 (3 reports)
-          vein/drill: no room for 10-15 (6 reports)
-          rock/drill: sure
-          move: already observed
-
-        """,
-    }
+    write_sol(three_drillings, drillings_morning)
+    expect run_command("sol morning --settle vein/drill,rock/drill,sol.move --room 3")
+      == answered(drillings_summary, "2-4 (3 reports)", [
+        "vein/drill: no room for 10-15 (6 reports)",
+        "rock/drill: sure",
+        "move: already observed",
+      ])
   })
 }
 
 test "of two gaps that would do as well, the later is left out" with scenarios {
   with_tool(() => {
-    write_file("sol", two_ways)
-    write_file("morning", "3 note wheel current is high\n6 sol.park\n")
-    options = "--settle turn,listen"
-    expect run_command("sol morning {options}") == CommandResult {
-      stdout: """
-        Reports: 2 received
-        Gaps: 1-2, 4-5
-        Steps: 1 observed, 1 implied, 0 skipped, 5 unknown
+    write_sol(two_ways, "3 note wheel current is high\n6 sol.park\n")
+    summary = """
+      Reports: 2 received
+      Gaps: 1-2, 4-5
+      Steps: 1 observed, 1 implied, 0 skipped, 5 unknown
+      """
 
-        Request: 1-2 (2 reports)
-          turn: sure
-          listen: sure
-
-        """,
-    }
+    expect run_command("sol morning --settle turn,listen")
+      == answered(summary, "1-2 (2 reports)", ["turn: sure", "listen: sure"])
   })
 }
 
 test "a step's need is told as the last round found it" with scenarios {
   with_tool(() => {
-    write_file("sol", drive_and_drill)
-    write_file("morning", "2 note cold\n6 note warm\n9 sol.park\n")
-    options = "--settle drill,drive --room 4"
-    expect run_command("sol morning {options}") == CommandResult {
-      stdout: """
-        Reports: 3 received
-        Gaps: 1, 3-5, 7-8
-        Steps: 1 observed, 2 implied, 0 skipped, 5 unknown
-
-        Request: 3-5 (3 reports)
-          drill: no room for 7-8 (2 reports)
-          drive: sure
-
-        """,
-    }
+    write_sol(drive_and_drill, drive_and_drill_morning)
+    expect run_command("sol morning --settle drill,drive --room 4")
+      == answered(drive_and_drill_summary, "3-5 (3 reports)", [
+        "drill: no room for 7-8 (2 reports)",
+        "drive: sure",
+      ])
   })
 }
 
@@ -183,30 +189,26 @@ test "a step that didn't fit is added in a later round, if it then needs less" w
 
 test "even a billion numbers may hide no step" with scenarios {
   with_tool(() => {
-    write_file("sol", drive_and_drill)
-    write_file("morning", "100 sol.clear true\n103 note cold\n1000000104 note warm\n")
-    options = "--first 100 --settle drive,wait,drill,park --room 0"
-    expect run_command("sol morning {options}") == CommandResult {
-      stdout: """
-        Reports: 3 received
-        Gaps: 101-102, 104-1000000103
-        Steps: 1 observed, 0 implied, 1 skipped, 6 unknown
+    write_sol(drive_and_drill, "100 sol.clear true\n103 note cold\n1000000104 note warm\n")
+    summary = """
+      Reports: 3 received
+      Gaps: 101-102, 104-1000000103
+      Steps: 1 observed, 0 implied, 1 skipped, 6 unknown
+      """
 
-        Request: none
-          drive: may be still to come
-          wait: already skipped
-          drill: may be still to come
-          park: may be still to come
-
-        """,
-    }
+    expect run_command("sol morning --first 100 --settle drive,wait,drill,park --room 0")
+      == answered(summary, "none", [
+        "drive: may be still to come",
+        "wait: already skipped",
+        "drill: may be still to come",
+        "park: may be still to come",
+      ])
   })
 }
 
 test "a bad name or room is refused, even if the reports contradict the sequences" with scenarios {
   with_tool(() => {
-    write_file("sol", three_drillings)
-    write_file("morning", each("1 sol.rock\n", "1 sol.rock\n2 sol.sleep\n", "1 other.wake\n"))
+    write_sol(three_drillings, each("1 sol.rock\n", "1 sol.rock\n2 sol.sleep\n", "1 other.wake\n"))
     expect run_command("sol morning --settle rock/drill,rock/dril")
       == refused(2, "--settle names `rock/dril`, which fits no listed step")
     for names in ["", "move,", "move,,back"] {
@@ -241,57 +243,9 @@ test "a request can hold the widest gap that there can be" with scenarios {
   })
 }
 
-test "every request that's printed is the model's" with scenarios {
-  set_time_limit(180s)
-  with_tool(() => {
-    outcomes = [": sure", "no room", "still to come", "already", "(1 report)", "Request: none"]
-    var seen = Map<Text, Int>(), rng = random.new(1)
-    for seed in 0..600 {
-      world = model.invent(u64(seed), model.Style.all[seed % 3])
-      var names = world.rows.map(row => row.step)
-      rng.shuffle(edit names)
-      names.truncate(1 + rng.below(12))
-      room: Int? = if seed % 4 == 0 { none } else { rng.below(8) }
-      expected = model_answer.request(world, names, room)
-
-      write_file("made-up", world.text)
-      var arguments = "made-up - --first {world.first} --settle {names.join(",")}"
-      if room is some(most) { arguments += " --room {most}" }
-      expect (seed, run_command(arguments, input: world.reports())) == (seed, expected)
-      for text in outcomes {
-        if expected.stdout.contains(text) { seen.increment(text) }
-      }
-    }
-
-    for text in outcomes { expect (text, min(seen.get(text) else 0, 5)) == (text, 5) }
-  })
-}
-
-const drillings_morning =
-  "1 sol.rock\n5 sol.move\n6 sol.soil\n8 arm.stow\n9 sol.back\n16 sol.sleep\n17 finished\n"
-
-const drillings_summary = """
-  Reports: 7 received
-  Gaps: 2-4, 7, 10-15
-  Steps: 7 observed, 6 implied, 5 skipped, 4 unknown
-  """
-
-const example_summary = """
-  Reports: 4 received, 1 repeated
-  Gaps: 2-3, 5-8, 10-11
-  Steps: 3 observed, 2 implied, 5 skipped, 6 unknown
-  """
-
-fn answered(summary: Str, request: Str, lines: [Str]) -> CommandResult {
-  CommandResult {
-    stdout: "{summary}\n\nRequest: {request}\n" + lines.map(line => "  {line}\n").join(""),
-  }
-}
-
 test "a request does without the gaps that are erased" with scenarios {
   with_tool(() => {
-    write_file("sol", example_plan)
-    write_file("morning", example_reports)
+    write_sol(example_plan, example_reports)
     expect run_command("sol morning --settle drive,photo.shot,finished --oldest 5")
       == answered(example_summary, "5-8 (4 reports)", [
         "drive: sure",
@@ -312,8 +266,7 @@ test "a request does without the gaps that are erased" with scenarios {
 
 test "a step that only an erased gap could settle is too late" with scenarios {
   with_tool(() => {
-    write_file("sol", three_drillings)
-    write_file("morning", drillings_morning)
+    write_sol(three_drillings, drillings_morning)
     expect run_command("sol morning --settle arm.drill,rock,move --oldest 5")
       == answered(drillings_summary, "10-15 (6 reports)", [
         "rock/drill: too late",
@@ -327,8 +280,7 @@ test "a step that only an erased gap could settle is too late" with scenarios {
 
 test "a gap that's partly erased is written and counted from the oldest report on" with scenarios {
   with_tool(() => {
-    write_file("sol", three_drillings)
-    write_file("morning", drillings_morning)
+    write_sol(three_drillings, drillings_morning)
     expect run_command(
       "sol morning --settle rock/drill,vein/drill,vein/retract --room 5 --oldest 11"
     )
@@ -346,28 +298,9 @@ test "a gap that's partly erased is written and counted from the oldest report o
   })
 }
 
-const relay = """
-  sequence sol
-    wake: do WAKE_UP
-    warm: do HEATER_ON
-    relay: if orbiter in view
-      turn: do POINT_ANTENNA
-      hail: do HAIL
-      send: do TRANSMIT
-      quiet: do RADIO_OFF
-    else
-      save: do COMPRESS
-      cool: do HEATER_OFF
-      nap: do SLEEP 2h
-      rise: do WAKE_UP
-    end
-    park: do STOW_ARM
-  """
-
 test "erased numbers don't make a gap the longest" with scenarios {
   with_tool(() => {
-    write_file("sol", relay)
-    write_file("morning", "100 sol.wake\n106 note battery is low\n111 sol.park\n112 finished\n")
+    write_sol(relay, "100 sol.wake\n106 note battery is low\n111 sol.park\n112 finished\n")
     summary = """
       Reports: 4 received
       Gaps: 101-105, 107-110
@@ -400,8 +333,7 @@ test "a step isn't called sure on the strength of erased reports" with scenarios
 test "a gap that's partly erased is judged from the oldest report on, even with no room"
     with scenarios {
   with_tool(() => {
-    write_file("sol", two_ways)
-    write_file("morning", "5 sol.park\n")
+    write_sol(two_ways, "5 sol.park\n")
     expect run_command("sol morning --settle turn --oldest 4 --room 0").stdout
       .ends_with("Request: none\n  turn: too late\n")
   })
@@ -409,8 +341,7 @@ test "a gap that's partly erased is judged from the oldest report on, even with 
 
 test "no room is only said of reports that would help" with scenarios {
   with_tool(() => {
-    write_file("sol", example_plan)
-    write_file("morning", example_reports)
+    write_sol(example_plan, example_reports)
     expect run_command("sol morning --settle drive --oldest 8 --room {each(0, 1)}")
       == answered(example_summary, "none", ["drive: too late"])
     expect run_command("sol morning --settle drive,pano/shot --oldest 3 --room 0")
@@ -423,18 +354,11 @@ test "no room is only said of reports that would help" with scenarios {
 
 test "a step is sure once there's room for the reports that it was said to need" with scenarios {
   with_tool(() => {
-    write_file("sol", drive_and_drill)
-    write_file("morning", "2 note cold\n6 note warm\n9 sol.park\n")
-    summary = """
-      Reports: 3 received
-      Gaps: 1, 3-5, 7-8
-      Steps: 1 observed, 2 implied, 0 skipped, 5 unknown
-      """
-
+    write_sol(drive_and_drill, drive_and_drill_morning)
     expect run_command("sol morning --settle drive --oldest 4 --room 1")
-      == answered(summary, "none", ["drive: no room for 4-5, 7-8 (4 reports)"])
+      == answered(drive_and_drill_summary, "none", ["drive: no room for 4-5, 7-8 (4 reports)"])
     expect run_command("sol morning --settle drive --oldest 4 --room 4")
-      == answered(summary, "4-5, 7-8 (4 reports)", ["drive: sure"])
+      == answered(drive_and_drill_summary, "4-5, 7-8 (4 reports)", ["drive: sure"])
   })
 }
 
@@ -461,16 +385,60 @@ test "the oldest report may be any number that the first may be" with scenarios 
 
 test "--oldest needs --settle, and excuses no contradiction" with scenarios {
   with_tool(() => {
-    write_file("sol", example_plan)
-    write_file("morning", example_reports)
+    write_sol(example_plan, example_reports)
     alone = run_command("sol morning --oldest {each(0, 5)}")
     expect (alone.exit_code, alone.stdout) == (2, "")
     expect alone.stderr.contains("--oldest needs --settle")
 
-    write_file("sol", three_drillings)
-    write_file("morning", "1 sol.rock\n2 sol.move\n9 sol.back\n16 sol.sleep\n")
+    write_sol(three_drillings, "1 sol.rock\n2 sol.move\n9 sol.back\n16 sol.sleep\n")
     expect run_command("sol morning --settle vein/drill --oldest 10")
       == refused(1, "no path explains report 2 (sol.move) after report 1 (sol.rock)")
+  })
+}
+
+// Up to twelve of the world's steps, in any order.
+fn draw_names(world: model.World, edit rng: random.Rng) -> List<Text> {
+  var names = world.rows.map(row => row.step)
+  rng.shuffle(edit names)
+  names.truncate(1 + rng.below(12))
+  names
+}
+
+// Checks that the command prints what the model does, and returns that. `cut` is how many of the
+// world's slots are erased, or none to leave out --oldest.
+fn check_request(
+  seed: Int,
+  world: model.World,
+  names: [Text],
+  room: Int?,
+  cut: Int?,
+) -> CommandResult {
+  write_file("made-up", world.text)
+  var arguments = "made-up - --first {world.first} --settle {names.join(",")}"
+  if cut is some(erased) { arguments += " --oldest {world.first + erased}" }
+  if room is some(most) { arguments += " --room {most}" }
+
+  expected = model_answer.request(world, names, room, cut else 0)
+  expect (seed, run_command(arguments, input: world.reports())) == (seed, expected)
+  expected
+}
+
+test "every request that's printed is the model's" with scenarios {
+  set_time_limit(180s)
+  with_tool(() => {
+    outcomes = [": sure", "no room", "still to come", "already", "(1 report)", "Request: none"]
+    var seen = Map<Text, Int>(), rng = random.new(1)
+    for seed in 0..600 {
+      world = model.invent(u64(seed), model.Style.all[seed % 3])
+      names = draw_names(world, edit rng)
+      room: Int? = if seed % 4 == 0 { none } else { rng.below(8) }
+      answer = check_request(seed, world, names, room, none)
+      for text in outcomes {
+        if answer.stdout.contains(text) { seen.increment(text) }
+      }
+    }
+
+    for text in outcomes { expect (text, min(seen.get(text) else 0, 5)) == (text, 5) }
   })
 }
 
@@ -489,26 +457,19 @@ test "every request that's printed with --oldest is the model's" with scenarios 
     var seen = Map<Text, Int>(), rng = random.new(2)
     for seed in 0..900 {
       world = model.invent(u64(seed), model.Style.all[seed % 3])
-      var names = world.rows.map(row => row.step)
-      rng.shuffle(edit names)
-      names.truncate(1 + rng.below(12))
+      names = draw_names(world, edit rng)
       room: Int? = if seed % 2 == 0 { none } else { rng.below(8) }
 
       // Any slot may be the oldest, but the early ones leave the most to choose from.
       cut = rng.below(if seed % 4 == 0 { min(world.slots.size + 2, 14) } else { 5 })
-      expected = model_answer.request(world, names, room, cut)
+      answer = check_request(seed, world, names, room, cut)
 
-      write_file("made-up", world.text)
+      if answer.exit_code != 0 or not world.gaps().any(gap => gap.0 < cut < gap.1) { continue }
       oldest = world.first + cut
-      var arguments = "made-up - --first {world.first} --settle {names.join(",")} --oldest {oldest}"
-      if room is some(most) { arguments += " --room {most}" }
-      expect (seed, run_command(arguments, input: world.reports())) == (seed, expected)
-
-      if expected.exit_code != 0 or not world.gaps().any(gap => gap.0 < cut < gap.1) { continue }
       if would_mislead(world, names, cut) { seen.increment("misled") }
-      if expected.stdout.contains("Request: {oldest}") { seen.increment("requested") }
-      if expected.stdout.contains("no room for {oldest}") { seen.increment("no room") }
-      if expected.stdout.contains("too late") { seen.increment("too late") }
+      if answer.stdout.contains("Request: {oldest}") { seen.increment("requested") }
+      if answer.stdout.contains("no room for {oldest}") { seen.increment("no room") }
+      if answer.stdout.contains("too late") { seen.increment("too late") }
     }
 
     // Each of these has to turn up with a gap that's partly erased.
