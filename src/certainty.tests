@@ -1,6 +1,6 @@
 import random
 import ./helpers { Case, case_in, case_of, fork, twins }
-import ./model
+import ./model { Story, World }
 import ./wanted
 
 // Each gap is named by the number after it.
@@ -33,30 +33,6 @@ test "no gap is sure to settle a step that the rover may not have got to" {
   expect not are_sure(case_of(fork, "1 s.a; 1000000000 note"), "t", [1_000_000_000])
 }
 
-test "every choice of gaps is judged as the model judges it" {
-  set_time_limit(180s)
-  style = each(model.Style.all)
-  var sure = 0, unsure = 0
-  for seed in 0..300 {
-    world = model.invent(u64(seed), style)
-    stories = world.stories()
-    if stories.is_empty() { continue }
-    case = case_in(world)
-    var choices: List<List<(Int, Int)>> = [[]]
-    for gap in world.gaps() { choices.append(choices.map(others => others + [gap])) }
-    for row in world.rows.filter(each_row => world.mark(stories, each_row.step) == "unknown") {
-      for gaps in choices {
-        expected = model.is_sure(stories, gaps, row.step)
-        actual = are_sure(case, row.step, gaps.map(gap => world.first + gap.1))
-        expect (seed, row.step, gaps, actual) == (seed, row.step, gaps, expected)
-        if expected { sure += 1 } else { unsure += 1 }
-      }
-    }
-  }
-
-  expect min(sure, unsure) >= 300
-}
-
 test "the rest of a gap settles a step only if the erased numbers can't hide the way it went" {
   // Either way fits in 2-4, so 5 may be a note. But 3-5 have to hold one of the branch's steps.
   case = case_of(fork, "1 s.a; 6 s.z")
@@ -64,32 +40,63 @@ test "the rest of a gap settles a step only if the erased numbers can't hide the
   expect not are_sure(case, "t", [6], oldest: each(5..=7))
 }
 
+// Each way to choose some of the gaps, which keep their order.
+fn choices_of(gaps: [(Int, Int)]) -> List<List<(Int, Int)>> {
+  var choices: List<List<(Int, Int)>> = [[]]
+  for gap in gaps { choices.append(choices.map(others => others + [gap])) }
+  choices
+}
+
+// A made-up world, as the model and the program each see it, and the steps that are in doubt.
+data Trial { seed: Int, world: World, stories: List<Story>, case: Case, doubts: List<Text> }
+
+// Returns none if the world's reports contradict its sequences.
+fn trial_of(seed: Int, style: model.Style) -> Trial? {
+  world = model.invent(u64(seed), style)
+  stories = world.stories()
+  if stories.is_empty() { return none }
+  doubts = world.rows.map(row => row.step).filter(step => world.mark(stories, step) == "unknown")
+  Trial { seed, case: case_in(world), world, stories, doubts }
+}
+
+// Checks that the program judges the gaps as the model does, and returns whether they're sure.
+fn Trial.check(self, step: Str, gaps: [(Int, Int)], oldest: Int = 0) -> Bool {
+  expected = model.is_sure(@stories, gaps, step)
+  actual = are_sure(@case, step, gaps.map(gap => @world.first + gap.1), oldest)
+  expect (@seed, step, gaps, actual) == (@seed, step, gaps, expected)
+  expected
+}
+
+test "every choice of gaps is judged as the model judges it" {
+  set_time_limit(180s)
+  style = each(model.Style.all)
+  var sure = 0, unsure = 0
+  for seed in 0..300 {
+    trial = trial_of(seed, style) else continue
+    for gaps in choices_of(trial.world.gaps()) {
+      for step in trial.doubts {
+        if trial.check(step, gaps) { sure += 1 } else { unsure += 1 }
+      }
+    }
+  }
+
+  expect min(sure, unsure) >= 300
+}
+
 test "every choice of gaps is judged as the model judges it, wherever the erasing stops" {
   set_time_limit(180s)
   style = each(model.Style.all)
   var sure = 0, spoiled = 0
   for seed in 0..150 {
-    world = model.invent(u64(seed), style)
-    stories = world.stories()
-    if stories.is_empty() { continue }
-    case = case_in(world)
-    doubts = world.rows.filter(row => world.mark(stories, row.step) == "unknown")
+    trial = trial_of(seed, style) else continue
+    world = trial.world
     for cut in 1..world.slots.size {
       (low, end) = world.gaps().first_where(gap => gap.0 < cut < gap.1) else continue
-      var choices: List<List<(Int, Int)>> = [[(cut, end)]]
-      for gap in world.gaps().filter(later => later.0 > cut) {
-        choices.append(choices.map(others => others + [gap]))
-      }
-
-      for row in doubts {
-        for gaps in choices {
-          expected = model.is_sure(stories, gaps, row.step)
-          ends = gaps.map(gap => world.first + gap.1)
-          actual = are_sure(case, row.step, ends, world.first + cut)
-          expect (seed, row.step, gaps, actual) == (seed, row.step, gaps, expected)
-          if expected {
+      for later in choices_of(world.gaps().filter(gap => gap.0 > cut)) {
+        for step in trial.doubts {
+          if trial.check(step, [(cut, end)] + later, oldest: world.first + cut) {
             sure += 1
-          } else if model.is_sure(stories, [(low, end)] + gaps[1..], row.step) {
+          } else if model.is_sure(trial.stories, [(low, end)] + later, step) {
             spoiled += 1
           }
         }

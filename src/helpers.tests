@@ -15,10 +15,15 @@ pub fn case_of(body: Str, reports: Str) -> Case {
 
 pub fn case_in(world: World) -> Case { case_from(world.text, world.reports(), world.first) }
 
-fn case_from(uploaded: Str, reports: Str, first: Number) -> Case {
+pub fn read_inputs(uploaded: Str, reports: Str, first: Number) -> (Plan, Record) {
   built = plan.build(sequences.parse(uploaded))
   var received = Record.new(first)
   _ = received.read(reports)
+  (built, received)
+}
+
+fn case_from(uploaded: Str, reports: Str, first: Number) -> Case {
+  (built, received) = read_inputs(uploaded, reports, first)
   gathered = evidence.gather(built, received)
   found = marks.reconstruct(built.flow, gathered.stretches)
   Case { plan: built, evidence: gathered, trace: found.trace, marks: found.findings.marks }

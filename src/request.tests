@@ -1,14 +1,9 @@
 import ./explanation
-import ./helpers { case_in }
+import ./helpers { case_in, read_inputs }
 import ./model { World }
-import ./plan
-import ./record { Record }
-import ./sequences
 
 fn request_in(world: World, pass: Pass) -> Request {
-  built = plan.build(sequences.parse(world.text))
-  var received = Record.new(world.first)
-  _ = received.read(world.reports())
+  (built, received) = read_inputs(world.text, world.reports(), world.first)
   every_step = List.filled_by(world.rows.size, at => at + 1)
   choose(built, received, explanation.explain(built, received), every_step, pass)
 }
