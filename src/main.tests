@@ -124,6 +124,139 @@ test "a step that could have issued either of two reports is given neither" with
   })
 }
 
+const three_photos = """
+  sequence sol
+    left: call photo
+    ahead: call photo
+    right: call photo
+
+  sequence photo
+    shot: do TAKE_IMAGE
+  """
+
+test "a later call stays in doubt if earlier ones could have issued its report" with scenarios {
+  with_tool(() => {
+    write_file("sol.seq", three_photos)
+    write_file("morning.log", "7 photo.shot\n12 photo.shot\n")
+    expect run_command("sol.seq morning.log") == CommandResult {
+      stdout: """
+        Reports: 2 received
+        Gaps: 1-6, 8-11
+        Steps: 0 observed, 4 implied, 0 skipped, 3 unknown
+
+        MARK     REPORT  STEP
+        implied          left: call photo
+        implied  7?        shot: do TAKE_IMAGE
+        implied          ahead: call photo
+        implied  7..12?    shot: do TAKE_IMAGE
+        unknown          right: call photo
+        unknown  12?       shot: do TAKE_IMAGE
+        unknown          finished
+
+        Paths up to the last step report: 2
+          1. reaches ahead/shot
+          2. reaches right/shot
+
+        MISSING    COULD SETTLE  DOUBTS
+        13 onward  3             right, right/shot, finished
+        8-11       2             right, right/shot
+        1-6        2             right, right/shot
+
+        """,
+    }
+  })
+}
+
+const timed_photo = """
+  sequence sol
+    pano: call photo
+    slow: timeout 20m
+      stow: do STOW_MAST
+    end
+    sleep: do SLEEP
+
+  sequence photo
+    aim: do POINT_MAST
+    shot: do TAKE_IMAGE
+  """
+
+test "a call that timed out may have been cut short anywhere" with scenarios {
+  with_tool(() => {
+    write_file("sol.seq", timed_photo)
+    write_file("morning.log", "5 sol.stow\n7 finished\n")
+    expect run_command("sol.seq morning.log --paths 2") == CommandResult {
+      stdout: """
+        Reports: 2 received
+        Gaps: 1-4, 6
+        Steps: 2 observed, 3 implied, 0 skipped, 2 unknown
+
+        MARK      REPORT  STEP
+        implied           pano: call photo
+        unknown             aim: do POINT_MAST
+        unknown             shot: do TAKE_IMAGE
+        implied           slow: timeout 20m
+        observed  5         stow: do STOW_MAST
+        implied           sleep: do SLEEP
+        observed  7       finished
+
+        Paths up to the last step report: more than 2
+          1. slow after pano/shot, reaches finished
+          2. slow after pano/aim, reaches finished
+
+        MISSING  COULD SETTLE  DOUBTS
+        1-4      2             pano/aim, pano/shot
+        6        0
+
+        """,
+    }
+  })
+}
+
+const early_exits = """
+  sequence sol
+    rock: call arm
+    quit: stop
+    drive: do DRIVE
+
+  sequence arm
+    hard: if rock is hard
+      leave: return
+    end
+    drill: do DRILL
+
+  sequence spare
+    nap: do SLEEP
+  """
+
+test "return and stop skip what follows, and an idle sequence isn't listed" with scenarios {
+  with_tool(() => {
+    write_file("sol.seq", early_exits)
+    write_file("morning.log", "1 sol.rock\n2 arm.hard true\n3 arm.leave\n4 sol.quit\n5 finished\n")
+    expect run_command("sol.seq morning.log") == CommandResult {
+      stdout: """
+        Reports: 5 received
+        Gaps: none
+        Steps: 5 observed, 0 implied, 2 skipped, 0 unknown
+
+        MARK      REPORT  STEP
+        observed  1       rock: call arm
+        observed  2         hard: if rock is hard => true
+        observed  3           leave: return
+        skipped             drill: do DRILL
+        observed  4       quit: stop
+        skipped           drive: do DRIVE
+        observed  5       finished
+
+        Paths up to the last step report: 1
+          1. reaches finished
+
+        No report is missing.
+
+        """,
+    }
+  })
+}
+
 test "reports that contradict the sequences are refused" with scenarios {
   with_tool(() => {
     expect run_command("plan pass2 -", input: "4 photo.shot\n5 note\n6 sol.left\n")
@@ -139,6 +272,20 @@ test "a report of no uploaded step is named ahead of an earlier contradiction" w
   with_tool(() => {
     expect run_command("plan -", input: "1 sol.park\n9 other.wake\n")
       == refused(1, "report 9 says `other.wake`, which no uploaded step reports")
+
+    write_file("sol.seq", three_photos)
+    write_file("morning.log", "1 sol.right\n9 sol.wake\n")
+    expect run_command("sol.seq morning.log")
+      == refused(1, "report 9 says `sol.wake`, which no uploaded step reports")
+  })
+}
+
+test "sequences that call each other are refused" with scenarios {
+  with_tool(() => {
+    write_file("sol.seq", "sequence sol\n  rock: call arm\n\nsequence arm\n  again: call sol\n")
+    write_file("morning.log", "1 sol.rock\n")
+    expect run_command("sol.seq morning.log")
+      == refused(2, "sol.seq:1: a sequence can't call itself: sol > arm > sol")
   })
 }
 
@@ -330,6 +477,16 @@ test "two reports that share a number are refused, whichever comes first" with s
     (files, blamed) = each(("one other", "other"), ("other one", "one"), ("one one other", "other"))
     expect run_command("plan {files}")
       == refused(2, "{blamed}:1: report 2 was already received, and said something else")
+  })
+}
+
+test "a later file may repeat a report, but not change one" with scenarios {
+  with_tool(() => {
+    write_file("sol.seq", three_photos)
+    write_file("morning.log", "1 sol.left\n3 sol.ahead\n")
+    write_file("noon.log", "1 sol.left\n3 note cold\n")
+    expect run_command("sol.seq morning.log noon.log")
+      == refused(2, "noon.log:2: report 3 was already received, and said something else")
   })
 }
 

@@ -91,6 +91,26 @@ const relay = """
     park: do STOW_ARM
   """
 
+const ten_drillings = """
+  sequence sol
+    r1: call arm
+    r2: call arm
+    r3: call arm
+    r4: call arm
+    r5: call arm
+    r6: call arm
+    r7: call arm
+    r8: call arm
+    r9: call arm
+    r10: call arm
+
+  sequence arm
+    ok: if contact
+      drill: do DRILL
+    end
+    stow: do STOW_ARM
+  """
+
 // Writes the two files that `run_command("sol morning")` reads.
 fn write_sol(sequences: [u8], reports: [u8]) {
   write_file("sol", sequences)
@@ -184,6 +204,44 @@ test "a step that didn't fit is added in a later round, if it then needs less" w
       .ends_with("Request: none\n  l/t: no room for 1-3, 5-7, 9-10 (8 reports)\n")
     expect run_command("sol morning --settle l/t,yt --room 6").stdout
       .ends_with("Request: 9-10, 12-15 (6 reports)\n  l/t: sure\n  yt: sure\n")
+  })
+}
+
+test "a step is settled among many gaps whose reports any call could have issued" with scenarios {
+  with_tool(() => {
+    stows = List.filled_by(9, at => "{8 + 4 * at} arm.stow\n").join("")
+    write_sol(ten_drillings, stows + "45 finished\n")
+    summary = """
+      Reports: 10 received
+      Gaps: 1-7, 9-11, 13-15, 17-19, 21-23, 25-27, 29-31, 33-35, 37-39, 41-44
+      Steps: 9 observed, 22 implied, 0 skipped, 10 unknown
+      """
+
+    expect run_command("sol morning --settle r2/drill,r9/drill,r6/drill --room 16")
+      == answered(summary, "1-7, 9-11, 33-35, 37-39 (16 reports)", [
+        "r2/drill: sure",
+        "r9/drill: sure",
+        "r6/drill: no room for 21-23, 25-27 (6 reports)",
+      ])
+  })
+}
+
+test "a step is settled among many gaps with only notes between them" with scenarios {
+  with_tool(() => {
+    notes = List.filled_by(9, at => "{4 + 4 * at} note tick\n").join("")
+    write_sol(ten_drillings, notes + "42 finished\n")
+    summary = """
+      Reports: 10 received
+      Gaps: 1-3, 5-7, 9-11, 13-15, 17-19, 21-23, 25-27, 29-31, 33-35, 37-41
+      Steps: 1 observed, 30 implied, 0 skipped, 10 unknown
+      """
+
+    expect run_command("sol morning --settle r2/drill,r9/drill,r6/drill --room 16")
+      == answered(summary, "5-7, 21-23, 33-35 (9 reports)", [
+        "r2/drill: sure",
+        "r9/drill: sure",
+        "r6/drill: sure",
+      ])
   })
 }
 
