@@ -16,6 +16,7 @@ import ./nearby { Window, is_spread, is_within, reach, spread }
 import ./pairs { Block, Pair, has_pair }
 import ./plan { Plan }
 import ./record { Record }
+import ./regions { Region }
 import ./rivals { Leg, Rivals, is_inside, is_link, report_alike, step_of }
 import ./trace { Trace }
 

@@ -201,9 +201,10 @@ test "sifting keeps just the gaps that a search for each would, if what it keeps
       rng.shuffle(edit gaps)
       asked = Set.of(gaps.first_items(rng.below(4)))
       expected = sift_slowly(case, survey, doubt, asked, gaps[asked.size..])
-      spare = gaps[asked.size..].filter(at => survey.region_of(flow, doubt).has(at))
+      region = regions.of_step(regions.split(flow, case.trace), step)
+      spare = gaps[asked.size..].filter(at => region.has(at))
       for depth in [1, 4, 16, flow.nodes.size] {
-        kept = survey.sift(flow, doubt, asked, spare, Scope { before: depth, after: depth })
+        kept = survey.sift(flow, doubt, region, asked, spare, Scope { before: depth, after: depth })
         if depth == flow.nodes.size or survey.is_sure(flow, doubt, asked.union(Set.of(kept))) {
           expect (seed, step, depth, kept) == (seed, step, depth, expected)
           if kept.size > 3 { exact += 1 }

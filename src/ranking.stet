@@ -29,9 +29,11 @@ pub fn rank(flow: Flow, trace: Trace, marks: [Mark], batch_size: BatchSize = 32)
   }
 
   var prospects = List.filled_by(trace.stretches.size, stretch => Prospect { stretch, doubts: [] })
-  for region in regions.split(flow, trace, marks) {
-    for at, doubts in weigh(flow, trace, region, batch_size) {
-      prospects[region.start + at].doubts = doubts
+  for region in regions.split(flow, trace) {
+    doubts = region.doubts(marks)
+    if doubts.is_empty() { continue }
+    for at, settled in weigh(flow, trace, region, doubts, batch_size) {
+      prospects[region.start + at].doubts = settled
     }
   }
 
@@ -52,17 +54,23 @@ pub spec fn outranks(trace: Trace, one: Prospect, other: Prospect) -> Bool {
 }
 
 // Returns the doubts that each of the region's stretches could settle.
-fn weigh(flow: Flow, trace: Trace, region: Region, batch_size: BatchSize) -> List<List<Int>> {
+fn weigh(
+  flow: Flow,
+  trace: Trace,
+  region: Region,
+  doubts: [Int],
+  batch_size: BatchSize,
+) -> List<List<Int>> {
   // The steps that can follow a node all report differently, so a full record fits only one path.
   stretches = trace.stretches[region.start..region.end]
   if stretches.count(stretch => stretch.missing > 0) == 1 {
-    return stretches.map(stretch => if stretch.missing > 0 { copy region.doubts } else { [] })
+    return stretches.map(stretch => if stretch.missing > 0 { copy doubts } else { [] })
   }
 
   layers = region.layers(flow, trace)
-  batches = region.doubts.chunks(batch_size).list()
+  batches = doubts.chunks(batch_size).list()
   var settled = List.filled(layers.size, List<Int>())
-  for index, answers in parallel.map(batches, doubts => weigh_batch(layers, Batch.new(doubts))) {
+  for index, answers in parallel.map(batches, batch => weigh_batch(layers, Batch.new(batch))) {
     for at, lanes in answers {
       for lane, doubt in batches[index] {
         if ((lanes >> lane) & 1) == 1 { settled[at].push(doubt) }

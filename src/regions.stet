@@ -1,12 +1,15 @@
 // Splits the record wherever all consistent paths are at the same node. What happened on one side
-// of such a point says nothing about the other, so each region's doubts can be weighed alone.
+// of such a point says nothing about the other, so each region's doubts can be weighed alone. Both
+// the ranking and the requests do that.
 import graph { Graph }
 import ./flow { Flow, Node }
 import ./marks { Mark }
 import ./trace { Move, Trace }
 
-// The stretches from `start` up to `end`, and the unknown steps that belong to them, in order.
-pub data Region { start: Int, end: Int, doubts: List<Int> }
+// The stretches from `start` up to `end`, and the steps from `start_step` up to `end_step`. All
+// paths are at one node of `start_step` as the region begins. The last region has the stretch after
+// the last report, so its paths may halt without meeting again.
+pub data Region { start: Int, end: Int, start_step: Int, end_step: Int }
 
 // A way out of a layer. `to` is a node of the next layer, if there is one.
 pub data Exit { from: Int, to: Int?, to_step: Int }
@@ -21,28 +24,36 @@ pub data Layer {
   exits: List<Exit>,
 }
 
-// Returns the regions that have doubts.
-pub fn split(flow: Flow, trace: Trace, marks: [Mark]) -> List<Region> {
-  var regions = List<Region>(), start = 0, first_step = 0
-  for at in 0..trace.stretches.size {
-    var end_step = marks.size
-    if at < trace.stretches.size - 1 {
-      moves = trace.closing_moves(flow, at)
-      if moves.any(move => move.to != moves[0].to) { continue }
-      end_step = flow.nodes[moves[0].to].step
-    }
-
-    var doubts = List<Int>()
-    for step in first_step..end_step {
-      if marks[step] is :unknown { doubts.push(step) }
-    }
-
-    if not doubts.is_empty() { regions.push(Region { start, end: at + 1, doubts }) }
-    start = at + 1
-    first_step = end_step
+// Every stretch and every step is in just one region, and the regions are in order.
+pub fn split(flow: Flow, trace: Trace) -> List<Region> {
+  var regions = List<Region>(), start = 0, start_step = 0
+  for end in 1..trace.stretches.size {
+    [meeting] = trace.nodes_within(end, 0) else continue
+    end_step = flow.nodes[meeting].step
+    regions.push(Region { start, end, start_step, end_step })
+    start = end
+    start_step = end_step
   }
 
+  regions.push(Region { start, end: trace.stretches.size, start_step, end_step: flow.step_count() })
   regions
+}
+
+// Finds the step among all the regions that `split` returned.
+pub fn of_step(regions: [Region], step: Int) -> Region {
+  regions[regions.partition_point(region => region.end_step <= step)]
+}
+
+pub fn Region.has(self, stretch: Int) -> Bool { @start <= stretch < @end }
+
+// The region's unknown steps, in order.
+pub fn Region.doubts(self, marks: [Mark]) -> List<Int> {
+  var doubts = List<Int>()
+  for step in @start_step..@end_step {
+    if marks[step] is :unknown { doubts.push(step) }
+  }
+
+  doubts
 }
 
 // Node 0 of the first layer is where every path enters the region.

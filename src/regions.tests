@@ -1,13 +1,17 @@
 import ./helpers { Case, case_of, fork, twins }
 
-fn regions_of(case: Case) -> List<Region> { split(case.plan.flow, case.trace, case.marks) }
+// The regions that have doubts.
+fn regions_of(case: Case) -> List<Region> {
+  split(case.plan.flow, case.trace).filter(region => not region.doubts(case.marks).is_empty())
+}
 
 // Shows each region's stretches and doubts.
 fn shown(body: Str, reports: Str) -> Text {
   case = case_of(body, reports)
   regions_of(case)
     .map(region => {
-      "{region.start}..{region.end} {region.doubts.map(step => case.plan.name(step)).join(",")}"
+      names = region.doubts(case.marks).map(step => case.plan.name(step))
+      "{region.start}..{region.end} {names.join(",")}"
     })
     .join("; ")
 }
@@ -18,6 +22,14 @@ expect shown(fork, "3 s.t; 5 finished") == ""
 test "a note or an ambiguous report doesn't end a region" {
   expect shown(fork, "1 s.a; 4 note; 6 s.z; 7 finished") == "1..3 t,e1,e2"
   expect shown(twins, "4 f.y; 6 finished") == "0..2 l,l/x,l/y,l/z,r,r/x,r/y,r/z"
+}
+
+test "a doubt is found in the region that lists it, even after the last report" {
+  case = case_of(fork, each("", "1 s.a; 5 s.z", "1 s.a; 4 note", "4 note; 9 finished"))
+  all = split(case.plan.flow, case.trace)
+  for region in all {
+    for step in region.doubts(case.marks) { expect of_step(all, step) == region }
+  }
 }
 
 test "a layer's exits lead to the same steps in the next one" {

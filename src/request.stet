@@ -2,7 +2,7 @@
 part proofs/request
 
 import parallel
-import ./certainty { Doubt, Region, Scope, Survey, settles }
+import ./certainty { Doubt, Scope, Survey, settles }
 import ./evidence { Evidence }
 import ./explanation { Explanation }
 import ./flow { Flow }
@@ -10,6 +10,7 @@ import ./history { can_avoid, can_run }
 import ./marks { Mark }
 import ./plan { Plan }
 import ./record { Gap, Number, Record }
+import ./regions { Region }
 
 // The most reports that a pass can carry.
 pub type Room = Int where it >= 0
@@ -302,7 +303,7 @@ fn weigh(
   doubt = Doubt.new(flow, step)
   gaps = stretches_with_gaps(found.evidence, oldest)
   if not survey.is_sure(flow, doubt, Set.of(gaps)) { return :unmet }
-  region = survey.region_of(flow, doubt)
+  region = regions.of_step(regions.split(flow, found.trace), step)
   spare = gaps
     .filter(at => region.has(at) and not asked.has(at))
     .sorted_by(at => (-size([found.evidence.gap_from(at, oldest)]), -at))
@@ -321,7 +322,7 @@ fn weigh(
       // Looking further after the step costs most, and is needed least.
       scope = Scope { before: depth, after: max(depth / 4, 64) }
       enough = if is_sifted {
-        Set.of(survey.sift(flow, doubt, asked, spare, scope)).union(asked)
+        Set.of(survey.sift(flow, doubt, region, asked, spare, scope)).union(asked)
       } else {
         leave_out(flow, survey, doubt, floor, Set.of(spare).union(asked), spare, enough)
       }

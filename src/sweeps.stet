@@ -9,28 +9,15 @@
 // Nothing here is proved. `is_sure` checks what it finds.
 part of certainty
 
-// The stages from `first` up to `end`. All paths are at one node as the first begins, and again as
-// `end` does, unless that's the last stage. So no other gap bears on a step between those nodes.
-pub data Region { first: Int, end: Int }
-
-pub fn Region.has(self, at: Int) -> Bool { @first <= at < @end }
-
-pub fn Survey.region_of(self, flow: Flow, doubt: Doubt) -> Region {
-  var first = 0
-  for at, stage in @stages {
-    if stage.entries.size > 1 { continue }
-    if flow.nodes[stage.entries.key_at(0)].step >= doubt.step { return Region { first, end: at } }
-    first = at
-  }
-
-  Region { first, end: @stages.size - 1 }
-}
+// The stage at which the region's sweeps stop. That's the one after it, except that the numbers
+// after the last report can't be asked for, and so are never swept.
+fn Survey.stop_of(self, region: Region) -> Int { min(region.end, @stages.size - 1) }
 
 // Sifting beats a search for each gap where short gaps lie between reports that many steps could
 // have issued. It has to follow the paths right through a long gap, and notes alone rule out too
 // few pairs. These limits come from timing both ways on made-up sols.
 pub fn Survey.suits_sifting(self, region: Region) -> Bool {
-  stages = @stages[region.first..region.end]
+  stages = @stages[region.start..@stop_of(region)]
   stages.all(stage => stage.stretch.missing <= 128)
     and stages.sum(stage => stage.stretch.missing) <= 16 * stages.size
     and 8 * stages.count(stage => stage.stretch.event is not none) >= stages.size
@@ -49,30 +36,30 @@ pub fn Survey.sift(
   self,
   flow: Flow,
   doubt: Doubt,
+  region: Region,
   asked: Set<Int>,
   spare: [Int],
   scope: Scope,
 ) -> List<Int> {
   claim every at in result { spare.has(at) }
 
-  region = @region_of(flow, doubt)
   is_near = doubt.surroundings(scope)
   confined = doubt.confined(is_near, doubt.floor(scope.before))
   ground = Ground {
     flow,
-    stages: @stages[region.first..=region.end],
+    stages: @stages[region.start..=@stop_of(region)],
     doubt: confined,
     reversed: confined.reversed(),
     is_near,
   }
 
-  var sieve = Sieve.new(ground, region.end == @stages.size - 1), needed = List<Int>()
+  var sieve = Sieve.new(ground, region.has(@stages.size - 1)), needed = List<Int>()
   for at in asked.keys() + spare {
-    if region.has(at) { sieve.is_known[at - region.first] = true }
+    if region.has(at) { sieve.is_known[at - region.start] = true }
   }
 
   for at in spare {
-    if not sieve.leave_out(ground, at - region.first) { needed.push(at) }
+    if not sieve.leave_out(ground, at - region.start) { needed.push(at) }
   }
 
   needed
@@ -114,7 +101,7 @@ fn Doubt.surroundings(self, scope: Scope) -> List<Bool> {
   is_near
 }
 
-// What stays the same as gaps are left out. The stages are the region's, and the one after it.
+// What stays the same as gaps are left out. The last stage is the one where the sweeps stop.
 data Ground {
   flow: read Flow,
   stages: [Stage],
