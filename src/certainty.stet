@@ -4,7 +4,7 @@
 // fill those gaps with the same reports. So this follows every such pair of paths through the
 // record. The steps that can follow a node all report differently, so two paths that are together
 // can only part in a gap that isn't asked for, or among the numbers that the rover has erased.
-part sweeps, proofs/certainty, proofs/certainty_histories
+part whittling, searches, sweeps, proofs/certainty, proofs/certainty_histories
 
 import bitset { BitSet }
 import ./consistency { Stretch }
@@ -150,19 +150,8 @@ pub fn Doubt.new(flow: Flow, step: Int) -> Doubt {
 
 // The node that's `depth` before the step. A floor that cuts off less than half saves nothing, and
 // breaks the pairs into more blocks, so that's 0.
-pub fn Doubt.floor(self, depth: Int) -> Int {
+fn Doubt.floor(self, depth: Int) -> Int {
   if 2 * depth < @nodes[0] { @nodes[0] - depth } else { 0 }
-}
-
-// Ever lower floors, down to but not including `floor`.
-pub fn Doubt.floors_above(self, floor: Int) -> List<Int> {
-  var floors = List<Int>(), depth = 4
-  while @floor(depth) > floor {
-    floors.push(@floor(depth))
-    depth *= 4
-  }
-
-  floors
 }
 
 pub spec fn Survey.has_rivals(self, flow: Flow, doubt: Doubt, asked: Set<Int>) -> Bool {

@@ -177,6 +177,13 @@ fn invent_case(edit rng: random.Rng) -> Case {
   case_of(plan, reports)
 }
 
+// The stretches that have a missing number from `oldest` on.
+fn gaps_from(case: Case, oldest: Int) -> List<Int> {
+  List
+    .filled_by(case.evidence.ends.size, at => at)
+    .filter(at => case.evidence.stretches[at].missing > 0 and case.evidence.ends[at] > oldest)
+}
+
 test "sifting keeps just the gaps that a search for each would, if what it keeps is enough" {
   set_time_limit(180s)
   var exact = 0, too_shallow = 0
@@ -186,10 +193,7 @@ test "sifting keeps just the gaps that a search for each would, if what it keeps
     flow = case.plan.flow
     oldest = if seed % 2 == 0 { 0 } else { rng.below(20) }
     survey = Survey.new(flow, case.trace).erasing(case.evidence, oldest)
-    var gaps = List
-      .filled_by(case.evidence.ends.size, at => at)
-      .filter(at => case.evidence.stretches[at].missing > 0 and case.evidence.ends[at] > oldest)
-
+    var gaps = gaps_from(case, oldest)
     for _ in 0..4 {
       step = 1 + rng.below(case.marks.size - 1)
       doubt = Doubt.new(flow, step)
@@ -216,4 +220,29 @@ test "sifting keeps just the gaps that a search for each would, if what it keeps
   }
 
   expect min(exact, too_shallow) >= 40
+}
+
+test "the gaps in a doubt's region are sure to settle it just if all the gaps are" {
+  set_time_limit(180s)
+  var sure = 0, unsure = 0
+  for seed in 0..60 {
+    var rng = random.new(u64(seed))
+    case = invent_case(edit rng)
+    flow = case.plan.flow
+    oldest = if seed % 2 == 0 { 0 } else { rng.below(60) }
+    survey = Survey.new(flow, case.trace).erasing(case.evidence, oldest)
+    gaps = gaps_from(case, oldest)
+    for region in regions.split(flow, case.trace) {
+      inside = gaps.filter(at => region.has(at))
+      if inside.size == gaps.size { continue }
+      for step in region.doubts(case.marks) {
+        doubt = Doubt.new(flow, step)
+        expected = survey.is_sure(flow, doubt, Set.of(gaps))
+        expect (seed, step, survey.is_sure(flow, doubt, Set.of(inside))) == (seed, step, expected)
+        if expected { sure += 1 } else { unsure += 1 }
+      }
+    }
+  }
+
+  expect min(sure, unsure) >= 100
 }

@@ -2,7 +2,7 @@
 part proofs/request
 
 import parallel
-import ./certainty { Doubt, Scope, Survey, settles }
+import ./certainty { Doubt, Survey, settles }
 import ./evidence { Evidence }
 import ./explanation { Explanation }
 import ./flow { Flow }
@@ -302,106 +302,14 @@ fn weigh(
   flow = plan.flow
   doubt = Doubt.new(flow, step)
   gaps = stretches_with_gaps(found.evidence, oldest)
-  if not survey.is_sure(flow, doubt, Set.of(gaps)) { return :unmet }
   region = regions.of_step(regions.split(flow, found.trace), step)
   spare = gaps
     .filter(at => region.has(at) and not asked.has(at))
     .sorted_by(at => (-size([found.evidence.gap_from(at, oldest)]), -at))
 
-  // Most doubts are decided near the step, where any search is much quicker. Sifting goes deeper in
-  // fewer tries, since it can't build on the last one.
-  is_sifted = spare.size > 8 and survey.suits_sifting(region)
-  var enough = asked, depth = if is_sifted { 32 } else { 4 }, is_whole = false
-  loop {
-    invariant every at in enough { asked.has(at) or has_gap(found.evidence, at, oldest) }
-
-    floor = doubt.floor(depth)
-    if not survey.is_sure(flow, doubt, enough, floor) {
-      if is_whole { panic("a search of the whole plan keeps enough") }
-
-      // Looking further after the step costs most, and is needed least.
-      scope = Scope { before: depth, after: max(depth / 4, 64) }
-      enough = if is_sifted {
-        Set.of(survey.sift(flow, doubt, region, asked, spare, scope)).union(asked)
-      } else {
-        leave_out(flow, survey, doubt, floor, Set.of(spare).union(asked), spare, enough)
-      }
-
-      is_whole = min(scope.before, scope.after) >= flow.nodes.size
-    } else if floor == 0 {
-      break
-    }
-
-    depth *= if is_sifted { 8 } else { 4 }
-  }
-
+  enough = survey.whittle(flow, doubt, region, asked, spare) else return :unmet
   proof certainty.sure_gaps_settle(plan, received, found, survey, doubt, enough, step)
   :stretches(enough.difference(asked), region)
-}
-
-// Tries leaving out each of `spare` in turn, with a search for each. `guess` has the gaps that are
-// likely to be needed, and only changes how long this takes.
-fn leave_out(
-  flow: Flow,
-  survey: Survey,
-  doubt: Doubt,
-  floor: Int,
-  take kept: Set<Int>,
-  spare: [Int],
-  guess: Set<Int>,
-) -> Set<Int> {
-  proved require every at in spare { kept.has(at) }
-  claim every at in result { (old kept).has(at) }
-  claim every at in old kept { result.has(at) or spare.has(at) }
-
-  shallower = doubt.floors_above(floor)
-
-  // These of the kept gaps are known to be enough. More never settle less, so any other gap can be
-  // left out without a search.
-  var enough = kept
-  for turn, gap in spare {
-    invariant every at: Int {
-      if kept.has(at) or enough.has(at) { (old kept).has(at) }
-    }
-
-    invariant every at in old kept { spare.has(at) or (kept.has(at) and enough.has(at)) }
-
-    _ = kept.swap_remove(gap)
-    if not enough.has(gap) { continue }
-    if shallower.all(other => survey.is_sure(flow, doubt, kept, other))
-        and survey.is_sure(flow, doubt, kept, floor) {
-      unlikely = spare[turn + 1..].filter(at => not guess.has(at))
-      enough = look_ahead(flow, survey, doubt, floor, kept, unlikely)
-    } else {
-      kept.add(gap)
-    }
-  }
-
-  // Every gap has had its turn, so these are all that were kept.
-  enough
-}
-
-// Leaves out ever more of the first of `unlikely`, for as long as what remains is enough.
-fn look_ahead(
-  flow: Flow,
-  survey: Survey,
-  doubt: Doubt,
-  floor: Int,
-  kept: Set<Int>,
-  unlikely: [Int],
-) -> Set<Int> {
-  claim every at in result { kept.has(at) }
-  claim every at in kept { result.has(at) or unlikely.has(at) }
-
-  var enough = kept, count = 1
-  while count < unlikely.size {
-    count *= 4
-    fewer = kept.difference(Set.of(unlikely.first_items(count)))
-    if not survey.is_sure(flow, doubt, fewer, floor) { break }
-    enough = fewer
-  }
-
-  enough
 }
 
 // Those that have a missing number from `oldest` on.

@@ -1,4 +1,5 @@
-// Finds which gaps a doubt can do without, with no new search for each gap.
+// Finds which gaps a doubt can do without, with no new search for each gap. whittling.stet
+// chooses between this and the searches.
 //
 // For the start of each stage, one sweep has the pairs that two paths can get to, and another has
 // the pairs from which they can go on to the end. A gap is needed if leaving it out would join the
@@ -6,33 +7,62 @@
 // when it's next read. Gaps of one length come from the last to the first, and take one sweep each
 // way.
 //
-// Nothing here is proved. `is_sure` checks what it finds.
+// The sweeps aren't proved. `is_sure` checks what they keep.
 part of certainty
+
+// How many nodes before the step the first sifting begins, and how many times further each next one
+// does. It goes deep in few tries, since it can't build on the last one.
+const first_sift_depth = 32
+const sift_growth = 8
+
+// Returns `asked`, and those of `spare` that can't be left out. Together they have to be enough.
+fn whittle_by_sifting(
+  flow: Flow,
+  survey: Survey,
+  doubt: Doubt,
+  region: Region,
+  asked: Set<Int>,
+  spare: [Int],
+) -> Set<Int> {
+  claim every at in result { asked.has(at) or spare.has(at) }
+  claim not survey.has_rivals(flow, doubt, result)
+
+  var kept = asked, depth = first_sift_depth, has_sifted_all = false
+  loop {
+    invariant every at in kept { asked.has(at) or spare.has(at) }
+
+    floor = doubt.floor(depth)
+    if not survey.is_sure(flow, doubt, kept, floor) {
+      if has_sifted_all { panic("a sifting of the whole plan keeps enough") }
+      scope = Scope.at_depth(depth)
+      kept = Set.of(survey.sift(flow, doubt, region, asked, spare, scope)).union(asked)
+      has_sifted_all = min(scope.before, scope.after) >= flow.nodes.size
+    } else if floor == 0 {
+      return kept
+    }
+
+    depth *= sift_growth
+  }
+}
+
+// How many nodes before a step, and after it, a sifting follows the path that runs it.
+data Scope { before: Int, after: Int }
+
+// Looking further after the step costs most, and is needed least.
+const nodes_before_per_node_after = 4
+const fewest_nodes_after = 64
+
+fn Scope.at_depth(depth: Int) -> Scope {
+  Scope { before: depth, after: max(depth / nodes_before_per_node_after, fewest_nodes_after) }
+}
 
 // The stage at which the region's sweeps stop. That's the one after it, except that the numbers
 // after the last report can't be asked for, and so are never swept.
 fn Survey.stop_of(self, region: Region) -> Int { min(region.end, @stages.size - 1) }
 
-// Sifting beats a search for each gap where short gaps lie between reports that many steps could
-// have issued. It has to follow the paths right through a long gap, and notes alone rule out too
-// few pairs. These limits come from timing both ways on made-up sols.
-pub fn Survey.suits_sifting(self, region: Region) -> Bool {
-  stages = @stages[region.start..@stop_of(region)]
-  stages.all(stage => stage.stretch.missing <= 128)
-    and stages.sum(stage => stage.stretch.missing) <= 16 * stages.size
-    and 8 * stages.count(stage => stage.stretch.event is not none) >= stages.size
-}
-
-// How many nodes before a step, and after it, a search follows the path that runs it.
-pub data Scope { before: Int, after: Int }
-
-// Tries leaving out each of `spare` in turn, and returns those that have to stay. They're in the
-// doubt's region, and are sure to settle it together with `asked`.
-//
-// It only finds the paths that part and meet again within `scope`. So it may leave out too much,
-// but never keeps a gap without cause. If what it keeps is enough, a wider scope would keep the
-// same.
-pub fn Survey.sift(
+// Tries leaving out each of `spare` in turn, and returns those that have to stay. It only finds the
+// paths that part and meet again within `scope`, so it may leave out too much.
+fn Survey.sift(
   self,
   flow: Flow,
   doubt: Doubt,
