@@ -2,10 +2,9 @@
 part proofs/request
 
 import parallel
-import ./certainty { Doubt, Survey, settles }
+import ./certainty { Doubt, Survey }
 import ./evidence { Evidence }
 import ./explanation { Explanation }
-import ./flow { Flow }
 import ./history { can_avoid, can_run }
 import ./marks { Mark }
 import ./plan { Plan }
@@ -104,36 +103,55 @@ pub fn choose(
   claim every gap in result.gaps { gap.low >= pass.oldest }
   claim fits(result.gaps, pass.room)
 
-  survey = Survey.new(plan.flow, found.trace).erasing(found.evidence, pass.oldest)
-  Draft { asked, turns } = take_turns(plan, received, found, survey, wanted, pass)
+  situation = Situation.new(plan, received, found, pass.oldest)
+  Draft { asked, turns } = take_turns(situation, wanted, pass.room)
   gaps = gaps_of(found.evidence, asked, pass.oldest)
   verdicts = turns.map(turn => turn.verdict(found.evidence, asked, pass.oldest))
   prove every i, verdict in verdicts {
     promised_gaps_settle(plan, received, gaps, pass.oldest, verdict)
   } by {
-    listed_need_settles(
-      plan,
-      received,
-      found.evidence,
-      survey,
-      asked,
-      pass.oldest,
-      gaps,
-      turns[i],
-      verdict,
-    )
+    listed_need_settles(situation, asked, gaps, turns[i], verdict)
   }
 
-  Request {
-    gaps,
-    verdicts: tell_too_late(plan.flow, found.evidence, survey, pass.oldest, verdicts),
+  Request { gaps, verdicts }
+}
+
+// All that a step is weighed against, which stays the same as the request grows.
+type Situation {
+  plan: read Plan,
+  received: read Record,
+  found: read Explanation,
+  oldest: Int,
+  regions: List<Region>,
+  survey: Survey,
+  unerased: Survey?,  // the survey as it was before any missing report was erased, if one was
+}
+  claim @found.covers(@plan, @received) and @survey.covers(@plan.flow, @found.trace)
+  claim every at, end in @found.evidence.ends {
+    @found.evidence.low(at) + @survey.erased(at) >= min(@oldest, end)
+  }
+
+fn Situation.new(plan: Plan, received: Record, found: Explanation, oldest: Int) -> Situation {
+  proved require found.covers(plan, received)
+
+  survey = Survey.new(plan.flow, found.trace)
+  unerased: Survey? = if is_any_erased(found.evidence, oldest) { survey } else { none }
+  Situation {
+    plan,
+    received,
+    found,
+    oldest,
+    regions: regions.split(plan.flow, found.trace),
+    survey: survey.erasing(found.evidence, oldest),
+    unerased,
   }
 }
 
 type Need =
   | unweighed
   | already(Mark)
-  | unmet                        // even all the gaps that aren't erased aren't enough
+  | too_late
+  | still_to_come
   | stretches(Set<Int>, Region)  // enough with those that are asked for, and perhaps among them
 
 // Whether the step may need something else, now that `asked` has gained the stretches in `added`.
@@ -151,7 +169,8 @@ fn Turn.verdict(self, evidence: Evidence, asked: Set<Int>, oldest: Int) -> Verdi
   outcome: Outcome = match @need {
     :unweighed => panic("the last round weighed every step")
     :already(mark) => :already(mark)
-    :unmet => :still_to_come
+    :too_late => :too_late
+    :still_to_come => :still_to_come
     :stretches(needed, _) if asked.has_all(needed) => :sure
     :stretches(needed, _) => :no_room(gaps_of(evidence, needed.difference(asked), oldest))
   }
@@ -167,26 +186,15 @@ data Draft { asked: Set<Int>, turns: List<Turn> }
 
 // Goes round the wanted steps until a round adds nothing. A step is weighed again only if it may
 // need something else.
-fn take_turns(
-  plan: Plan,
-  received: Record,
-  found: Explanation,
-  survey: Survey,
-  wanted: [Int],
-  pass: Pass,
-) -> Draft {
-  proved require found.covers(plan, received) and survey.covers(plan.flow, found.trace)
+fn take_turns(situation: Situation, wanted: [Int], room: Room?) -> Draft {
+  claim can_be_sent(situation, result.asked, room)
+  claim every turn in result.turns { need_is_enough(situation, result.asked, turn) }
 
-  claim are_gaps(found.evidence, result.asked, pass.oldest)
-  claim fits(gaps_of(found.evidence, result.asked, pass.oldest), pass.room)
-  claim every turn in result.turns {
-    need_is_enough(plan, received, found.evidence, survey, result.asked, pass.oldest, turn)
-  }
-
+  evidence = situation.found.evidence
   var asked = Set<Int>()
   var turns = wanted.map(step => Turn {
     step,
-    need: match found.findings.marks[step] {
+    need: match situation.found.findings.marks[step] {
       :unknown => :unweighed
       mark => :already(mark)
     },
@@ -194,38 +202,30 @@ fn take_turns(
 
   var misses = 0  // how many steps have had no room since the request last grew
   loop {
-    invariant are_gaps(found.evidence, asked, pass.oldest)
-    invariant fits(gaps_of(found.evidence, asked, pass.oldest), pass.room)
-    invariant every turn in turns {
-      need_is_enough(plan, received, found.evidence, survey, asked, pass.oldest, turn)
-    }
+    invariant can_be_sent(situation, asked, room)
+    invariant every turn in turns { need_is_enough(situation, asked, turn) }
 
     before = asked.size
     for at in 0..turns.size {
-      invariant are_gaps(found.evidence, asked, pass.oldest)
-      invariant fits(gaps_of(found.evidence, asked, pass.oldest), pass.room)
-      invariant every turn in turns {
-        need_is_enough(plan, received, found.evidence, survey, asked, pass.oldest, turn)
-      }
+      invariant can_be_sent(situation, asked, room)
+      invariant every turn in turns { need_is_enough(situation, asked, turn) }
 
       if turns[at].need is :unweighed {
         // Once steps stop fitting, the next few are unlikely to change the request either.
         end = min(at + 1 + min(misses, most_ahead), turns.size)
-        weigh_all(plan, received, found, survey, pass.oldest, asked, edit turns[at..end])
+        situation.weigh_all(asked, edit turns[at..end])
       }
 
       :stretches(needed, _) = turns[at].need else continue
       added = needed.difference(asked)
       if added.is_empty() { continue }
       more = asked.union(added)
-      if pass.room is some(most) and size(gaps_of(found.evidence, more, pass.oldest)) > most {
+      if room is some(most) and size(gaps_of(evidence, more, situation.oldest)) > most {
         misses += 1
         continue
       }
 
-      proof needs_stay_enough(
-        plan, received, found.evidence, survey, asked, more, pass.oldest, turns,
-      )
+      proof needs_stay_enough(situation, asked, more, turns)
       asked = more
       misses = 0
       for edit turn in turns {
@@ -237,87 +237,61 @@ fn take_turns(
   }
 }
 
-// A step that no request can settle is too late, if all the gaps would have been sure to settle it.
-fn tell_too_late(
-  flow: Flow,
-  evidence: Evidence,
-  take survey: Survey,
-  oldest: Int,
-  verdicts: [Verdict],
-) -> List<Verdict> {
-  proved require survey.is_cut_as(evidence)
-  claim every verdict in result { verdict.outcome is :too_late or verdicts.has(verdict) }
-
-  gaps = stretches_with_gaps(evidence, 0)
-  is_any_erased = gaps.any(at => evidence.gap(at).low < oldest)
-  whole = survey.erasing(evidence, 0)
-  verdicts.map(verdict => {
-    is_too_late = is_any_erased
-      and verdict.outcome is :still_to_come
-      and whole.is_sure(flow, Doubt.new(flow, verdict.step), Set.of(gaps))
-    if is_too_late { Verdict { ..verdict, outcome: :too_late } } else { verdict }
-  })
-}
-
-fn weigh_all(
-  plan: Plan,
-  received: Record,
-  found: Explanation,
-  survey: Survey,
-  oldest: Int,
-  asked: Set<Int>,
-  edit turns: [Turn],
-) {
-  proved require found.covers(plan, received) and survey.covers(plan.flow, found.trace)
+// Weighs those of the turns that are waiting for it, on all the cores.
+fn Situation.weigh_all(self, asked: Set<Int>, edit turns: [Turn]) {
   claim every at, turn in turns {
-    identical(turn, (old turns)[at])
-      or need_is_enough(plan, received, found.evidence, survey, asked, oldest, turn)
+    identical(turn, (old turns)[at]) or need_is_enough(self, asked, turn)
   }
 
   weighed = parallel.map(turns, turn => {
     if turn.need is not :unweighed { return turn }
-    Turn { ..turn, need: weigh(plan, received, found, survey, turn.step, oldest, asked) }
+    Turn { ..turn, need: @weigh(turn.step, asked) }
   })
 
   for at, turn in weighed { turns[at] = turn }
 }
 
-// Begins with all the gaps that aren't erased, and leaves out each that isn't asked for and that
-// the step can do without: the longest first, and of equals the later.
-fn weigh(
-  plan: Plan,
-  received: Record,
-  found: Explanation,
-  survey: Survey,
-  step: Int,
-  oldest: Int,
-  asked: Set<Int>,
-) -> Need {
-  proved require found.covers(plan, received) and survey.covers(plan.flow, found.trace)
-  claim need_is_enough(plan, received, found.evidence, survey, asked, oldest, Turn {
-    step,
-    need: result,
-  })
+// Begins with all the gaps in the step's region that aren't erased, and leaves out each that isn't
+// asked for and that the step can do without: the longest first, and of equals the later.
+fn Situation.weigh(self, step: Int, asked: Set<Int>) -> Need {
+  claim need_is_enough(self, asked, Turn { step, need: result })
 
-  flow = plan.flow
-  doubt = Doubt.new(flow, step)
-  gaps = stretches_with_gaps(found.evidence, oldest)
-  region = regions.of_step(regions.split(flow, found.trace), step)
-  spare = gaps
-    .filter(at => region.has(at) and not asked.has(at))
-    .sorted_by(at => (-size([found.evidence.gap_from(at, oldest)]), -at))
+  doubt = Doubt.new(@plan.flow, step)
+  region = regions.of_step(@regions, step)
+  spare = stretches_with_gaps(@found.evidence, region, @oldest)
+    .filter(at => not asked.has(at))
+    .sorted_by(at => (-size([@found.evidence.gap_from(at, @oldest)]), -at))
 
-  enough = survey.whittle(flow, doubt, region, asked, spare) else return :unmet
-  proof certainty.sure_gaps_settle(plan, received, found, survey, doubt, enough, step)
+  enough = @survey.whittle(@plan.flow, doubt, region, asked, spare) else {
+    return if @could_have_settled(doubt, region) { :too_late } else { :still_to_come }
+  }
+
+  proof certainty.sure_gaps_settle(@plan, @received, @found, @survey, doubt, enough, step)
   :stretches(enough.difference(asked), region)
 }
 
-// Those that have a missing number from `oldest` on.
-fn stretches_with_gaps(evidence: Evidence, oldest: Int) -> List<Int> {
-  claim every at: Int { result.has(at) == has_gap(evidence, at, oldest) }
+// For a doubt that no request is sure to settle, whether one would have been before the erasing.
+fn Situation.could_have_settled(self, doubt: Doubt, region: Region) -> Bool {
+  unerased = @unerased else return false
+  gaps = stretches_with_gaps(@found.evidence, region, @received.first)
+  unerased.is_sure(@plan.flow, doubt, Set.of(gaps))
+}
+
+// Whether a gap begins below `oldest`.
+fn is_any_erased(evidence: Evidence, oldest: Int) -> Bool {
+  first = evidence.stretches[..evidence.ends.size].find_where(stretch => stretch.missing > 0)
+  first is some(at) and evidence.gap(at).low < oldest
+}
+
+// Those in the region that have a gap from `oldest` on. The numbers after the last report aren't
+// one.
+fn stretches_with_gaps(evidence: Evidence, region: Region, oldest: Int) -> List<Int> {
+  claim every at: Int {
+    result.has(at) == (region.has(at) and has_gap(evidence, at, oldest))
+  }
 
   var stretches = List<Int>()
-  for at in 0..evidence.ends.size {
+  for at in region.start..min(region.end, evidence.ends.size) {
     if evidence.stretches[at].missing > 0 and evidence.ends[at] > oldest { stretches.push(at) }
   }
 

@@ -33,44 +33,30 @@ proof fn listed_gaps_are_whole(plan: Plan, received: Record, evidence: Evidence,
   }
 }
 
+// The stretches have gaps that aren't erased, and those fit the room.
+spec fn can_be_sent(situation: Situation, asked: Set<Int>, room: Room?) -> Bool {
+  evidence = situation.found.evidence
+  are_gaps(evidence, asked, situation.oldest)
+    and fits(gaps_of(evidence, asked, situation.oldest), room)
+}
+
 // What the step needs isn't erased, and is sure to settle it together with `asked`.
-spec fn need_is_enough(
-  plan: Plan,
-  received: Record,
-  evidence: Evidence,
-  survey: Survey,
-  asked: Set<Int>,
-  oldest: Int,
-  turn: Turn,
-) -> Bool {
+spec fn need_is_enough(situation: Situation, asked: Set<Int>, turn: Turn) -> Bool {
   :stretches(needed, _) = turn.need else return true
-  are_gaps(evidence, needed, oldest) and every later: Record {
+  Situation { plan, received, found, oldest, survey, .. } = situation
+  are_gaps(found.evidence, needed, oldest) and every later: Record {
     if later.extends(received)
-        and (every at in asked { evidence.is_filled(later, at, survey.erased(at)) })
-        and every at in needed { evidence.is_filled(later, at, survey.erased(at)) } {
+        and (every at in asked { found.evidence.is_filled(later, at, survey.erased(at)) })
+        and every at in needed { found.evidence.is_filled(later, at, survey.erased(at)) } {
       not (can_run(plan, later, turn.step) and can_avoid(plan, later, turn.step))
     }
   }
 }
 
-proof fn needs_stay_enough(
-  plan: Plan,
-  received: Record,
-  evidence: Evidence,
-  survey: Survey,
-  fewer: Set<Int>,
-  more: Set<Int>,
-  oldest: Int,
-  turns: [Turn],
-) {
-  require every turn in turns {
-    need_is_enough(plan, received, evidence, survey, fewer, oldest, turn)
-  }
-
+proof fn needs_stay_enough(situation: Situation, fewer: Set<Int>, more: Set<Int>, turns: [Turn]) {
+  require every turn in turns { need_is_enough(situation, fewer, turn) }
   require every at in fewer { more.has(at) }
-  claim every turn in turns {
-    need_is_enough(plan, received, evidence, survey, more, oldest, turn)
-  }
+  claim every turn in turns { need_is_enough(situation, more, turn) }
 }
 
 // The verdict lists just what the step needs beyond `asked`.
@@ -94,6 +80,8 @@ spec fn verdict_lists_need(
   }
 }
 
+// The requested gaps, with any that had no room, are sure to settle the step if the verdict says
+// so.
 spec fn promised_gaps_settle(
   plan: Plan,
   received: Record,
@@ -110,25 +98,20 @@ spec fn promised_gaps_settle(
 }
 
 proof fn listed_need_settles(
-  plan: Plan,
-  received: Record,
-  evidence: Evidence,
-  survey: Survey,
+  situation: Situation,
   asked: Set<Int>,
-  oldest: Int,
   gaps: [Gap],
   turn: Turn,
   verdict: Verdict,
 ) {
-  require evidence.describes(plan, received) and are_listed(evidence, asked, oldest, gaps)
-  require are_gaps(evidence, asked, oldest)
-  require every at, end in evidence.ends {
-    evidence.low(at) + survey.erased(at) >= min(oldest, end)
-  }
+  spec evidence = situation.found.evidence
+  spec oldest = situation.oldest
 
-  require need_is_enough(plan, received, evidence, survey, asked, oldest, turn)
+  require are_gaps(evidence, asked, oldest) and are_listed(evidence, asked, oldest, gaps)
+  require need_is_enough(situation, asked, turn)
   require verdict_lists_need(turn, evidence, asked, oldest, verdict)
-  claim promised_gaps_settle(plan, received, gaps, oldest, verdict)
 
-  listed_gaps_are_whole(plan, received, evidence, oldest)
+  claim promised_gaps_settle(situation.plan, situation.received, gaps, oldest, verdict)
+
+  listed_gaps_are_whole(situation.plan, situation.received, evidence, oldest)
 }
