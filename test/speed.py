@@ -1,6 +1,22 @@
 #!/usr/bin/env python3
 # Times the built program, $PROGRAM, on requests in sols of about 3,000 steps whose reports say
-# little about where the rover was.
+# little about where the rover was. There are two sols, and each is hard in its own way:
+#
+# - The drillings have 3,155 steps: 500 calls of one arm sequence, four calls deep, each of which
+#   may drill or wait. Most reports are notes, so a report's number says little about its step.
+# - The panoramas have 3,120 steps: ten timed calls of 100 frames each. Only the frames' reports and
+#   `finished` arrive, and a panorama may be cut short anywhere, so many frames fit each report.
+#
+# The slow model can't handle sols this large, so four answers are pinned by a digest, which is the
+# first 16 hex digits of the SHA-256 of all that's printed. A digest shows that an answer hasn't
+# changed, and not that it's right. To check them, run this in an empty folder:
+#
+#   PROGRAM=path/to/rover path/to/test/speed.py
+#
+# It stops at an answer that differs, prints its options and its new digest, and leaves its sol.seq
+# and morning.log in that folder. Run the last good build and yours on those files with those
+# options, and compare the answers. If you meant every difference, renew the digest by pasting the
+# new one below. A change that's only for speed must keep them all.
 import hashlib
 import os
 import random
@@ -28,12 +44,13 @@ def request(seconds, *options):
 
 
 def expect_answer(digest, seconds, *options):
-    if not hashlib.sha256(request(seconds, *options)).hexdigest().startswith(digest):
-        sys.exit(f'{" ".join(options)} has a different answer')
+    actual = hashlib.sha256(request(seconds, *options)).hexdigest()[:16]
+    if actual != digest:
+        sys.exit(f'{" ".join(options)} has a different answer: digest {actual}, and not {digest}')
 
 
 def write_drillings(seed, notes):
-    """500 drillings, four calls deep. `notes` of the reports are notes, and a sixth arrive."""
+    """A run of the drillings. `notes` is the share of reports that are notes. A sixth arrive."""
     chance = random.Random(seed).random
     plan = 'sequence arm\naim: do A\nok: if c\ndrill: do D\nelse\nwait: do W\nend\nstow: do S\n'
     run, inner, log = ['arm.aim', 'arm.ok', 'arm.stow'], 'arm', []
@@ -63,7 +80,13 @@ PANORAMAS = (
 )
 
 
-def write_panoramas(draw):
+def write_even_panoramas():
+    """A record of the panoramas in which every sixth report arrives, and is a shot."""
+    shots = [(number, 'frame.shot') for number in range(6, 3400, 6)]
+    write(PANORAMAS, shots + [(3500, 'finished')])
+
+
+def write_random_panoramas(draw):
     """A run in which some panoramas time out. A quarter of the frames' reports arrive."""
     log = []
     for i in TEN:
@@ -82,23 +105,23 @@ def request_ten(draw, pattern, *choices):
     request(TEN_STEPS, '--settle', ','.join(names), '--room', str(draw.choice([0, 100, 500, 1200])))
 
 
-# The two sols in REVIEWS.md. The digests are of the answers from before requests were made faster.
+# One hard record of each sol, whose answers are pinned.
 write_drillings(5, 0.67)
 ten = ','.join(f'site{site}/rock{rock}/spot2/arm1/drill' for site in range(5) for rock in (1, 3))
 expect_answer('d44ac002b9a816bd', TEN_STEPS, '--settle', ten, '--room', '100')
 expect_answer('25a4eba6de053362', EVERY_DRILLING, '--settle', 'arm.drill', '--room', '500')
 
-write(PANORAMAS, [(number, 'frame.shot') for number in range(6, 3400, 6)] + [(3500, 'finished')])
+write_even_panoramas()
 ten = ','.join(f'p{i}/r5/f5/shot' for i in TEN)
 expect_answer('9bc63de87e531eb6', TEN_STEPS, '--settle', ten, '--room', '500')
 expect_answer('0bc6d32b7e266173', TEN_STEPS, '--settle', 'p8/r5/f5/shot')
 
-# Other sols of both kinds, with other steps and rooms. The panoramas take a minute between them, so
+# Other records, steps and rooms, which are only timed. The panoramas take a minute between them, so
 # they're left to slow/speed.sh.
 for seed in range(4):
     draw = random.Random(seed)
     write_drillings(seed, draw.choice([0.5, 0.67, 0.75]))
     request_ten(draw, 'site{}/rock{}/spot{}/arm{}/drill', range(5), range(5), range(5), range(4))
     if '--slow' in sys.argv:
-        write_panoramas(draw)
+        write_random_panoramas(draw)
         request_ten(draw, 'p{}/r{}/f{}/shot', TEN, TEN, TEN)
