@@ -21,9 +21,7 @@ import ./rivals { Leg, Rivals, is_inside, is_link, report_alike, step_of }
 import ./trace { Trace }
 
 // A stretch, the span of the nodes that consistent paths have in it, and those that they enter by.
-// The first `erased` of its missing numbers stay missing even if it's asked for.
-data Stage { stretch: Stretch, window: Window, entries: Set<Int>, erased: Int = 0 }
-  where 0 <= erased <= stretch.missing
+data Stage { stretch: Stretch, window: Window, entries: Set<Int> }
 
 // Just `count` of the stage's missing numbers, to be filled. That takes no entries.
 fn Stage.part(self, count: Int) -> Stage {
@@ -32,7 +30,15 @@ fn Stage.part(self, count: Int) -> Stage {
 
 // What the searches for all doubts share. `masked` is like a flow's `previous`, but has no way back
 // from a node that its report gives away, which is one that shares no stretch with a lookalike.
-pub type Survey { stages: List<Stage>, masked: List<List<Int>> }
+// `erasures` has how many of each stage's first missing numbers stay missing even if it's asked
+// for. The rest is frozen, so that surveys which differ only in that needn't copy it.
+pub type Survey {
+  stages: Frozen<List<Stage>>,
+  masked: Frozen<List<List<Int>>>,
+  erasures: List<Int>,
+}
+  claim @erasures.size == @stages.size
+  claim every at, stage in @stages { 0 <= @erased(at) <= stage.stretch.missing }
 
 pub spec fn Survey.covers(self, flow: Flow, trace: Trace) -> Bool {
   reports_tell_ways(flow) and @stages.size == trace.stretches.size and every at, stage in @stages {
@@ -59,7 +65,8 @@ pub fn Survey.new(flow: Flow, trace: Trace) -> Survey {
     mask(edit masked, flow, lookalikes(flow, trace.nodes_within(at, stretch.missing)))
   }
 
-  Survey { stages, masked }
+  erasures = List.filled(stages.size, 0)
+  Survey { stages: Frozen.of(stages), masked: Frozen.of(masked), erasures }
 }
 
 // A survey in which no number below `oldest` can be sent again.
@@ -69,15 +76,14 @@ pub fn Survey.erasing(take self, evidence: Evidence, oldest: Int) -> Survey {
   claim every at, end in evidence.ends { evidence.low(at) + result.erased(at) >= min(oldest, end) }
 
   for at in 0..evidence.ends.size {
-    edit stage = @stages[at]
-    stage.erased = (oldest - evidence.gap(at).low).clamp(0, stage.stretch.missing)
+    @erasures[at] = (oldest - evidence.gap(at).low).clamp(0, @stages[at].stretch.missing)
   }
 
   self
 }
 
 pub spec fn Survey.erased(self, at: Int) -> Int {
-  if 0 <= at < @stages.size { @stages[at].erased } else { 0 }
+  if 0 <= at < @erasures.size { @erasures[at] } else { 0 }
 }
 
 fn mask(edit masked: [List<Int>], flow: Flow, nodes: [Int]) {
@@ -250,11 +256,11 @@ fn Survey.cross(
   claim every leg: Leg, to: Pair {
     if result is some(crossed)
         and doubt.crosses(@stages[at], leg)
-        and (leg.is_alike(flow, @stages[at].erased) or not is_known)
+        and (leg.is_alike(flow, @erased(at)) or not is_known)
         and doubt.closes(@stages[at], @stages[at + 1], leg.end(), to)
         and step_of(flow, to.other) != doubt.step
         and (has_pair(old blocks, leg.start())
-          or ((not is_known or @stages[at].erased > 0)
+          or ((not is_known or @erased(at) > 0)
             and may_part(flow, doubt, leads[at], leg.start()))) {
       has_pair(crossed, to) or can_wait(flow, doubt, leads[at + 1], to)
     }
@@ -263,10 +269,10 @@ fn Survey.cross(
   stage = @stages[at]
   begun = if not is_known {
     with_partings(flow, doubt, leads[at], blocks)
-  } else if stage.erased == 0 {
+  } else if @erasures[at] == 0 {
     fill_alike(flow, doubt, stage, blocks)
   } else {
-    fill_partly(flow, doubt, stage, with_partings(flow, doubt, leads[at], blocks))
+    fill_partly(flow, doubt, stage, @erasures[at], with_partings(flow, doubt, leads[at], blocks))
   }
 
   var later = List<Block>()
@@ -309,7 +315,7 @@ fn Survey.leads(self, flow: Flow, doubt: Doubt, asked: Set<Int>, floor: Int) -> 
     }
 
     if goals.is_empty() { continue }
-    links = if asked.has(at) and stage.erased == 0 { @masked } else { flow.previous }
+    links = if asked.has(at) and @erasures[at] == 0 { @masked.value } else { flow.previous }
     leads[at] = entries_near(links, stage, goals, floor)
   }
 
@@ -431,29 +437,32 @@ fn fill_alike(flow: Flow, doubt: Doubt, stage: Stage, blocks: [Block]) -> List<B
 
 // Where the pairs can be after a gap whose erased reports stay missing, and whose others are the
 // same on both paths.
-fn fill_partly(flow: Flow, doubt: Doubt, stage: Stage, blocks: [Block]) -> List<Block> {
+fn fill_partly(
+  flow: Flow,
+  doubt: Doubt,
+  stage: Stage,
+  erased: Int,
+  blocks: [Block],
+) -> List<Block> {
+  require 0 <= erased <= stage.stretch.missing
   claim every leg: Leg {
-    if doubt.crosses(stage, leg)
-        and leg.is_alike(flow, stage.erased)
-        and has_pair(blocks, leg.start()) {
+    if doubt.crosses(stage, leg) and leg.is_alike(flow, erased) and has_pair(blocks, leg.start()) {
       has_pair(result, leg.end())
     }
   }
 
-  head = stage.part(stage.erased)
-  tail = stage.part(stage.stretch.missing - stage.erased)
+  head = stage.part(erased)
+  tail = stage.part(stage.stretch.missing - erased)
   parted = blocks.map(block => fill_freely(doubt, head, block))
   filled = fill_alike(flow, doubt, tail, pairs.merge(parted))
   prove every leg: Leg {
-    if doubt.crosses(stage, leg)
-        and leg.is_alike(flow, stage.erased)
-        and has_pair(blocks, leg.start()) {
+    if doubt.crosses(stage, leg) and leg.is_alike(flow, erased) and has_pair(blocks, leg.start()) {
       has_pair(filled, leg.end())
     }
   } by {
     // The leg is cut in two where the erased numbers end.
-    before = Leg { pairs: leg.pairs[..stage.erased + 1] }
-    after = Leg { pairs: leg.pairs[stage.erased..] }
+    before = Leg { pairs: leg.pairs[..erased + 1] }
+    after = Leg { pairs: leg.pairs[erased..] }
     prove doubt.crosses(head, before) and before.start() == leg.start()
     prove doubt.crosses(tail, after) and after.is_alike(flow, 0) and after.start() == before.end()
   }

@@ -124,7 +124,7 @@ type Situation {
   oldest: Int,
   regions: List<Region>,
   survey: Survey,
-  unerased: Survey?,  // the survey as it was before any missing report was erased, if one was
+  unerased: Survey,  // as if every missing report could still be sent
 }
   claim @found.covers(@plan, @received) and @survey.covers(@plan.flow, @found.trace)
   claim every at, end in @found.evidence.ends {
@@ -134,15 +134,14 @@ type Situation {
 fn Situation.new(plan: Plan, received: Record, found: Explanation, oldest: Int) -> Situation {
   proved require found.covers(plan, received)
 
-  survey = Survey.new(plan.flow, found.trace)
-  unerased: Survey? = if is_any_erased(found.evidence, oldest) { survey } else { none }
+  unerased = Survey.new(plan.flow, found.trace)
   Situation {
     plan,
     received,
     found,
     oldest,
     regions: regions.split(plan.flow, found.trace),
-    survey: survey.erasing(found.evidence, oldest),
+    survey: unerased.erasing(found.evidence, oldest),
     unerased,
   }
 }
@@ -272,15 +271,9 @@ fn Situation.weigh(self, step: Int, asked: Set<Int>) -> Need {
 
 // For a doubt that no request is sure to settle, whether one would have been before the erasing.
 fn Situation.could_have_settled(self, doubt: Doubt, region: Region) -> Bool {
-  unerased = @unerased else return false
   gaps = stretches_with_gaps(@found.evidence, region, @received.first)
-  unerased.is_sure(@plan.flow, doubt, Set.of(gaps))
-}
-
-// Whether a gap begins below `oldest`.
-fn is_any_erased(evidence: Evidence, oldest: Int) -> Bool {
-  first = evidence.stretches[..evidence.ends.size].find_where(stretch => stretch.missing > 0)
-  first is some(at) and evidence.gap(at).low < oldest
+  is_any_erased = gaps.any(at => @found.evidence.gap(at).low < @oldest)
+  is_any_erased and @unerased.is_sure(@plan.flow, doubt, Set.of(gaps))
 }
 
 // Those in the region that have a gap from `oldest` on. The numbers after the last report aren't

@@ -78,6 +78,7 @@ fn Survey.sift(
   ground = Ground {
     flow,
     stages: @stages[region.start..=@stop_of(region)],
+    erasures: @erasures[region.start..=@stop_of(region)],
     doubt: confined,
     reversed: confined.reversed(),
     is_near,
@@ -135,6 +136,7 @@ fn Doubt.surroundings(self, scope: Scope) -> List<Bool> {
 data Ground {
   flow: read Flow,
   stages: [Stage],
+  erasures: [Int],
   doubt: read Doubt,
   reversed: Doubt,
   is_near: List<Bool>,
@@ -242,16 +244,16 @@ fn Ground.may_part(self, at: Int, block: Block) -> Bool {
 fn Ground.push(self, at: Int, is_known: Bool, blocks: [Block]) -> List<Block> {
   stage = @stages[at]
   var begun = copy blocks
-  if not is_known or stage.erased > 0 {
+  if not is_known or @erasures[at] > 0 {
     begun = with_partings(@flow, @doubt, stage.entries.filter(node => @is_near[node]), begun)
   }
 
   filled = if not is_known {
     begun.map(block => fill_freely(@doubt, stage, block))
-  } else if stage.erased == 0 {
+  } else if @erasures[at] == 0 {
     fill_alike(@flow, @doubt, stage, begun)
   } else {
-    fill_partly(@flow, @doubt, stage, begun)
+    fill_partly(@flow, @doubt, stage, @erasures[at], begun)
   }
 
   if stage.stretch.event is none { return filled }
@@ -273,7 +275,7 @@ fn Ground.pull(self, at: Int, is_known: Bool, blocks: [Block]) -> List<Block> {
     reached = reached.map(block => move_both(@reversed, stage.window, block))
   }
 
-  unseen = if is_known { stage.erased } else { stage.stretch.missing }
+  unseen = if is_known { @erasures[at] } else { stage.stretch.missing }
   if unseen < stage.stretch.missing {
     // Going back, it's the nodes that the paths leave that report alike, and not those they get to.
     last = reached.flat_map(block => split_by_report(@flow, block))

@@ -27,11 +27,7 @@ pub spec fn Survey.is_cut_as(self, evidence: Evidence) -> Bool {
 }
 
 pub spec fn Survey.differs_only_in_erasing(self, other: Survey) -> Bool {
-  @masked == other.masked and @stages.size == other.stages.size and every at, stage in @stages {
-    stage.stretch == other.stages[at].stretch
-      and stage.window == other.stages[at].window
-      and identical(stage.entries, other.stages[at].entries)
-  }
+  identical(@stages, other.stages) and identical(@masked, other.masked)
 }
 
 // Two histories that fit the record.
