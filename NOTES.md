@@ -15,38 +15,29 @@
 8. A request has only missing numbers, none below `--oldest`, and never more than the room.
 
 ## Other rules
-- Every step issues exactly one report, with the next number, as it starts. Reports about other
-  things share the numbering, so a gap of three numbers hides at most three steps, and perhaps none.
-- A report doesn't say which call it came from. If a sequence is called twice, either call may have
-  issued it.
-- The rover may have halted anywhere after the last step report that arrived, so later steps are
-  never implied, and silence after the last report settles nothing.
 - A range could settle a doubt if something that it might hold would change that mark, with no other
   range recovered. Each doubt is judged by itself, so the count is an upper bound for one recovery.
+- "N onward" isn't ranked once the report that the run finished has arrived.
 - Commands, conditions and time limits are only text. Any branch may go either way, and any timeout
   may strike, since reports carry no times.
 - There are no loops, and a sequence can't call itself, even through others.
-- A sequence may have at most 1,000,000 steps once its calls are expanded. SPEC.md gives no limit,
-  but calls multiply, and 100 lines could stand for more steps than any machine can hold. Nothing
-  else is limited, since real plans have a few thousand steps.
-- Sequences that are never called are checked but not listed. A step that can't be reached is
-  marked skipped.
+- The limit of 1,000,000 steps is for each sequence, once its calls are expanded. SPEC.md gives no
+  limit, but calls multiply, and 100 lines could stand for more steps than any machine can hold.
+  Nothing else is limited, since real plans have a few thousand steps.
+- A sequence that's never called is checked but not listed, so no name in `--settle` fits its steps.
+  A listed step that can't be reached is marked skipped.
 - A step may be labeled `finished`. Outside a call, the paths and doubts then name it just as they
   do the end of the run, and so do a request's lines. In `--settle`, `finished` is only the run's
   end, and such a step is asked for as `SEQUENCE.finished`.
-- Report numbers have up to 18 digits and don't wrap around. One below `--first` is refused.
-- A file is refused for its first line that isn't UTF-8, even a comment, and otherwise for its first
-  faulty line. A last report with no line end is refused for that, even if it's also malformed or a
-  repeat.
+- Report numbers have up to 18 digits and don't wrap around.
 - Two reports are the same if they have the same number and words, however they're spaced.
-- The numbers after the highest report aren't a gap. They're ranked as "N onward", unless the report
-  that the run finished has arrived.
-- Of two ranges that could settle as many doubts, the shorter comes first, and then the earlier.
+- A file is refused for its first faulty line, but any line that isn't UTF-8 comes before that, even
+  a comment. A last report with no line end is refused for that, even if it's also malformed or a
+  repeat.
 - A contradiction names the first report that no path explains along with those before it. The
   faulty report may be an earlier one. But if any report names no uploaded step, the first such is
   named instead.
-- The names in `--settle` are taken as written, so one with a space fits no step. Nor does a step of
-  a sequence that's never called.
-- `--oldest` only says what can be sent again. Reports below it that have arrived still count, and
-  the summary lists every gap in full.
-- With `--settle`, `--paths` changes nothing. If an option is given twice, the last one counts.
+- The names in `--settle` are taken as written, so one with a space fits no step.
+- `--oldest` only says what can be sent again. Reports below it that have arrived count as evidence,
+  and the summary lists erased gaps too.
+- With `--settle`, `--paths` has no effect. If an option is given twice, the last one counts.

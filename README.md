@@ -1,9 +1,54 @@
 # What the Rover Did
 
-`rover` reconstructs which commands a rover executed from the sequences that were uploaded and the
-numbered reports that have arrived. It marks each step, lists the paths that fit the evidence, and
-ranks the missing report ranges by how many doubts they could settle. It can also choose the reports
-to have sent again, so that they're sure to settle the steps that you name.
+A rover sends its most urgent reports first, so the record of a sol (one day's work) arrives full of
+holes. `rover` is a command for the team that wrote the day's command sequences. It reads those
+sequences and the numbered reports that have arrived, and works out which steps ran, which didn't,
+and which are still in doubt. It can also choose the missing reports to have sent again, so that
+they're sure to settle the steps that you care about.
+
+Every answer assumes that **each step issues exactly one report,** with the next number, as it
+starts. Notes, which are reports about anything else, share that numbering. So a gap of three
+missing numbers hides at most three steps, and perhaps none, and a short gap can rule out a long
+branch.
+
+## A first run
+The example has two files. example/sol412.seq holds the sequences that were uploaded:
+
+```text
+sequence sol412
+  wake: do WAKE_UP
+  power: if battery above 40%
+    drive: do DRIVE_TO ridge
+    stuck: timeout 20m
+      hazcam: call photo
+      give_up: stop
+    end
+    pano: call photo
+  else
+    nap: do SLEEP 2h
+  end
+  dust: if dust below 0.8
+    sample: do DRILL 5cm
+  end
+  park: do STOW_ARM
+
+sequence photo
+  aim: do POINT_MAST
+  shot: do TAKE_IMAGE
+```
+
+example/morning.log holds the reports that have arrived:
+
+```text
+# Urgent reports come first.
+4 note left wheel current is high
+12 sol412.park
+1 sol412.wake
+9 sol412.dust true
+4 note left wheel current is high
+```
+
+From the top of the project, build the program and run it on them:
 
     stet build -o tmp/rover
     tmp/rover example/sol412.seq example/morning.log
@@ -42,6 +87,10 @@ MISSING    COULD SETTLE  DOUBTS
 10-11      0
 ```
 
+A *consistent path* is a way through the sequences that fits the reports that arrived. It may halt
+anywhere after the last report that came from a step, so silence after that settles nothing. Each
+step is marked by what those paths do.
+
 | Mark | Meaning |
 |-|-|
 | observed | It ran, and its report arrived. |
@@ -49,16 +98,51 @@ MISSING    COULD SETTLE  DOUBTS
 | skipped | No consistent path passes through it. |
 | unknown | Some do and some don't. These are the doubts. |
 
-In the REPORT column, `7?` means that the step may have issued report 7, and `7..12?` that it may
-have issued one of several. `pano/aim` is the step `aim` inside the call `pano`. A path is told by
-its timeouts and the branches that are in doubt.
+A report doesn't say which call of a sequence it came from. So the REPORT column can also have `7?`,
+if the step may have issued report 7, or `7..12?`, if it may have issued one of several.
 
-Give any number of report files, or `-` for standard input. `--first N` is the number of the run's
-first report (1 by default), and `--paths N` is how many paths to list (5). The exit code is 1 if
-the reports contradict the sequences, 2 for input that can't be used, and 3 if output was lost. A
-closed pipe, as with `| head`, gives 141.
+The paths come next, each described by its timeouts and by the branches that are in doubt. The last
+table ranks the missing ranges by how many doubts they could settle. There, `pano/aim` is the step
+`aim` inside the call `pano`, and `13 onward` is the numbers after the highest report.
+
+You can give any number of report files, or `-` for standard input. `--first N` is the number of the
+run's first report (1 by default), and `--paths N` is how many paths to list (5 by default). The
+exit code is 1 if the reports contradict the sequences, 2 if the input can't be used, and 3 if
+output was lost. A closed pipe, as with `| head`, gives 141.
+
+## The two formats
+In both kinds of file, lines end with LF, CR LF or CR, and one that begins with `#` is a comment.
+Both have to be UTF-8, and a refusal names the first line that isn't.
+
+### Sequences
+All the sequences are in one file, and the run begins with the first. Indentation is free. Names and
+labels are made of letters, digits, `_` and `-`.
+
+| Line | Meaning |
+|-|-|
+| `sequence NAME` | Begins a sequence. |
+| `LABEL: do COMMAND` | Runs a command. |
+| `LABEL: if CONDITION` … `else` … `end` | Branches. The `else` is optional. |
+| `LABEL: call NAME` | Runs another sequence, and comes back. |
+| `LABEL: timeout 20m` … `end` | Right after a `do` or a `call`: what runs if that takes too long. A call may be cut short at any point. |
+| `LABEL: return` | Leaves this sequence. |
+| `LABEL: stop` | Ends the run. |
+
+### Reports
+Each line is one report, and they may come in any order. A report's line must have a line end, even
+the last in a file or on standard input, since what's left of a cut report can look like another.
+The sequences need no final line end.
+
+| Line | Meaning |
+|-|-|
+| `7 SEQUENCE.LABEL` | That step began, or that timeout struck. |
+| `8 SEQUENCE.LABEL true` or `false` | That branch went that way. |
+| `9 note ANY TEXT` | Something else, which isn't a step. |
+| `10 finished` | The run ended. |
 
 ## Asking for reports
+To find which reports to have sent again, name the steps that you want settled:
+
     tmp/rover example/sol412.seq example/morning.log --settle drive,photo.shot,finished --room 5
 
 ```text
@@ -75,9 +159,9 @@ Request: 2-3 (2 reports)
 
 `--settle NAMES` takes steps, separated by commas, most important first. A name is a full name such
 as `pano/aim`, or `SEQUENCE.LABEL` for that step in every call, or `finished` for the run's end. A
-step that's named twice keeps its first place. `--room N` is the most reports that the pass can
-carry, with no limit by default. An empty name, one that fits no listed step, and `--room` or
-`--oldest` without `--settle` exit with 2, even if the reports contradict the sequences.
+step that's named twice keeps its first place. `--room N` is the most reports that the rover can
+send in its next pass, with no limit by default. An empty name, one that fits no listed step, and
+`--room` or `--oldest` without `--settle` exit with 2, even if the reports contradict the sequences.
 
 Some gaps are *sure to settle* a step if, whatever they turn out to hold, it's no longer unknown
 once their reports are added. A request is made of whole gaps, and never has "N onward".
@@ -143,12 +227,11 @@ branch. NOTES.md has the other assumptions.
   or erased. The line only says that the gaps aren't sure to settle the step.
 
 ## What's proved, and what's tested
-A *consistent path* is a way through the sequences that fits the reports that arrived, numbered from
-`--first`. Each missing number may be one step's report, or no step's, and the path may halt
-anywhere after the last step report. src/history.stet defines this, src/explanation.stet has the
-main claims, and src/request.stet those about a request.
 
-**Proved** for every input, whenever the program gives an answer or refuses the reports:
+### Proved
+src/history.stet defines a consistent path, src/explanation.stet has the main claims, and
+src/request.stet has those about a request. These hold for every input, whenever the program gives
+an answer or refuses the reports:
 - Every consistent path passes through each step that's marked implied or observed, and none passes
   through one that's marked skipped.
 - A step is marked unknown only if one consistent path passes through it and another doesn't.
@@ -170,86 +253,60 @@ main claims, and src/request.stet those about a request.
   numbers, none below `--oldest`, and never more than the room. The same goes for the gaps after
   `no room for`, apart from the room.
 
-That a step's gaps are enough is checked on every call: quicker code chooses them, a proved search
-confirms them, and the program would panic if they fell short. It's only tested that they're the
-ones that the rule above chooses, that those after `no room for` really don't fit, and that a step
-is called sure whenever it should be. So are `already`, `too late` and `may be still to come`.
-
 The proofs start from a graph of the steps, and from each line of the reports as it was parsed. They
-stop before the answer is put into words. So reading the options and files, splitting them into
-lines, parsing those, and adding up the repeats of several files are only tested. The proofs don't
-show that the program never panics, or that it finishes.
+stop before the answer is put into words. They don't show that the program never panics, or that it
+finishes.
 
-**Checked on every run:** that each edge of the graph leads to a later step, and with `--settle`,
-that the steps that can come next from any point all report differently. The proofs rely on those,
-and the program panics if one is false.
+### Checked as the program runs
+The proofs rely on three things that are checked on every call. If one were false, the program would
+panic and give no answer.
+- Each edge of the graph leads to a later step.
+- With `--settle`, the steps that can come next from any point all report differently.
+- Where a step has many short gaps to choose among, quicker code that isn't proved chooses them. A
+  proved search then confirms that they're enough. Elsewhere that needs no check.
 
-**Only tested,** against a slow model that tries every path and numbering of small made-up runs,
-which begin at various numbers:
+### Only tested
+These are compared with a slow model, which tries every path and numbering of made-up runs of up to
+about 25 steps:
 - Reading the sequences, and expanding their calls and timeouts into the graph.
 - The REPORT column, the way that each branch went, and the listed paths.
 - The doubts that each range could settle. These are also checked by supplying each thing that a
   range might hold, and seeing which marks change.
 - Which report a contradiction names.
-- Which gaps a request chooses, and which line each wanted step gets, such as `too late`.
-- The printing. For 600 runs, 600 with `--settle` and 900 with `--oldest` too, all that the command
-  prints is compared with the model's text.
+- Which gaps a request chooses, and which line each wanted step gets. So it's only tested that a
+  step is called sure whenever it should be, that the gaps after `no room for` really don't fit, and
+  that `already`, `too late` and `may be still to come` are right.
+- All the text that's printed, with and without `--settle` and `--oldest`.
 
-Other tests check that malformed lines are refused, which steps a name stands for, the exit codes,
-and that shuffling the reports, repeating them and splitting them over files changes nothing printed
-but the count of repeats. Nor does the way that lines end. Wherever a file of reports is cut, it's
-refused or read as just the reports whose lines are whole. Bytes that aren't UTF-8 are placed as a
-malformed line would be.
+Other tests cover reading the options and files, parsing and refusing lines, which steps a name
+stands for, and the exit codes. They check that shuffling the reports, repeating them and splitting
+them over files changes only the count of repeats, and that line ends change nothing. They also
+check that a file of reports that's cut short is refused, or read as just its whole lines.
 
-The model's runs have at most about 25 steps. The sweeps that choose among many gaps are compared
-with a search for each gap, on runs of up to about 130 steps. Larger ones have only examples, in
-src/ranking.tests, test/large.sh and test/speed.py. slow/speed.sh times a few more.
+The quicker way of choosing gaps is compared with a search for each gap, on runs of up to about 130
+steps. Larger runs have only examples, in src/ranking.tests, test/large.sh and test/speed.py.
+
+`stet prove` checks the proofs, and `stet test --scripts` runs the tests. `slow/speed.sh tmp/rover`
+times a few more requests.
 
 ## Size
-A million steps with 200,000 reports spread through them take about 5 seconds and under 1 GB. The
-ranking's work grows much faster where many doubts lie together, with no report that pins down one
-step among them. That includes all the steps still to come, if the record ends with a gap and a
-note. These times are for a plan with no branches, on four cores:
+These times are on four cores. On one core they can be four times as long.
 
-| Doubts together | Gaps among them | Time |
-|-|-|-|
-| 20,000 | 1 | 1 s |
-| 100,000 | 1 | 25 s |
-| 2,000 | 200 | 1 s |
-| 4,000 | 400 | 7 s |
+- A sol of about 3,000 steps is usually marked and ranked within a few seconds.
+- With a sixth of its reports, a request for ten steps usually takes under a second. It can take up
+  to about ten seconds if the reports say little about where the rover was.
+- A request for hundreds of steps can take about a minute, if the room is too small for them.
+- The largest plan has a million steps. With 200,000 reports spread through it, the marks or a
+  request for ten steps take about 5 seconds and 1 GB.
 
-Memory grows with the number of steps times how deep the calls go, since the listing indents each
-call, and each timeout around a step is another way out of it. Half a million steps inside 100 timed
-calls take 2 GB, and inside 1,000 they take over 7 GB. A command's text is also copied for each
-call.
-
-A request skips the ranking, and a gap of a billion numbers costs no more than one of a million. Its
-time depends on how little the reports say about where the rover was. The longest are with a room
-that's too small, since no step can then build on the others. Such steps share the cores. These
-times are on four, and on one they're up to four times as long.
-
-| The sol in REVIEWS.md | Its ten steps | The slowest ten found | Every drilling or shot |
-|-|-|-|-|
-| 3,155 steps, with many notes | 1 s | 7 s | 3 s, or 15 s with `--room 500` |
-| 3,120 steps, in timed panoramas | 2 s | 6 s | 12 s, or 65 s with `--room 500` |
-
-These are for ten wanted steps in made-up sols of about 3,000 steps, in ten shapes:
-
-| The reports that arrived | Most shapes | The worst shapes |
-|-|-|-|
-| A sixth, at random | 0.01 s | 0.05 s |
-| The same, with two notes to a step | 0.1 s | 4 s, for calls four deep |
-| A sixth, all from the innermost sequence | 0.1 s | 20 s, for long timed calls |
-| Only notes, and `finished` | 0.2 s | minutes |
-
-**These shapes stay slow:**
-- Long timed calls of the same sequence, if only the innermost sequence's reports arrive, at uneven
-  intervals. Ten steps take 5 to 20 s.
-- Records that are nearly all notes. Ten steps take up to 40 s if both ways of a branch call the
-  same 1,500 steps. In long timed calls they take up to 50 s, and with too little room, over 150 s.
-- Sols like the two in REVIEWS.md, if the doubts share their part of the record with a gap of over
-  128 numbers, or gaps that average over 16. Each gap then takes a search of its own, which can add
-  up to minutes. A part ends wherever a report pins down one step.
-
-Ten doubts in the million steps above take 4 seconds, and up to 1.2 GB. With `--oldest`, a request
-usually takes about as long as without.
+A report *pins down* a step if no other step could have issued it. Such reports cut the record into
+regions, and the work grows quickly with the size of a region. **These shapes stay slow:**
+- The ranking is slow if thousands of doubts share a region. It takes 7 seconds for 4,000 doubts
+  among 400 gaps, and 25 for 100,000 around one gap. If the record ends with a gap and a note, all
+  the steps still to come share a region.
+- A request for ten steps takes 5 to 20 seconds in long timed calls of the same sequence, if only
+  the innermost sequence's reports arrive, at uneven intervals.
+- A request can take minutes if the record is nearly all notes. So can one in a large region that
+  has a gap of over 128 numbers, or gaps that average over 16.
+- Memory grows with the number of steps times the depth of the calls. Half a million steps inside
+  100 timed calls take 2 GB, and inside 1,000 they take over 7 GB.

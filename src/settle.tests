@@ -124,6 +124,19 @@ fn answered(summary: Str, request: Str, lines: [Str]) -> CommandResult {
   }
 }
 
+test "the request in the README" with scenarios {
+  with_tool(() => {
+    write_sol(example_plan, example_reports)
+    expect run_command("sol morning --settle drive,photo.shot,finished --room 5")
+      == answered(example_summary, "2-3 (2 reports)", [
+        "drive: sure",
+        "hazcam/shot: already skipped",
+        "pano/shot: sure",
+        "finished: may be still to come",
+      ])
+  })
+}
+
 test "a request has a line for each wanted step" with scenarios {
   with_tool(() => {
     write_sol(example_plan, example_reports)
