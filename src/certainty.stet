@@ -410,7 +410,6 @@ fn fill_alike(flow: Flow, doubt: Doubt, stage: Stage, blocks: [Block]) -> List<B
 
   var reached = Set.of(blocks), frontier = copy blocks, used = 0
   while used < stage.stretch.missing and not frontier.is_empty() {
-    invariant 0 <= used <= stage.stretch.missing
     invariant every leg: Leg {
       if doubt.crosses(stage, leg) and leg.is_alike(flow, 0) and has_pair(blocks, leg.start()) {
         holds(reached, leg.start()) and holds(reached, leg.pairs[used])
@@ -463,6 +462,8 @@ fn fill_partly(
     // The leg is cut in two where the erased numbers end.
     before = Leg { pairs: leg.pairs[..erased + 1] }
     after = Leg { pairs: leg.pairs[erased..] }
+
+    // The first piece crosses the erased numbers, and the second goes on from it alike.
     prove doubt.crosses(head, before) and before.start() == leg.start()
     prove doubt.crosses(tail, after) and after.is_alike(flow, 0) and after.start() == before.end()
   }

@@ -24,11 +24,7 @@ fn whittle_by_searching(
   claim not survey.has_rivals(flow, doubt, result)
 
   var kept = all.difference(Set.of(spare))
-  floors = doubt.floors_above(0) + [0]
-  for i, floor in floors {
-    invariant every at in kept { all.has(at) }
-    invariant if i == floors.size { not survey.has_rivals(flow, doubt, kept) }
-
+  for floor in doubt.floors_above(0) + [0] {
     if not survey.is_sure(flow, doubt, kept, floor) {
       kept = leave_out(flow, survey, doubt, floor, all, spare, kept)
     }

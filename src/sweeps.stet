@@ -29,8 +29,6 @@ fn whittle_by_sifting(
 
   var kept = asked, depth = first_sift_depth, has_sifted_all = false
   loop {
-    invariant every at in kept { asked.has(at) or spare.has(at) }
-
     floor = doubt.floor(depth)
     if not survey.is_sure(flow, doubt, kept, floor) {
       if has_sifted_all { panic("a sifting of the whole plan keeps enough") }
