@@ -28,7 +28,7 @@ pub data Layer {
 pub fn split(flow: Flow, trace: Trace) -> List<Region> {
   var regions = List<Region>(), start = 0, start_step = 0
   for end in 1..trace.stretches.size {
-    [meeting] = trace.nodes_within(end, 0) else continue
+    meeting = trace.only_entry(end) else continue
     end_step = flow.nodes[meeting].step
     regions.push(Region { start, end, start_step, end_step })
     start = end

@@ -252,6 +252,18 @@ pub fn Trace.nodes_within(self, at: Int, most: Int) -> List<Int> {
   nodes
 }
 
+// The node that every consistent path is at as the stretch begins, or none if they differ.
+pub fn Trace.only_entry(self, at: Int) -> Int? {
+  var entry: Int? = none
+  for node, used in @since[at] {
+    if used > 0 or not @can_finish(at, node, 0) { continue }
+    if entry is not none { return none }
+    entry = node
+  }
+
+  entry
+}
+
 // The moves that consistent paths make under the stretch's missing numbers.
 pub fn Trace.hidden_moves(self, flow: Flow, at: Int) -> List<Move> {
   claim every from: Place, to: Place {
