@@ -182,7 +182,7 @@ won't always find the smallest request,** so a step can have no room when anothe
 ### Erased reports
 `--oldest N` is the oldest report that the rover still holds, and a request has no number below it.
 A gap that lies wholly below N is erased, and each step begins with all the others. With
-`--oldest 5` and no room given, the request above is `5-8 (4 reports)`.
+`--oldest 5` and no `--room`, the request above is `5-8 (4 reports)`.
 
 A gap that begins below N and reaches it is written and judged only from N on, and only those
 numbers count toward its length and the room. Its erased numbers stay missing, so a step is never
@@ -296,7 +296,7 @@ These times are on four cores. On one core they can be four times as long.
 - With a sixth of its reports, a request for ten steps usually takes under a second. It can take up
   to about ten seconds if the reports say little about where the rover was.
 - A request for hundreds of steps can take about a minute, if the room is too small for them.
-- The largest plan has a million steps. With 200,000 reports spread through it, the marks or a
+- A plan may have up to a million steps. With 200,000 reports spread through those, the marks or a
   request for ten steps take about 5 seconds and 1 GB.
 
 A report *pins down* a step if no other step could have issued it. Such reports cut the record into
