@@ -254,9 +254,10 @@ pub fn Trace.nodes_within(self, at: Int, most: Int) -> List<Int> {
 
 // The node that every consistent path is at as the stretch begins, or none if they differ.
 pub fn Trace.only_entry(self, at: Int) -> Int? {
+  // This goes through `until`, because `since` can have far more nodes that no such path has.
   var entry: Int? = none
-  for node, used in @since[at] {
-    if used > 0 or not @can_finish(at, node, 0) { continue }
+  for node, _ in @until[at] {
+    if @since[at].get(node) != 0 or not @can_finish(at, node, 0) { continue }
     if entry is not none { return none }
     entry = node
   }
