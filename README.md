@@ -9,7 +9,7 @@ they're sure to settle the steps that you care about.
 Every answer assumes that **each step issues exactly one report,** with the next number, as it
 starts. Notes, which are reports about anything else, share that numbering. So a gap of three
 missing numbers hides at most three steps, and perhaps none, and a short gap can rule out a long
-branch.
+branch. NOTES.md has the other assumptions.
 
 ## A first run
 The example has two files. example/sol412.seq holds the sequences that were uploaded:
@@ -187,36 +187,6 @@ A gap that lies wholly below N is erased, and each step begins with all the othe
 A gap that begins below N and reaches it is written and judged only from N on, and only those
 numbers count toward its length and the room. Its erased numbers stay missing, so a step is never
 sure on the strength of erased reports.
-
-## Sequences
-All are in one file, and the run begins with the first. Indentation is free. In both kinds of file,
-lines end with LF, CR LF or CR, and one that begins with `#` is a comment. Both have to be UTF-8,
-and a refusal names the first line that isn't. Names and labels have letters, digits, `_` and `-`.
-
-| Line | Meaning |
-|-|-|
-| `sequence NAME` | Begins a sequence. |
-| `LABEL: do COMMAND` | Runs a command. |
-| `LABEL: if CONDITION` … `else` … `end` | Branches. The `else` is optional. |
-| `LABEL: call NAME` | Runs another sequence, and comes back. |
-| `LABEL: timeout 20m` … `end` | Right after a `do` or a `call`: what runs if that takes too long. A call may be cut short at any point. |
-| `LABEL: return` | Leaves this sequence. |
-| `LABEL: stop` | Ends the run. |
-
-## Reports
-Each line is one report, and they may come in any order. A report's line must have a line end, even
-the last in a file or on standard input, since what's left of a cut report can look like another.
-The sequences need no final line end.
-
-| Line | Meaning |
-|-|-|
-| `7 SEQUENCE.LABEL` | That step began, or that timeout struck. |
-| `8 SEQUENCE.LABEL true` or `false` | That branch went that way. |
-| `9 note ANY TEXT` | Something else, which isn't a step. |
-| `10 finished` | The run ended. |
-
-The marks assume that **every step issues one report**, so that a short gap can rule out a long
-branch. NOTES.md has the other assumptions.
 
 ## Limits
 - **A wrong `--first` can give wrong marks,** and can't always be noticed. If the run began at 0
