@@ -543,3 +543,55 @@ test "a comment, an empty file and the sequences need no line end" with scenario
     }
   })
 }
+
+test "names and labels may have digits, _ and -, but a label can't have a dot" with scenarios {
+  with_tool(() => {
+    write_file("sol.seq", "# Sol 7\nsequence sol_7\nwake-up: do WAKE\nstow_2: do STOW")
+    write_file("morning.log", "2 sol_7.stow_2\n")
+    expect run_command("sol.seq morning.log") == CommandResult {
+      stdout: """
+        Reports: 1 received
+        Gaps: 1
+        Steps: 1 observed, 1 implied, 0 skipped, 1 unknown
+
+        MARK      REPORT  STEP
+        implied           wake-up: do WAKE
+        observed  2       stow_2: do STOW
+        unknown           finished
+
+        Paths up to the last step report: 1
+          1. reaches stow_2
+
+        MISSING   COULD SETTLE  DOUBTS
+        3 onward  1             finished
+        1         0
+
+        """,
+    }
+
+    write_file("sol.seq", "sequence sol\n  arm.stow: do STOW\n")
+    write_file("morning.log", "1 note windy\n")
+    expect run_command("sol.seq morning.log")
+      == refused(2, "sol.seq:2: a label has only letters, digits, _ and -")
+  })
+}
+
+test "a timeout after a branch's end is refused" with scenarios {
+  with_tool(() => {
+    write_file(
+      "sol.seq",
+      """
+        sequence sol
+          dust: if clear
+            drill: do DRILL
+          end
+          slow: timeout 20m
+          end
+
+        """,
+    )
+    write_file("morning.log", "1 sol.dust true\n")
+    expect run_command("sol.seq morning.log")
+      == refused(2, "sol.seq:5: a timeout has to come right after a `do` or a `call`")
+  })
+}

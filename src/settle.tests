@@ -277,6 +277,18 @@ test "even a billion numbers may hide no step" with scenarios {
   })
 }
 
+test "a request is answered from files whose lines end with CR LF or CR" with scenarios {
+  with_tool(() => {
+    write_sol(
+      "sequence sol\r\n  dust: if clear\r\n    drill: do DRILL\r\n  end\r\n",
+      "3 finished\r2 note windy\r1 sol.dust false\r",
+    )
+    summary = "Reports: 3 received\nGaps: none\nSteps: 2 observed, 0 implied, 1 skipped, 0 unknown"
+    expect run_command("sol morning --settle drill")
+      == answered(summary, "none", ["drill: already skipped"])
+  })
+}
+
 test "a bad name or room is refused, even if the reports contradict the sequences" with scenarios {
   with_tool(() => {
     write_sol(three_drillings, each("1 sol.rock\n", "1 sol.rock\n2 sol.sleep\n", "1 other.wake\n"))
